@@ -1,0 +1,83 @@
+// How a stunt is said. The sentence is made from the very value that's priced and judged.
+import ./boasts { Boast, Several }
+import ./stunt { Clause, Stunt, Term }
+
+pub fn sentence(stunt: Stunt) -> Text {
+  body = listed(stunt.clauses.map(clause_words))
+  match stunt.tries {
+    :once => "{capitalized(body)}!"
+    :twice_in_a_row => "Twice in a row: {body}!"
+    :within_two_tries => "Within two tries: {body}!"
+  }
+}
+
+// The comma before "and" shows where an "either" ends.
+fn listed(parts: [Text]) -> Text {
+  if parts.size < 2 { return parts.join("") }
+  "{parts[..parts.size - 1].join(", ")}, and {parts[parts.size - 1]}"
+}
+
+fn capitalized(words: Str) -> Text {
+  if words.is_empty() { "" } else { words[..1].upper_ascii() + words[1..] }
+}
+
+fn clause_words(clause: Clause) -> Text {
+  choices = clause.terms.map(term_words).join(" or ")
+  if clause.terms.size == 1 { choices } else { "either {choices} (or both)" }
+}
+
+pub fn term_words(term: Term) -> Text {
+  if term.is_denied { denial(term.boast) } else { assertion(term.boast) }
+}
+
+pub table assertion(boast: Boast) -> Text {
+  :all_different             => "all five are different"
+  :alike(count)              => "at least {spelled(count)} are alike"
+  :two_pairs                 => "two different numbers repeat"
+  :run(length)               => "there is a run of {spelled(length)}"
+  :all_odd                   => "all five are odd"
+  :all_even                  => "all five are even"
+  :all_at_least(face)        => "nobody is below {face}"
+  :all_at_most(face)         => "nobody is above {face}"
+  :someone_shows(face)       => "somebody shows a {face}"
+  :nobody_shows(face)        => "nobody shows a {face}"
+  :total_at_least(total)     => "the total is at least {total}"
+  :total_at_most(total)      => "the total is at most {total}"
+  :total_is(total)           => "the total is exactly {total}"
+  :shows(flea, face)         => "{flea.title} shows a {face}"
+  :is_odd(flea)              => "{flea.title} is odd"
+  :beats(flea, rival)        => "{flea.title} beats {rival.title}"
+  :matches(flea, twin)       => "{flea.title} matches {twin.title}"
+  :make_seven(flea, partner) => "{flea.title} plus {partner.title} is 7"
+  :beats_all(flea)           => "{flea.title} beats all the others"
+}
+
+// Each of these is the exact opposite. "Blue beats Red" wouldn't be, since it leaves out a tie.
+table denial(boast: Boast) -> Text {
+  :all_different             => "at least two are alike"
+  :alike(count)              => "no {spelled(count)} are alike"
+  :two_pairs                 => "at most one number repeats"
+  :run(length)               => "there is no run of {spelled(length)}"
+  :all_odd                   => "somebody is even"
+  :all_even                  => "somebody is odd"
+  :all_at_least(face)        => "somebody is below {face}"
+  :all_at_most(face)         => "somebody is above {face}"
+  :someone_shows(face)       => "nobody shows a {face}"
+  :nobody_shows(face)        => "somebody shows a {face}"
+  :total_at_least(total)     => "the total is under {total}"
+  :total_at_most(total)      => "the total is over {total}"
+  :total_is(total)           => "the total is not {total}"
+  :shows(flea, face)         => "{flea.title} does not show a {face}"
+  :is_odd(flea)              => "{flea.title} is even"
+  :beats(flea, rival)        => "{flea.title} does not beat {rival.title}"
+  :matches(flea, twin)       => "{flea.title} does not match {twin.title}"
+  :make_seven(flea, partner) => "{flea.title} plus {partner.title} is not 7"
+  :beats_all(flea)           => "{flea.title} does not beat all the others"
+}
+
+table spelled(count: Several) -> Str {
+  2    => "two"
+  3    => "three"
+  4    => "four"
+  else => "five"
+}
