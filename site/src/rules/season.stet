@@ -1,0 +1,163 @@
+// A whole game. A move that's made at the wrong time does nothing, so a second click or a stale
+// tab is harmless.
+import json { Json }
+import random { Rng }
+import ./act { Act, Show }
+import ./dice { Roll, roll_at, roll_count }
+import ./hand { Hand }
+import ./odds { make_offer }
+import ./scraps { Scrap, compose }
+import ./tour { Ending, Town, shows_per_season }
+import ./training { Nudge, Trick }
+
+pub const sleeve_size = 4
+
+pub type Phase = composing | performing(Act) | curtain_call
+
+pub type Season {
+  seed: Int,
+  pub readonly hand: Hand,
+  pub readonly may_redraw: Bool,
+  pub readonly sleeve: List<Trick>,
+  pub readonly shows: List<Show>,
+  pub readonly phase: Phase,
+}
+  claim @sleeve.size <= sleeve_size
+  claim if @phase is :curtain_call {
+    1 <= @shows.size <= shows_per_season
+  } else {
+    @shows.size < shows_per_season
+  }
+  // Only cards that are up the sleeve get played.
+  // allow(slow-guard): The inner loop is over four cards at most.
+  claim if @phase is :performing(act) {
+    every nudge in act.nudges { @sleeve.has(nudge.trick) }
+  }
+
+pub Season is Json
+pub Phase is Json
+
+// Each use of chance in each show has a generator of its own. So a reload changes nothing, and
+// nothing that's announced can change how the fleas land.
+type Chance = dealing | redrawing | first_throw | second_throw | lessons
+
+fn generator(seed: Int, show_number: Int, chance: Chance) -> Rng {
+  random.stream(seed, show_number * Chance.all.size + Int(chance))
+}
+
+pub fn Season.new(seed: Int) -> Season {
+  var rng = generator(seed, 0, :dealing)
+  Season {
+    seed,
+    hand: Hand.deal(edit rng),
+    may_redraw: true,
+    sleeve: [:hop, :somersault],
+    shows: [],
+    phase: :composing,
+  }
+}
+
+fn Season.throw(self, chance: Chance) -> Roll {
+  var rng = generator(@seed, @shows.size, chance)
+  roll_at(rng.below(roll_count))
+}
+
+// The show that's being composed, performed or applauded.
+pub fn Season.show_number(self) -> Int {
+  if @phase is :curtain_call { @shows.size - 1 } else { @shows.size }
+}
+
+pub fn Season.town(self) -> Town { tour.town_of(@show_number()) }
+
+pub fn Season.ending(self) -> Ending? { tour.ending(@shows) }
+
+pub fn Season.toggle(edit self, scrap: Scrap) {
+  if @phase is :composing { @hand.toggle(scrap) }
+}
+
+pub fn Season.move(edit self, scrap: Scrap, before: Scrap?) {
+  if @phase is :composing { @hand.move(scrap, before) }
+}
+
+pub fn Season.clear_bill(edit self) {
+  if @phase is :composing { @hand.clear_bill() }
+}
+
+pub fn Season.redraw(edit self) {
+  if @phase is not :composing or not @may_redraw { return }
+  var rng = generator(@seed, @shows.size, :redrawing)
+  @hand.replace_unused(edit rng)
+  @may_redraw = false
+}
+
+// Announces what's on the bill and throws the fleas, unless the ringmaster refuses it.
+pub fn Season.announce(edit self) {
+  claim if old @phase is :composing and @phase is :performing(act) {
+    act.offer.stunt == compose(@hand.bill) and act.nudges.is_empty() and act.earlier is none
+  }
+
+  if @phase is not :composing { return }
+  offer = make_offer(compose(@hand.bill)) catch _ { return }
+  @phase = :performing(Act(offer, @throw(:first_throw)))
+}
+
+pub fn Season.play(edit self, nudge: Nudge) {
+  // Training never changes the sentence or its price.
+  claim if old @phase is :performing(before) {
+    @phase is :performing(after) and after.offer == before.offer
+  }
+
+  if not @sleeve.has(nudge.trick) { return }
+  if edit @phase is :performing(act) { act.play(nudge) }
+}
+
+pub fn Season.take_back(edit self) {
+  if edit @phase is :performing(act) { act.take_back() }
+}
+
+// Shows the fleas to the audience. The cards that were played are used up only if they worked.
+pub fn Season.present(edit self) {
+  // The record gains the stunt that was announced, with its verdict, and earlier shows stay as they
+  // were.
+  claim if old @phase is :performing(act) and @phase is :curtain_call {
+    @shows.last() is some(show)
+      and @shows == old @shows + [show]
+      and show.offer == act.offer
+      and show.is_landed() == act.offer.stunt.is_landed_by(act.earlier else act.roll(), act.roll())
+  }
+
+  claim if old @phase is :performing(act) and act.is_true() {
+    every nudge in act.nudges { not @sleeve.has(nudge.trick) }
+  }
+
+  :performing(act) = copy @phase else return
+  sequel = act.present(@throw(:second_throw))
+  if act.is_true() { @sleeve.retain(trick => not act.has_played(trick)) }
+  match sequel {
+    :roll_again(next) => @phase = :performing(next)
+    :curtain(show) => {
+      @shows.push(show)
+      @phase = :curtain_call
+    }
+  }
+}
+
+// After each show the fleas may learn one of these, if there's room up the sleeve.
+pub fn Season.lessons(self) -> List<Trick> {
+  if @phase is not :curtain_call or @sleeve.size == sleeve_size { return [] }
+  var rng = generator(@seed, @shows.size, :lessons)
+  rng.sample(Trick.all.filter(trick => not @sleeve.has(trick)), 2)
+}
+
+pub fn Season.start_next_show(edit self, lesson: Trick?) {
+  if @phase is not :curtain_call or @ending() is not none { return }
+  if lesson is some(trick) {
+    if not @lessons().has(trick) { return }
+    @sleeve.push(trick)
+  }
+
+  var rng = generator(@seed, @shows.size, :dealing)
+  @hand.replace_used(edit rng)
+  @may_redraw = true
+  @phase = :composing
+}

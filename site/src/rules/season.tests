@@ -1,0 +1,109 @@
+import ./staging { different, four_alike, red_matches_blue, red_six, show_of, staged, thrown }
+
+const red_hops = Nudge { trick: :hop, flea: :red }
+
+test "an empty, garbled or impossible bill can't be announced" {
+  var season = staged()
+  for bill in [List<Scrap>(), [red_six, :deny], [different, red_matches_blue]] {
+    season.clear_bill()
+    for scrap in bill { season.toggle(scrap) }
+
+    season.announce()
+    expect season.phase is :composing
+  }
+}
+
+test "the bill can't be changed once it's announced" {
+  var season = staged()
+  season.toggle(red_six)
+  season.announce()
+  announced = copy season
+  season.toggle(different)
+  season.clear_bill()
+  season.redraw()
+  season.announce()
+  expect season == announced and season.phase is :performing(_)
+}
+
+test "scraps can be redrawn once in each show" {
+  var season = staged()
+  season.redraw()
+  redrawn = copy season
+  season.redraw()
+  expect season == redrawn and season.hand != staged().hand
+}
+
+test "a card that works is used up, and one that doesn't is kept" {
+  var landed = staged(phase: thrown([red_six], [5, 1, 1, 1, 1]))
+  landed.play(red_hops)
+  landed.present()
+  expect landed.sleeve == [:somersault] and tour.takings(landed.shows) == 60
+
+  var flopped = staged(phase: thrown([red_six], [3, 1, 1, 1, 1]))
+  flopped.play(red_hops)
+  flopped.present()
+  expect flopped.sleeve == [:hop, :somersault] and tour.takings(flopped.shows) == 0
+}
+
+test "a card that saved the first roll is gone for the second" {
+  var season = staged(phase: thrown([red_six, :twice_in_a_row], [5, 1, 1, 1, 1]))
+  season.play(red_hops)
+  season.present()
+  season.play(Nudge { trick: :hop, flea: :blue })
+  expect season.sleeve == [:somersault]
+  expect season.phase is :performing(act) and act.nudges.is_empty()
+}
+
+test "only a lesson that's offered can be learned, and a full sleeve is offered none" {
+  shows: List<Show> = [show_of([red_six], [6, 1, 1, 1, 1])]
+  var season = staged(shows: shows, phase: :curtain_call)
+  season.start_next_show(:hop)
+  expect season.phase is :curtain_call
+  lesson = season.lessons()[1]
+  season.start_next_show(lesson)
+  expect season.phase is :composing and season.sleeve == [:hop, :somersault, lesson]
+
+  full = staged(sleeve: [:hop, :duck, :trade, :seesaw], shows: shows, phase: :curtain_call)
+  expect full.lessons().is_empty()
+}
+
+test "there's no next show after the season has ended" {
+  var season =
+    staged(shows: List.filled(3, show_of([four_alike], [1, 2, 3, 4, 5])), phase: :curtain_call)
+  season.start_next_show(none)
+  expect season.phase is :curtain_call
+}
+
+test "the fleas are fair, and a second throw doesn't follow the first" {
+  var faces = List.filled(5 * 6, 0), repeats = 0
+  for seed in 0..3000 {
+    season = Season(seed)
+    roll = season.throw(:first_throw)
+    for seat, face in roll.faces { faces[seat * 6 + face - 1] += 1 }
+
+    if season.throw(:second_throw).faces[0] == roll.faces[0] { repeats += 1 }
+  }
+
+  // Each count should be 500, with a standard deviation of 20.
+  expect faces.all(count => 420 < count < 580) and 420 < repeats < 580
+}
+
+type Move = pick(u8) | redraw | announce | play(Nudge) | take_back | present | learn(u8)
+
+test "any moves leave a season that can be saved and read back" (seed: Int, moves: [Move; 40]) {
+  set_time_limit(120s)
+  var season = Season(seed)
+  for move in moves {
+    match move {
+      :pick(place) => season.toggle(copy season.hand.scraps[place % 8])
+      :redraw => season.redraw()
+      :announce => season.announce()
+      :play(nudge) => season.play(nudge)
+      :take_back => season.take_back()
+      :present => season.present()
+      :learn(place) => season.start_next_show(season.lessons().get(place % 3))
+    }
+  }
+
+  expect json.decode<Season>(json.encode(season)) == season
+}

@@ -1,0 +1,61 @@
+// Helpers that set up a season, or a show, just as a test wants it.
+import json
+import ./act { Act, Show }
+import ./dice { Face, Roll }
+import ./odds { make_offer }
+import ./scraps { Scrap, compose }
+import ./season { Phase, Season }
+import ./training { Trick }
+
+pub const red_six = Scrap.boast(:shows(:red, 6))
+pub const red_beats_blue = Scrap.boast(:beats(:red, :blue))
+pub const red_matches_blue = Scrap.boast(:matches(:red, :blue))
+pub const different = Scrap.boast(:all_different)
+pub const four_alike = Scrap.boast(:alike(4))
+pub const all_odd = Scrap.boast(:all_odd)
+
+// A show in which every roll comes up with these faces.
+pub fn show_of(scraps: [Scrap], faces: [Face; 5]) -> Show {
+  var act = Act(make_offer(compose(scraps)), Roll { faces })
+  loop {
+    match act.present(Roll { faces }) {
+      :roll_again(next) => act = next
+      :curtain(show) => return show
+    }
+  }
+}
+
+// A season whose hand has the six boasts above, and these twists.
+pub fn staged(
+  seed: Int = 1,
+  twists: [Scrap; 2] = [:deny, :twice_in_a_row],
+  sleeve: List<Trick> = [:hop, :somersault],
+  shows: List<Show> = [],
+  phase: Phase = :composing,
+) -> Season {
+  scraps = [
+    red_six,
+    red_beats_blue,
+    red_matches_blue,
+    different,
+    four_alike,
+    all_odd,
+    twists[0],
+    twists[1],
+  ]
+  json.decode<Season>(
+    json.fill(
+      `{"seed": ?, "hand": {"scraps": ?, "bill": []}, "may_redraw": true, "sleeve": ?, "shows": ?, "phase": ?}`,
+      seed,
+      scraps.map(scrap => scrap),
+      sleeve,
+      shows,
+      phase,
+    )
+  )
+}
+
+// The fleas have just landed on these faces.
+pub fn thrown(scraps: [Scrap], faces: [Face; 5]) -> Phase {
+  :performing(Act(make_offer(compose(scraps)), Roll { faces }))
+}
