@@ -1,0 +1,113 @@
+// What the trainer knows and the ringmaster doesn't: which rolls the training cards can save.
+import ./dice { Roll, RollNumber, roll_at, roll_count }
+import ./stunt { Stunt }
+import ./training { Nudge, Trick }
+
+// Where a sleeve's cards can take each roll. It's slow to work out and doesn't depend on the stunt,
+// so it's kept while the player tries one stunt after another.
+pub type Drills { cards: List<Trick>, outcomes: List<List<List<RollNumber>>> }
+
+pub fn Drills.new(cards: [Trick]) -> Drills { Drills { cards, outcomes: cards.map(outcomes_of) } }
+
+fn outcomes_of(card: Trick) -> List<List<RollNumber>> {
+  nudges = card.nudges()
+  List.filled_by(roll_count, number => {
+    roll = roll_at(number)
+    nudges.filter_map(nudge => nudge.applied_to(roll).map(nudged => nudged.number()))
+  })
+}
+
+// A set of the sleeve's cards, with a bit for each one.
+type CardSet = Int
+
+fn has_card(set: CardSet, card: Int) -> Bool { set & (1 << card) != 0 }
+
+fn without(set: CardSet, card: Int) -> CardSet { set & ~(1 << card) }
+
+// `saves[set][number]` says whether some of that set's cards can make the stunt true of that roll.
+pub type Playbook { stunt: Stunt, cards: List<Trick>, saves: List<List<Bool>> }
+
+// A set saves a roll if one of its cards leads to a roll that the others save. So each set is
+// worked out from the smaller ones, which come before it.
+pub fn Playbook.new(stunt: Stunt, drills: Drills) -> Playbook {
+  var saves: List<List<Bool>> = [
+    List.filled_by(roll_count, number => stunt.is_true_of(roll_at(number))),
+  ]
+  for set in 1..(1 << drills.cards.size) {
+    var saved = List.filled(roll_count, false)
+    for card, outcomes in drills.outcomes {
+      if not has_card(set, card) { continue }
+      others = saves[without(set, card)]
+      for number in 0..roll_count {
+        saved[number] =
+          saved[number] or others[number] or outcomes[number].any(next => others[next])
+      }
+    }
+
+    saves.push(saved)
+  }
+
+  Playbook { stunt, cards: drills.cards, saves }
+}
+
+fn Playbook.whole_sleeve(self) -> CardSet { @saves.size - 1 }
+
+pub type Prospect = honest | savable | lost
+
+pub fn Playbook.prospect(self, number: RollNumber) -> Prospect {
+  if @saves[0][number] {
+    :honest
+  } else if @saves[@whole_sleeve()][number] {
+    :savable
+  } else {
+    :lost
+  }
+}
+
+// Of all pairs of rolls, how many land the stunt if the cards are played as well as they can be.
+pub fn Playbook.ways(self) -> Int {
+  hits = @saves.map(saved => saved.count(is_saved => is_saved))
+  best = hits[@whole_sleeve()]
+  match @stunt.tries {
+    :once => best * roll_count
+    :within_two_tries => best * roll_count + (roll_count - best) * best
+    :twice_in_a_row => List.filled_by(roll_count, first => @best_second_roll(first, hits)).sum()
+  }
+}
+
+// The first roll is saved with whichever cards leave the most hope for the second.
+fn Playbook.best_second_roll(self, first: RollNumber, hits: [Int]) -> Int {
+  var best = 0
+  for set, saved in @saves {
+    if saved[first] { best = max(best, hits[@whole_sleeve() - set]) }
+  }
+
+  best
+}
+
+// The first nudge of the shortest way to make the stunt true, without the cards that have been
+// played. It's none if the stunt is true already, or if there's no way.
+pub fn Playbook.advice(self, roll: Roll, played: [Trick]) -> Nudge? {
+  set = try List
+    .filled_by(@saves.size, set => set)
+    .filter(set => @saves[set][roll.number()] and not @cards_in(set).any(card => played.has(card)))
+    .min_by(set => @cards_in(set).size)
+  for card, trick in @cards {
+    if not has_card(set, card) { continue }
+    for nudge in trick.nudges() {
+      nudged = nudge.applied_to(roll) else continue
+      if @saves[without(set, card)][nudged.number()] { return nudge }
+    }
+  }
+
+  none
+}
+
+fn Playbook.cards_in(self, set: CardSet) -> List<Trick> {
+  var found = List<Trick>()
+  for card, trick in @cards {
+    if has_card(set, card) { found.push(trick) }
+  }
+
+  found
+}

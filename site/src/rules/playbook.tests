@@ -1,0 +1,65 @@
+import ./odds { count_ways, pair_count }
+import ./scraps { Scrap, compose }
+import ./staging { different, four_alike, red_beats_blue, red_six }
+
+fn playbook(scraps: [Scrap], cards: [Trick]) -> Playbook {
+  Playbook(compose(scraps), Drills(cards))
+}
+
+test "with no cards, the true odds are the ringmaster's" {
+  for bill in [[different, red_six], [red_six, :twice_in_a_row], [four_alike, :within_two_tries]] {
+    expect playbook(bill, []).ways() == count_ways(compose(bill))
+  }
+}
+
+test "cards work together, in whichever order suits" {
+  // Hop saves a 5 and Somersault saves a 1. Together they save a 2, but never a 3 or a 4.
+  expect playbook([red_six], [:hop]).ways() == pair_count * 2 / 6
+  expect playbook([red_six], [:hop, :somersault]).ways() == pair_count * 4 / 6
+  expect playbook([red_six], [:stand_tall]).ways() == pair_count
+}
+
+test "one card can't save both rolls, but it's still there after a first try that fails" {
+  // Red rolls 6 and 6, 6 and 5, or 5 and 6.
+  expect playbook([red_six, :twice_in_a_row], [:hop]).ways() == pair_count * 3 / 36
+  expect playbook([red_six, :within_two_tries], [:hop]).ways() == pair_count * (36 - 16) / 36
+}
+
+// This tries every order of the cards, and is none if no order works.
+fn fewest_cards(stunt: Stunt, roll: Roll, cards: [Trick]) -> Int? {
+  if stunt.is_true_of(roll) { return 0 }
+  var counts = List<Int>()
+  for card in cards {
+    for nudge in card.nudges() {
+      nudged = nudge.applied_to(roll) else continue
+      counts.push(
+        1 + (fewest_cards(stunt, nudged, cards.filter(other => other != card)) else continue)
+      )
+    }
+  }
+
+  counts.min()
+}
+
+test "following the advice saves just the rolls that a search does, with as few cards" {
+  set_time_limit(120s)
+  stunt = compose([four_alike, red_beats_blue])
+  sleeve: List<Trick> = [:seesaw, :duck, :copycat]
+  book = Playbook(stunt, Drills(sleeve))
+  for number in 0..roll_count by 13 {
+    var roll = roll_at(number), played = List<Trick>()
+    fewest = fewest_cards(stunt, roll, sleeve)
+    while book.advice(roll, played) is some(nudge) {
+      expect not played.has(nudge.trick)
+      roll = nudge.applied_to(roll) else panic("the advice can't be followed")
+      played.push(nudge.trick)
+    }
+
+    expect stunt.is_true_of(roll) == (fewest is not none) and played.size == (fewest else 0)
+    expect book.prospect(number) == match fewest {
+      none => Prospect.lost
+      some(0) => :honest
+      else => :savable
+    }
+  }
+}
