@@ -1,0 +1,20 @@
+// How odds and money are written.
+import ./odds { pair_count }
+
+// Such as "1 in 6", "1 in 2.4" or "1 in 1,296". Long odds are rounded to a whole number, and short
+// ones to a tenth.
+pub fn one_in(ways: Int) -> Text {
+  require 0 < ways <= pair_count
+
+  if ways == pair_count { return "a certainty" }
+  tenths = rounded(10 * pair_count, ways)
+  if tenths == 10 { return "almost certain" }
+  if tenths < 1000 and tenths % 10 != 0 { return "1 in {tenths / 10}.{tenths % 10}" }
+  "1 in {rounded(pair_count, ways).with_commas()}"
+}
+
+fn rounded(amount: Int, divisor: Int) -> Int { (2 * amount + divisor) / (2 * divisor) }
+
+pub fn crowns(amount: Int) -> Text {
+  "{amount.with_commas()} {if amount == 1 { "crown" } else { "crowns" }}"
+}

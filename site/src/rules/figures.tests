@@ -1,0 +1,17 @@
+test "odds are rounded to a tenth while that matters" {
+  expect one_in(pair_count / 6) == "1 in 6"
+  expect one_in(3240 * 7776) == "1 in 2.4"
+  expect one_in(156 * 7776) == "1 in 49.8"
+  expect one_in(21 * 7776) == "1 in 370"
+  expect one_in(5 * 7776) == "1 in 1,555"
+  expect one_in(1) == "1 in 60,466,176"
+}
+
+test "only a sure thing is called a certainty" {
+  expect one_in(pair_count) == "a certainty"
+  expect one_in(pair_count - 1) == "almost certain"
+}
+
+test "crowns are counted" {
+  expect [0, 1, 1200].map(crowns) == ["0 crowns", "1 crown", "1,200 crowns"]
+}
