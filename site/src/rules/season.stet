@@ -5,7 +5,7 @@ import random { Rng }
 import ./act { Act, Show }
 import ./dice { Roll, roll_at, roll_count }
 import ./hand { Hand }
-import ./odds { make_offer }
+import ./quote { quote }
 import ./scraps { Scrap, compose }
 import ./tour { Ending, Town, shows_per_season }
 import ./training { Nudge, Trick }
@@ -97,7 +97,7 @@ pub fn Season.announce(edit self) {
   }
 
   if @phase is not :composing { return }
-  offer = make_offer(compose(@hand.bill)) catch _ { return }
+  :offered(offer) = quote(@hand.bill) else return
   @phase = :performing(Act(offer, @throw(:first_throw)))
 }
 

@@ -1,5 +1,6 @@
 // How a stunt is said. The sentence is made from the very value that's priced and judged.
 import ./boasts { Boast, Several }
+import ./scraps { Scrap }
 import ./stunt { Clause, Stunt, Term }
 
 pub fn sentence(stunt: Stunt) -> Text {
@@ -9,6 +10,14 @@ pub fn sentence(stunt: Stunt) -> Text {
     :twice_in_a_row => "Twice in a row: {body}!"
     :within_two_tries => "Within two tries: {body}!"
   }
+}
+
+pub table scrap_words(scrap: Scrap) -> Text {
+  :boast(boast)     => assertion(boast)
+  :deny             => "not"
+  :or_else          => "or"
+  :twice_in_a_row   => "twice in a row"
+  :within_two_tries => "within two tries"
 }
 
 // The comma before "and" shows where an "either" ends.
@@ -21,16 +30,16 @@ fn capitalized(words: Str) -> Text {
   if words.is_empty() { "" } else { words[..1].upper_ascii() + words[1..] }
 }
 
-fn clause_words(clause: Clause) -> Text {
+pub fn clause_words(clause: Clause) -> Text {
   choices = clause.terms.map(term_words).join(" or ")
   if clause.terms.size == 1 { choices } else { "either {choices} (or both)" }
 }
 
-pub fn term_words(term: Term) -> Text {
+fn term_words(term: Term) -> Text {
   if term.is_denied { denial(term.boast) } else { assertion(term.boast) }
 }
 
-pub table assertion(boast: Boast) -> Text {
+table assertion(boast: Boast) -> Text {
   :all_different             => "all five are different"
   :alike(count)              => "at least {spelled(count)} are alike"
   :two_pairs                 => "two different numbers repeat"

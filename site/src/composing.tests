@@ -1,0 +1,52 @@
+import test_tabs { css, open_tab }
+import ./rules/staging { staged }
+import ./visitor { open_with, pick, read_out }
+
+with test_tabs
+
+test "a new visitor has eight scraps, and no offer" {
+  tab = open_tab("/")
+  expect tab.count(css(".scrap")) == 8 and tab.is_visible("No offer yet")
+}
+
+test "each scrap changes the sentence, the odds and the prize" {
+  tab = open_with(staged())
+  tab.click("all five are different")
+  expect read_out(tab, ".sentence") == "All five are different!"
+  expect read_out(tab, ".odds") == "1 in 10.8" and read_out(tab, ".prize") == "108 crowns"
+  pick(tab, ["Red beats Blue", "twice in a row"])
+  expect read_out(tab, ".sentence") == "Twice in a row: all five are different, and Red beats Blue!"
+  expect read_out(tab, ".odds") == "1 in 467" and read_out(tab, ".prize") == "4,665 crowns"
+  tab.click("Remove all five are different")
+  tab.click("twice in a row")
+  expect read_out(tab, ".sentence") == "Red beats Blue!" and read_out(tab, ".prize") == "24 crowns"
+}
+
+test "an impossible stunt is refused" {
+  tab = open_with(staged())
+  pick(tab, ["all five are different", "Red matches Blue"])
+  expect read_out(tab, ".prize") == "Refused"
+  tab.click("Clear")
+  expect tab.is_visible("No offer yet") and tab.count(css(".slip")) == 0
+}
+
+test "a stray word is explained, and can be moved to where it makes sense" {
+  tab = open_with(staged())
+  pick(tab, ["Red beats Blue", "not"])
+  expect tab.is_visible("“Not” needs a boast right after it.")
+  tab.focus("Move not")
+  for key in ["space", "left", "space"] { tab.press(key) }
+
+  expect read_out(tab, ".sentence") == "Red does not beat Blue!"
+  expect read_out(tab, ".prize") == "17 crowns"
+}
+
+test "a swap keeps the bill, and a reload neither undoes it nor allows another" {
+  tab = open_with(staged())
+  pick(tab, ["Red shows a 6", "Swap unused scraps"])
+  scraps = tab.texts(css(".scrap .phrase"))
+  expect scraps[0] == "Red shows a 6" and not scraps.has("Red beats Blue")
+  tab.reload()
+  expect tab.texts(css(".scrap .phrase")) == scraps and tab.is_disabled("One swap per show")
+  expect read_out(tab, ".sentence") == "Red shows a 6!"
+}

@@ -1,0 +1,25 @@
+// What the ringmaster makes of a bill.
+import ./odds { Offer, landings, make_offer }
+import ./scraps { Gibberish, Scrap, compose }
+import ./stunt { Stunt }
+
+pub type Quote = garbled(Gibberish) | impossible(Stunt) | offered(Offer)
+
+pub fn quote(bill: [Scrap]) -> Quote {
+  claim match result {
+    :garbled(_) => true
+    :impossible(stunt) => stunt == compose(bill) and landings(stunt) == 0
+    :offered(offer) => offer.stunt == compose(bill) and landings(offer.stunt) > 0
+  }
+
+  stunt = compose(bill) catch reason { return :garbled(reason) }
+  :offered(make_offer(stunt) catch _ { return :impossible(stunt) })
+}
+
+pub fn Quote.stunt(self) -> Stunt? {
+  match self {
+    :garbled(_) => none
+    :impossible(stunt) => stunt
+    :offered(offer) => offer.stunt
+  }
+}

@@ -1,0 +1,50 @@
+.bill { display: grid; grid-template-columns: minmax(0, 1fr) 215px; gap: 18px; min-height: 168px }
+.wording { display: flex; flex-direction: column; gap: 6px }
+.sentence { font: 700 21px/1.25 var(--font-heading); text-wrap: pretty }
+.struck { text-decoration: line-through 2px var(--crimson) }
+.prompt { color: var(--faded-ink); font-size: 21px; font-style: italic; line-height: 1.25 }
+
+.pasted { display: flex; align-items: end; justify-content: space-between; gap: 8px; margin-top: auto }
+.pasted :global(ul) { flex: 1; gap: 5px; min-height: 0 }
+
+.pasted :global(li) {
+  gap: 0;
+  padding: 0;
+  border: 1px solid #c9ab72;
+  border-radius: 3px;
+  background: var(--old-paper);
+  color: var(--ink);
+  font-size: 15px;
+}
+
+.pasted :global(li):has(.twist) { background: #f5cb66 }
+.peel { display: grid; place-items: center; width: 28px; height: 28px; color: var(--faded-ink) }
+
+.stub {
+  display: flex;
+  flex-direction: column;
+  gap: 8px;
+  padding-left: 18px;
+  border-left: 2px dashed #c9ab72;
+  text-align: center;
+}
+
+.offer { margin-block: auto }
+.odds { color: var(--faded-ink); font-size: 18px }
+.prize { color: var(--crimson); font: 700 25px/1.1 var(--font-heading) }
+.blank { color: var(--faded-ink); font: italic 19px var(--font-sans) }
+
+.refused {
+  display: inline-block;
+  padding: 4px 10px;
+  border: 3px double;
+  text-transform: uppercase;
+  rotate: -6deg;
+}
+
+@media (max-width: 640px) {
+  .bill { grid-template-columns: minmax(0, 1fr); gap: 10px }
+  .sentence, .prompt { font-size: 18px }
+  .prize { font-size: 20px }
+  .stub { flex-direction: row; align-items: center; justify-content: space-between; padding: 10px 0 0; border-left: 0; border-top: 2px dashed #c9ab72; text-align: left }
+}

@@ -1,0 +1,76 @@
+// The playbill, on which a stunt is pasted together and priced.
+import icons { Icon }
+import extra/sortable { Sortable }
+import ../game
+import ../rules/figures { crowns, one_in }
+import ../rules/scraps { Gibberish, Scrap }
+import ../rules/wording { scrap_words, sentence }
+import ./words { Words }
+
+pub view Bill() {
+  <section class="bill sheet-of-paper" aria-label="The bill" tabindex="-1">
+    <div class="wording">
+      <h2 class="caption">"Ladies and gentlemen, tonight’s stunt"</h2>
+      <Sentence/>
+      <PastedScraps/>
+    </div>
+    <div class="stub">
+      <Prize/>
+    </div>
+  </section>
+}
+
+view Sentence() {
+  match game.current_quote {
+    :garbled(reason) => <p class="prompt">{complaint(reason)}</p>
+    :impossible(stunt) => <p class="sentence struck"><Words text={sentence(stunt)}/></p>
+    :offered(offer) => <p class="sentence"><Words text={sentence(offer.stunt)}/></p>
+  }
+}
+
+table complaint(reason: Gibberish) -> Str {
+  :no_boast            => "Pick boasts from your scraps below, and they’re joined into a sentence here."
+  :stray_not           => "“Not” needs a boast right after it."
+  :stray_or            => "“Or” needs a boast on each side."
+  :two_counts_of_tries => "Choose “twice in a row” or “within two tries”, but not both."
+}
+
+view PastedScraps() {
+  live bill = game.season.hand.bill
+
+  <div class="pasted">
+    <Sortable
+      items={@bill}
+      id={scrap => scrap}
+      name={scrap => scrap_words(scrap)}
+      label="Scraps on the bill"
+      flow={:across}
+      on.move={game.move(value.id, value.before)}
+    >
+      view row(scrap) { <PastedScrap scrap={scrap}/> }
+    </Sortable>
+    if @bill.size > 1 {
+      <button class="quiet" on.click={game.clear_bill()}>"Clear"</button>
+    }
+  </div>
+}
+
+view PastedScrap(scrap: Scrap) {
+  <span class="slip" class.twist={scrap is not :boast(_)}><Words text={scrap_words(scrap)}/></span>
+  <button class="plain peel" aria-label="Remove {scrap_words(scrap)}" on.click={game.toggle(scrap)}>
+    <Icon name={icons.x}/>
+  </button>
+}
+
+view Prize() {
+  <div class="offer">
+    match game.current_quote {
+      :garbled(_) => <p class="prize blank">"No offer yet"</p>
+      :impossible(_) => <p class="prize refused">"Refused"</p>
+      :offered(offer) => {
+        <p class="odds">{one_in(offer.ways)}</p>
+        <p class="prize">{crowns(offer.prize())}</p>
+      }
+    }
+  </div>
+}

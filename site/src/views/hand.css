@@ -1,0 +1,57 @@
+.scraps {
+  display: grid;
+  grid-template-columns: repeat(4, 1fr);
+  grid-template-rows: 1fr 1fr;
+  grid-auto-flow: column;
+  gap: 10px 12px;
+  margin-top: 8px;
+}
+
+/* Each scrap looks torn from an old playbill. */
+.scrap {
+  position: relative;
+  isolation: isolate;
+  display: flex;
+  flex-direction: column;
+  align-items: center;
+  justify-content: center;
+  min-height: 68px;
+  padding: 6px 14px;
+  background: none;
+  color: var(--ink);
+  text-align: center;
+  rotate: -0.8deg;
+  transition: translate 120ms, opacity 120ms;
+  animation: deal 350ms ease-out;
+}
+
+.scrap::before {
+  content: "";
+  position: absolute;
+  inset: 0;
+  z-index: -1;
+  background: linear-gradient(160deg, var(--paper), var(--old-paper));
+  clip-path: polygon(2% 2%, 30% 0, 62% 3%, 98% 0, 100% 18%, 97.5% 34%, 100% 52%, 98% 70%, 99.5% 98%,
+    68% 100%, 35% 97%, 1% 100%, 2.5% 80%, 0 63%, 2.5% 45%, 0 24%);
+}
+
+.scrap:nth-child(3n) { rotate: 1deg }
+.scrap:nth-child(3n + 2) { rotate: 0.3deg }
+.scrap:nth-child(odd)::before { scale: -1 1 }
+.scrap:hover { translate: 0 -2px }
+.scrap[aria-pressed="true"] { opacity: 0.4 }
+.twist::before { background: linear-gradient(160deg, #f8d477, #e9ae3f) }
+
+.phrase { font-size: 19px; line-height: 1.1 }
+.twist .phrase { font: 700 16px/1.2 var(--font-heading) }
+small { margin-top: 2px; color: #59402e; font-size: 13.5px; font-style: italic; line-height: 1.1 }
+
+@keyframes deal {
+  from { opacity: 0; translate: 0 24px }
+}
+
+@media (max-width: 640px) {
+  .scraps { grid-template: none / 1fr 1fr; grid-auto-flow: row; gap: 8px }
+  .scrap { min-height: 56px; padding: 4px 10px }
+  .phrase { font-size: 17px }
+}

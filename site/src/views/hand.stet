@@ -1,0 +1,50 @@
+import icons { Icon }
+import ../game
+import ../rules/scraps { Scrap }
+import ../rules/wording { scrap_words }
+import ./words { Words }
+
+pub view Hand() {
+  <section aria-label="Your scraps">
+    <div class="heading-row">
+      <h2 class="caption">"Your scraps"</h2>
+      <button class="quiet" disabled={not game.season.may_redraw} on.click={game.redraw()}>
+        <Icon name={icons.shuffle}/>
+        if game.season.may_redraw { "Swap unused scraps" } else { "One swap per show" }
+      </button>
+    </div>
+    <div class="scraps">
+      for place, scrap in game.season.hand.scraps key place {
+        <HeldScrap key={scrap_words(scrap)} scrap={scrap}/>
+      }
+    </div>
+  </section>
+}
+
+view HeldScrap(scrap: Scrap) {
+  <button
+    class="plain scrap"
+    class.twist={scrap is not :boast(_)}
+    aria-label={scrap_words(scrap)}
+    aria-description={fine_print(scrap)}
+    aria-pressed={game.season.hand.bill.has(scrap)}
+    on.click={game.toggle(scrap)}
+  >
+    <span class="phrase"><Words text={scrap_words(scrap)}/></span>
+    if fine_print(scrap) is some(note) { <small>{note}</small> }
+  </button>
+}
+
+// This settles whatever a scrap's own words might leave in doubt.
+table fine_print(scrap: Scrap) -> Str? {
+  :boast(:two_pairs)                            => "two pairs, or a full house"
+  :boast(:run(3))                               => "like 2 3 4, in any order"
+  :boast(:run(4))                               => "like 2 3 4 5, in any order"
+  :boast(:run(_))                               => "1 to 5 or 2 to 6, in any order"
+  :boast(:beats(_, _)) or :boast(:beats_all(_)) => "higher, and a tie won’t do"
+  :boast(_)                                     => none
+  :deny                                         => "reverses the next boast"
+  :or_else                                      => "goes between two boasts"
+  :twice_in_a_row                               => "two rolls, both must land"
+  :within_two_tries                             => "roll again if you miss"
+}

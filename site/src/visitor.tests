@@ -1,0 +1,22 @@
+// Helpers for the page's tests.
+import json
+import test_tabs { BrowserTab, css, open_blank_tab }
+import ./rules/season { Season }
+
+// Opens the page with this season saved in the browser.
+pub fn open_with(season: Season) -> BrowserTab {
+  tab = open_blank_tab()
+  tab.store(:local, "season", json.encode(season))
+  tab.visit("/")
+  tab
+}
+
+pub fn pick(tab: BrowserTab, scraps: [Str]) {
+  for scrap in scraps { tab.click(scrap) }
+}
+
+// The text of the one element that matches.
+pub fn read_out(tab: BrowserTab, selector: Str) -> Text {
+  [text] = tab.texts(css(selector)) else panic("{selector} doesn't match just one element")
+  text
+}
