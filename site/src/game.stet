@@ -1,24 +1,44 @@
 // The season that's being played, and the moves that the views can make in it.
 import storage
+import ./rules/act { Act, Show }
+import ./rules/dice { Roll, roll_at, roll_count }
 import ./rules/quote { Quote, quote }
 import ./rules/scraps { Scrap }
 import ./rules/season { Season }
+import ./rules/training { Trick }
 
 const seed_count = 1 << 40
+const opening_pose = Roll { faces: [5, 3, 6, 2, 4] }
 
 var first_season = Season(Random.below(seed_count))
 live saved = storage.slot("season", @first_season)
 
 pub live season = @saved.value
 
+pub live act: Act? = if @season.phase is :performing(current) { current } else { none }
+
+pub live finished_show: Show? = if @season.phase is :curtain_call {
+  @season.shows.last()
+} else {
+  none
+}
+
 live bill = @season.hand.bill
 
 // Once a stunt is announced, what's shown comes from the offer that will be judged.
 pub live current_quote: Quote = match @season.phase {
   :composing => quote(@bill)
-  :performing(act) => :offered(act.offer)
+  :performing(current) => :offered(current.offer)
   :curtain_call => :offered(@season.shows[@season.show_number()].offer)
 }
+
+// The faces that flash by while the fleas are in the air. They have no bearing on the game.
+var tumbling: Roll? = none
+
+pub live is_airborne = @tumbling is not none
+
+pub live fleas: Roll =
+  @tumbling else @act?.roll() else @season.shows.last()?.last_roll() else opening_pose
 
 pub fn toggle(scrap: Scrap) { @saved.change(it => it.toggle(scrap)) }
 
@@ -27,3 +47,28 @@ pub fn move(scrap: Scrap, before: Scrap?) { @saved.change(it => it.move(scrap, b
 pub fn clear_bill() { @saved.change(it => it.clear_bill()) }
 
 pub fn redraw() { @saved.change(it => it.redraw()) }
+
+pub fn announce() {
+  @saved.change(it => it.announce())
+  if @act is not none { leap() }
+}
+
+pub fn present() {
+  if @is_airborne { return }
+  @saved.change(it => it.present())
+  if @act is not none { leap() }
+}
+
+// The throw has been saved already, so a reload in midair only skips the suspense.
+action leap() {
+  restart if running
+
+  for _ in 0..10 {
+    @tumbling = roll_at(Random.below(roll_count))
+    await sleep(100ms)
+  }
+
+  @tumbling = none
+}
+
+pub fn start_next_show(lesson: Trick?) { @saved.change(it => it.start_next_show(lesson)) }

@@ -6,9 +6,13 @@ import ./rules/season { Season }
 // Opens the page with this season saved in the browser.
 pub fn open_with(season: Season) -> BrowserTab {
   tab = open_blank_tab()
+  reopen_with(tab, season)
+  tab
+}
+
+pub fn reopen_with(tab: BrowserTab, season: Season) {
   tab.store(:local, "season", json.encode(season))
   tab.visit("/")
-  tab
 }
 
 pub fn pick(tab: BrowserTab, scraps: [Str]) {
@@ -19,4 +23,9 @@ pub fn pick(tab: BrowserTab, scraps: [Str]) {
 pub fn read_out(tab: BrowserTab, selector: Str) -> Text {
   [text] = tab.texts(css(selector)) else panic("{selector} doesn't match just one element")
   text
+}
+
+// Counts the pips that are drawn on each flea.
+pub fn pips(tab: BrowserTab) -> List<Int> {
+  ["red", "blue", "gold", "green", "violet"].map(name => tab.count(css(".seat-{name} .pip")))
 }

@@ -48,6 +48,10 @@ pub fn Act.roll(self) -> Roll {
 
 pub fn Act.is_true(self) -> Bool { @offer.stunt.is_true_of(@roll()) }
 
+pub fn Act.has_roll_to_come(self) -> Bool {
+  @earlier is none and @offer.stunt.needs_second_roll(@roll())
+}
+
 pub fn Act.has_played(self, trick: Trick) -> Bool { @nudges.any(nudge => nudge.trick == trick) }
 
 // Does nothing if the card has been played already, or the fleas can't do it.

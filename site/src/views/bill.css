@@ -34,12 +34,21 @@
 .prize { color: var(--crimson); font: 700 25px/1.1 var(--font-heading) }
 .blank { color: var(--faded-ink); font: italic 19px var(--font-sans) }
 
-.refused {
+.payout { margin-top: 14px; font-size: 19px; font-weight: 700 }
+
+.stamp {
   display: inline-block;
   padding: 4px 10px;
   border: 3px double;
   text-transform: uppercase;
   rotate: -6deg;
+  animation: thump 250ms ease-in;
+}
+
+.landed { color: #1d7036 }
+
+@keyframes thump {
+  from { scale: 2; opacity: 0 }
 }
 
 @media (max-width: 640px) {

@@ -2,9 +2,11 @@
 import icons { Icon }
 import extra/sortable { Sortable }
 import ../game
+import ../rules/act { Act, Show }
 import ../rules/figures { crowns, one_in }
 import ../rules/scraps { Gibberish, Scrap }
 import ../rules/wording { scrap_words, sentence }
+import ./checklist { Checklist }
 import ./words { Words }
 
 pub view Bill() {
@@ -12,10 +14,20 @@ pub view Bill() {
     <div class="wording">
       <h2 class="caption">"Ladies and gentlemen, tonight’s stunt"</h2>
       <Sentence/>
-      <PastedScraps/>
+      if game.season.phase is :composing { <PastedScraps/> } else { <Checklist/> }
     </div>
     <div class="stub">
-      <Prize/>
+      if game.finished_show is some(show) { <Payout show={show}/> } else { <Prize/> }
+      if game.season.phase is :composing {
+        <button
+          class="big"
+          disabled={game.current_quote is not :offered(_)}
+          on.click={game.announce()}
+        >
+          "Announce it!"
+        </button>
+      }
+      if game.act is some(act) { <PresentButton act={act}/> }
     </div>
   </section>
 }
@@ -66,11 +78,45 @@ view Prize() {
   <div class="offer">
     match game.current_quote {
       :garbled(_) => <p class="prize blank">"No offer yet"</p>
-      :impossible(_) => <p class="prize refused">"Refused"</p>
+      :impossible(_) => <p class="prize stamp">"Refused"</p>
       :offered(offer) => {
         <p class="odds">{one_in(offer.ways)}</p>
         <p class="prize">{crowns(offer.prize())}</p>
       }
     }
   </div>
+}
+
+view Payout(show: Show) {
+  <div class="offer">
+    if show.is_landed() {
+      <p class="prize stamp landed">"Landed"</p>
+      <p class="payout">"You win {crowns(show.winnings())}"</p>
+    } else {
+      <p class="prize stamp">"Flopped"</p>
+      <p class="payout">"You win nothing"</p>
+    }
+  </div>
+}
+
+view PresentButton(act: Act) {
+  <button
+    class="big"
+    class.subdued={game.is_airborne or not act.is_true()}
+    disabled={game.is_airborne}
+    on.click={game.present()}
+  >
+    if game.is_airborne {
+      "Drum roll…"
+    } else {
+      {present_label(act.is_true(), act.has_roll_to_come())}
+    }
+  </button>
+}
+
+table present_label(is_true: Bool, has_roll_to_come: Bool) -> Str {
+  true  | true  => "Now do it again!"
+  true  | false => "Take a bow!"
+  false | true  => "Try once more"
+  false | false => "Accept the flop"
 }

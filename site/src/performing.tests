@@ -1,0 +1,75 @@
+import test_tabs { css, open_tab, wait }
+import ./rules/heckler { heckler_agrees }
+import ./rules/staging { different, red_beats_blue, red_six, staged, thrown }
+import ./visitor { open_with, pick, pips, read_out, reopen_with }
+
+with test_tabs
+
+test "only a stunt that has an offer can be announced" {
+  tab = open_with(staged())
+  expect tab.is_disabled("Announce it!")
+  tab.click("all five are different")
+  expect not tab.is_disabled("Announce it!")
+  tab.click("Red matches Blue")
+  expect tab.is_disabled("Announce it!")
+}
+
+test "the pips that are drawn decide the stunt that was printed" {
+  var verdicts = Set<Bool>()
+  tab = open_with(staged())
+  for seed in 1..=8 {
+    reopen_with(tab, staged(seed: seed))
+    pick(tab, ["Red beats Blue", "not", "all five are different", "Announce it!"])
+    expect tab.is_disabled("Drum roll…") and tab.count(css(".true, .false")) == 0
+    wait(2s)
+    is_true = heckler_agrees(read_out(tab, ".sentence"), pips(tab), pips(tab))
+    tab.click(if is_true { "Take a bow!" } else { "Accept the flop" })
+    expect read_out(tab, ".payout") == if is_true { "You win 27 crowns" } else { "You win nothing" }
+    verdicts.add(is_true)
+  }
+
+  expect verdicts.size == 2
+}
+
+test "the checklist shows which part of the sentence has failed" {
+  tab = open_with(staged(phase: thrown([red_beats_blue, different], [5, 2, 6, 1, 6])))
+  expect pips(tab) == [5, 2, 6, 1, 6]
+  expect tab.texts(css(".checklist .true")) == ["Red beats Blue"]
+  expect tab.texts(css(".checklist .false")) == ["all five are different"]
+}
+
+test "a reload in midair doesn't give a new throw" {
+  tab = open_with(staged())
+  pick(tab, ["Red shows a 6", "Announce it!"])
+  wait(2s)
+  landed = pips(tab)
+  reopen_with(tab, staged())
+  pick(tab, ["all five are odd", "Announce it!"])
+  tab.reload()
+  expect pips(tab) == landed and read_out(tab, ".sentence") == "All five are odd!"
+}
+
+test "twice in a row takes a second throw, which a double click doesn't skip" {
+  tab = open_with(staged(phase: thrown([red_six, :twice_in_a_row], [6, 2, 6, 1, 6])))
+  expect read_out(tab, ".which-roll") == "First roll"
+  tab.double_click("Now do it again!")
+  wait(2s)
+  expect read_out(tab, ".which-roll") == "Second roll" and tab.count(css(".payout")) == 0
+}
+
+test "a miss within two tries gets one more throw" {
+  tab = open_with(staged(phase: thrown([red_six, :within_two_tries], [1, 2, 6, 1, 6])))
+  tab.click("Try once more")
+  wait(2s)
+  tab.click(if pips(tab)[0] == 6 { "Take a bow!" } else { "Accept the flop" })
+  expect tab.count(css(".payout")) == 1
+}
+
+test "two tabs play one season" {
+  tab = open_with(staged())
+  other = open_tab("/")
+  pick(tab, ["Red shows a 6", "Announce it!"])
+  wait(2s)
+  expect read_out(other, ".sentence") == "Red shows a 6!" and pips(other) == pips(tab)
+  expect not other.is_visible("Announce it!")
+}

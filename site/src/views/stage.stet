@@ -1,0 +1,29 @@
+import ../game
+import ../rules/dice { Flea }
+import ./flea { FleaFigure, Pose }
+import ./scenery { Scenery }
+
+live pose: Pose = if game.is_airborne {
+  :leaping
+} else if game.finished_show is some(show) {
+  if show.is_landed() { :cheering } else { :slumped }
+} else {
+  :waiting
+}
+
+pub view Stage() {
+  <section class="stage" aria-label="The ring">
+    <Scenery/>
+    <div class="troupe">
+      for flea in Flea.all { <Performer flea={flea}/> }
+    </div>
+  </section>
+}
+
+view Performer(flea: Flea) {
+  live face = game.fleas.face(flea)
+
+  <div class="performer" role="img" aria-label="{flea.title}, {@face}">
+    <FleaFigure flea={flea} face={@face} pose={@pose}/>
+  </div>
+}
