@@ -50,3 +50,12 @@ test "a swap keeps the bill, and a reload neither undoes it nor allows another" 
   expect tab.texts(css(".scrap .phrase")) == scraps and tab.is_disabled("One swap per show")
   expect read_out(tab, ".sentence") == "Red shows a 6!"
 }
+
+test "the ringmaster names the prize that's on the bill, or says why he won't" {
+  tab = open_with(staged())
+  tab.click("Red shows a 6")
+  expect read_out(tab, ".speech") == "A modest little turn. I’ll give you 60 crowns."
+  tab.click("all five are odd")
+  expect read_out(tab, ".speech")
+    == "I have counted all 7,776 rolls, and not one will do that. Refused!"
+}

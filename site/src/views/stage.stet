@@ -1,6 +1,7 @@
 import ../game
 import ../rules/dice { Flea }
 import ./flea { FleaFigure, Pose }
+import ./ringmaster { Ringmaster }
 import ./scenery { Scenery }
 
 live pose: Pose = if game.is_airborne {
@@ -14,6 +15,7 @@ live pose: Pose = if game.is_airborne {
 pub view Stage() {
   <section class="stage" aria-label="The ring">
     <Scenery/>
+    <Ringmaster/>
     <div class="troupe">
       for flea in Flea.all { <Performer flea={flea}/> }
     </div>

@@ -1,0 +1,54 @@
+svg {
+  position: absolute;
+  bottom: 2px;
+  left: 1.5%;
+  width: 21%;
+  max-height: 90%;
+  overflow: visible;
+  stroke: var(--ink);
+  stroke-width: 2.5;
+  stroke-linecap: round;
+  stroke-linejoin: round;
+}
+
+.shadow { fill: #0004; stroke: none }
+.coat { fill: #c4272f }
+.linen { fill: #fff8e7 }
+.black { fill: #2a1c22 }
+.brass { fill: var(--brass) }
+.skin { fill: #f2c39a }
+.nose { fill: #e58a72; stroke-width: 2 }
+.mouth { fill: #7a1a1e; stroke-width: 2 }
+.line { fill: none; stroke-width: 3 }
+.cane { stroke-width: 4 }
+.lens { fill: #fff5; stroke: #a87410 }
+.chain { fill: none; stroke: #a87410; stroke-width: 1.5 }
+
+.hat, .monocle, .flourish { transition: 300ms cubic-bezier(0.3, 1.6, 0.6, 1) }
+.hat { transform-origin: 85px 60px }
+.flourish { transform-origin: 114px 134px }
+.astonished .hat { translate: 0 -13px; rotate: -9deg }
+.astonished .monocle { translate: 17px 22px }
+.scornful .flourish { rotate: 22deg }
+
+.speech {
+  position: absolute;
+  top: 28px;
+  left: 22%;
+  max-width: 74%;
+  padding: 7px 16px;
+  border: 2px solid var(--ink);
+  border-radius: 18px 18px 18px 2px;
+  background: #fffaf0;
+  color: var(--ink);
+  font-size: 19px;
+  font-style: italic;
+  line-height: 1.25;
+  box-shadow: 0 3px 0 #0003;
+}
+
+/* On a phone he stands at the back of the ring, behind the fleas. */
+@media (max-width: 640px) {
+  svg { top: 14px; bottom: auto; left: 4px; width: 80px }
+  .speech { top: 26px; left: 88px; max-width: calc(100% - 96px); padding: 6px 10px; font-size: 16px }
+}
