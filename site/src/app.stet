@@ -1,11 +1,13 @@
+import ./aiming
 import ./game
 import ./views/bill { Bill }
 import ./views/hand { Hand }
 import ./views/lessons { Lessons }
+import ./views/sleeve { Sleeve }
 import ./views/stage { Stage }
 
 view Page() {
-  <div class="light tent">
+  <div class="light tent" on.keydown.escape={aiming.cancel()}>
     <header><h1>"Announce Your Own Stunt"</h1></header>
     <main>
       <div class="ring">
@@ -13,10 +15,13 @@ view Page() {
         <Bill/>
         match game.season.phase {
           :composing => <Hand/>
-          :performing(_) => {}
+          :performing(_) => <Sleeve/>
           :curtain_call => <Lessons/>
         }
       </div>
+      <aside>
+        if game.act is none { <Sleeve/> }
+      </aside>
     </main>
   </div>
 }

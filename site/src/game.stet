@@ -2,10 +2,11 @@
 import storage
 import ./rules/act { Act, Show }
 import ./rules/dice { Roll, roll_at, roll_count }
+import ./rules/playbook { Drills, Playbook }
 import ./rules/quote { Quote, quote }
 import ./rules/scraps { Scrap }
 import ./rules/season { Season }
-import ./rules/training { Trick }
+import ./rules/training { Nudge, Trick }
 
 const seed_count = 1 << 40
 const opening_pose = Roll { faces: [5, 3, 6, 2, 4] }
@@ -32,6 +33,12 @@ pub live current_quote: Quote = match @season.phase {
   :curtain_call => :offered(@season.shows[@season.show_number()].offer)
 }
 
+// These are slow to work out, so each depends on no more of the season than it has to.
+live sleeve = @season.sleeve
+live drills = Drills(@sleeve)
+live stunt = @current_quote.stunt()
+pub live playbook: Playbook? = @stunt.map(it => Playbook(it, @drills))
+
 // The faces that flash by while the fleas are in the air. They have no bearing on the game.
 var tumbling: Roll? = none
 
@@ -52,6 +59,10 @@ pub fn announce() {
   @saved.change(it => it.announce())
   if @act is not none { leap() }
 }
+
+pub fn play(nudge: Nudge) { @saved.change(it => it.play(nudge)) }
+
+pub fn take_back() { @saved.change(it => it.take_back()) }
 
 pub fn present() {
   if @is_airborne { return }

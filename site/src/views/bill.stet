@@ -10,7 +10,7 @@ import ./checklist { Checklist }
 import ./words { Words }
 
 pub view Bill() {
-  <section class="bill sheet-of-paper" aria-label="The bill" tabindex="-1">
+  <section id="bill" class="bill sheet-of-paper" aria-label="The bill" tabindex="-1">
     <div class="wording">
       <h2 class="caption">"Ladies and gentlemen, tonight’s stunt"</h2>
       <Sentence/>
@@ -101,6 +101,7 @@ view Payout(show: Show) {
 
 view PresentButton(act: Act) {
   <button
+    id="present"
     class="big"
     class.subdued={game.is_airborne or not act.is_true()}
     disabled={game.is_airborne}

@@ -1,13 +1,32 @@
 // What the player does between one show and the next.
 import ../game
+import ../rules/training { Trick }
+import ./trick_card { TrickCard }
 
 pub view Lessons() {
+  live lessons = game.season.lessons()
+
   <section aria-label="After the show">
-    for trick in game.season.lessons() {
-      <button class="big" on.click={game.start_next_show(trick)}>"Learn {trick.title}"</button>
-    }
-    if game.season.lessons().is_empty() {
-      <button class="big" on.click={game.start_next_show(none)}>"Next show"</button>
+    if @lessons.is_empty() {
+      <p>"Your sleeve is full, so there’s no lesson tonight."</p>
+      <button class="big" on.click={go_on(none)}>"Next show"</button>
+    } else {
+      <p>"Teach the fleas one new trick for the next show."</p>
+      <div class="choices">
+        for trick in @lessons {
+          <TrickCard
+            trick={trick}
+            aria-label="Learn {trick.title}"
+            aria-description={trick.effect}
+            on.click={go_on(trick)}
+          />
+        }
+      </div>
     }
   </section>
+}
+
+fn go_on(lesson: Trick?) {
+  game.start_next_show(lesson)
+  Window.focus("bill")
 }

@@ -1,3 +1,4 @@
+import ../aiming
 import ../game
 import ../rules/dice { Flea }
 import ./flea { FleaFigure, Pose }
@@ -25,7 +26,15 @@ pub view Stage() {
 view Performer(flea: Flea) {
   live face = game.fleas.face(flea)
 
-  <div class="performer" role="img" aria-label="{flea.title}, {@face}">
+  <button
+    id="flea-{flea.name}"
+    class="plain performer"
+    class.lead={aiming.aim?.lead == flea}
+    aria-label="{flea.title}, {@face}"
+    disabled={not aiming.can_pick(flea)}
+    on.click={aiming.pick(flea)}
+  >
+    if aiming.preview(flea) is some(next) { <span class="preview">"{@face} → {next}"</span> }
     <FleaFigure flea={flea} face={@face} pose={@pose}/>
-  </div>
+  </button>
 }

@@ -1,0 +1,99 @@
+import test_tabs { BrowserTab, css, open_tab, wait }
+import ./rules/dice { Face }
+import ./rules/scraps { Scrap }
+import ./rules/staging { four_alike, red_six, staged, thrown }
+import ./rules/training { Trick }
+import ./visitor { open_with, pick, pips, read_out }
+
+with test_tabs
+
+fn after_throw(
+  bill: [Scrap],
+  faces: [Face; 5],
+  sleeve: List<Trick> = [:hop, :somersault],
+) -> BrowserTab {
+  open_with(staged(sleeve: sleeve, phase: thrown(bill, faces)))
+}
+
+test "a nudge lands the stunt at the old price, and uses up its card" {
+  tab = after_throw([red_six], [5, 2, 6, 1, 3])
+  tab.click("Hop")
+  expect tab.texts(css(".preview")) == ["5 → 6", "2 → 3", "1 → 2", "3 → 4"]
+  expect tab.is_disabled("Gold, 6")
+  tab.click("Red, 5")
+  expect pips(tab) == [6, 2, 6, 1, 3] and tab.is_disabled("Hop")
+  expect read_out(tab, ".prize") == "60 crowns" and tab.is_focused("Take a bow!")
+  tab.click("Take a bow!")
+  expect read_out(tab, ".payout") == "You win 60 crowns"
+  expect tab.texts(css("#sleeve b")) == ["Somersault"]
+}
+
+test "a trick for two fleas waits for both, and the first can be changed" {
+  tab = after_throw([four_alike], [4, 4, 4, 1, 2], sleeve: [:copycat])
+  pick(tab, ["Copycat", "Red, 4"])
+  expect tab.is_visible("Pick the flea that Red copies.") and tab.is_disabled("Blue, 4")
+  pick(tab, ["Red, 4", "Green, 1"])
+  expect pips(tab) == [4, 4, 4, 1, 2]
+  tab.click("Gold, 4")
+  expect pips(tab) == [4, 4, 4, 4, 2] and tab.is_visible("Take a bow!")
+}
+
+test "a card is put down by a second click, by Escape, or by the end of the roll" {
+  tab = after_throw([red_six, :within_two_tries], [3, 2, 6, 1, 3])
+  pick(tab, ["Hop", "Hop"])
+  expect tab.is_disabled("Red, 3")
+  tab.click("Hop")
+  expect not tab.is_disabled("Red, 3")
+  tab.press("escape")
+  expect tab.is_disabled("Red, 3")
+  pick(tab, ["Hop", "Try once more"])
+  expect tab.is_disabled("Hop")
+  wait(2s)
+  expect tab.count(css(".performer:enabled")) == 0 and not tab.is_disabled("Somersault")
+}
+
+test "a card that's half played lapses when another tab plays it" {
+  tab = after_throw([red_six], [5, 2, 6, 1, 3])
+  other = open_tab("/")
+  tab.click("Hop")
+  pick(other, ["Hop", "Blue, 2"])
+  wait(1s)
+  expect pips(tab) == [5, 3, 6, 1, 3] and tab.is_disabled("Red, 5")
+}
+
+test "a wrong nudge can be taken back, even after a reload" {
+  tab = after_throw([red_six], [5, 2, 6, 1, 3])
+  expect tab.is_disabled("Take back")
+  pick(tab, ["Hop", "Blue, 2"])
+  expect tab.is_visible("Not that way. Take it back, and try something else.")
+  tab.reload()
+  tab.click("Take back")
+  expect pips(tab) == [5, 2, 6, 1, 3] and not tab.is_disabled("Hop")
+}
+
+test "the trainer's hints lead to a landing" {
+  tab = after_throw([red_six], [2, 2, 6, 1, 3])
+  tab.click("Tell me how")
+  expect read_out(tab, ".whisper p") == "Play Somersault on Red."
+  pick(tab, ["Somersault", "Red, 2"])
+  expect read_out(tab, ".whisper p") == "Play Hop on Red."
+  pick(tab, ["Hop", "Red, 5"])
+  expect read_out(tab, ".whisper p") == "That’s it! Now look innocent."
+}
+
+test "the trainer says when a roll is hopeless, and the cards are kept" {
+  tab = after_throw([red_six], [3, 2, 6, 1, 3])
+  expect read_out(tab, ".whisper p") == "No card can save this roll. You’ll keep them all."
+  pick(tab, ["Hop", "Red, 3", "Accept the flop"])
+  expect tab.texts(css("#sleeve b")) == ["Hop", "Somersault"]
+}
+
+test "a lesson goes up the sleeve, and the next show begins" {
+  tab = after_throw([red_six], [6, 2, 6, 1, 3])
+  tab.click("Take a bow!")
+  lessons = tab.texts(css(".choices b"))
+  expect lessons.size == 2
+  tab.click("Learn {lessons[1]}")
+  expect tab.texts(css("#sleeve b")) == ["Hop", "Somersault", lessons[1]]
+  expect tab.is_visible("No offer yet")
+}
