@@ -2,6 +2,7 @@ import ./aiming
 import ./game
 import ./views/bill { Bill }
 import ./views/hand { Hand }
+import ./views/ledger { Ledger }
 import ./views/lessons { Lessons }
 import ./views/sleeve { Sleeve }
 import ./views/stage { Stage }
@@ -20,6 +21,7 @@ view Page() {
         }
       </div>
       <aside>
+        <Ledger/>
         if game.act is none { <Sleeve/> }
       </aside>
     </main>

@@ -36,7 +36,7 @@ pub live current_quote: Quote = match @season.phase {
 // These are slow to work out, so each depends on no more of the season than it has to.
 live sleeve = @season.sleeve
 live drills = Drills(@sleeve)
-live stunt = @current_quote.stunt()
+pub live stunt = @current_quote.stunt()
 pub live playbook: Playbook? = @stunt.map(it => Playbook(it, @drills))
 
 // The faces that flash by while the fleas are in the air. They have no bearing on the game.

@@ -64,9 +64,13 @@ pub fn Playbook.prospect(self, number: RollNumber) -> Prospect {
   }
 }
 
+pub fn Playbook.savable_count(self) -> Int { @hits(@whole_sleeve()) - @hits(0) }
+
+fn Playbook.hits(self, set: CardSet) -> Int { @saves[set].count(is_saved => is_saved) }
+
 // Of all pairs of rolls, how many land the stunt if the cards are played as well as they can be.
 pub fn Playbook.ways(self) -> Int {
-  hits = @saves.map(saved => saved.count(is_saved => is_saved))
+  hits = List.filled_by(@saves.size, set => @hits(set))
   best = hits[@whole_sleeve()]
   match @stunt.tries {
     :once => best * roll_count

@@ -1,0 +1,49 @@
+import test_tabs { BrowserTab, css }
+import ./rules/staging { red_six, staged, thrown }
+import ./visitor { open_with, pick }
+
+with test_tabs
+
+// Adds up the rectangles of a path such as "M34 0h2v1h-2z".
+fn dots_lit(tab: BrowserTab, selector: Str) -> Int {
+  path = tab.attribute(css(selector), "d") else panic("{selector} has no path")
+  path.split('z').list().filter_map(box => box.cut('-').1?.to_int()).sum()
+}
+
+test "the ledger gives both his odds and the true ones, and lights a dot for each roll" {
+  tab = open_with(staged())
+  expect dots_lit(tab, "path.unlit") == 7776 and dots_lit(tab, "path.honest") == 0
+  tab.click("Red shows a 6")
+
+  // Hop and Somersault save a 1, a 2 or a 5.
+  expect tab.texts(css(".tally b")) == ["1 in 6", "1 in 1.5"]
+  expect tab.texts(css(".rolls"))
+    == ["1,296 of 7,776 rolls", "3,888 more rolls can be nudged there"]
+  expect dots_lit(tab, "path.honest") == 1296 and dots_lit(tab, "path.savable") == 3888
+
+  // Red's sixes are the last panel.
+  expect (tab.attribute(css("path.honest"), "d") else "").starts_with("M76 38h36")
+}
+
+test "better cards change the true odds, and never his" {
+  tab = open_with(staged(sleeve: [:stand_tall]))
+  pick(tab, ["Red shows a 6", "twice in a row"])
+
+  // One card covers everything but two misses, which leaves 11 of 36.
+  expect tab.texts(css(".tally b")) == ["1 in 36", "1 in 3.3"]
+  expect tab.is_visible("1,296 of 7,776 rolls, needed twice") and tab.is_visible("360 crowns")
+}
+
+test "an impossible stunt lights nothing" {
+  tab = open_with(staged())
+  pick(tab, ["Red shows a 6", "all five are odd"])
+  expect tab.texts(css(".tally b")) == ["impossible"] and tab.is_visible("0 of 7,776 rolls")
+  expect dots_lit(tab, "path.honest") == 0 and dots_lit(tab, "path.savable") == 0
+}
+
+test "the marker follows a nudge" {
+  tab = open_with(staged(phase: thrown([red_six], [5, 1, 2, 1, 3])))
+  expect tab.attribute(css(".marker"), "transform") == "translate(40 39)"
+  pick(tab, ["Hop", "Red, 5"])
+  expect tab.attribute(css(".marker"), "transform") == "translate(78 39)"
+}
