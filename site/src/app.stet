@@ -1,15 +1,20 @@
 import ./aiming
 import ./game
 import ./views/bill { Bill }
+import ./views/finale { Finale }
 import ./views/hand { Hand }
 import ./views/ledger { Ledger }
 import ./views/lessons { Lessons }
+import ./views/route { Route }
 import ./views/sleeve { Sleeve }
 import ./views/stage { Stage }
 
 view Page() {
   <div class="light tent" on.keydown.escape={aiming.cancel()}>
-    <header><h1>"Announce Your Own Stunt"</h1></header>
+    <header>
+      <h1><small>"Announce "</small>"Your Own Stunt"</h1>
+      <div class="route"><Route/></div>
+    </header>
     <main>
       <div class="ring">
         <Stage/>
@@ -17,7 +22,11 @@ view Page() {
         match game.season.phase {
           :composing => <Hand/>
           :performing(_) => <Sleeve/>
-          :curtain_call => <Lessons/>
+          :curtain_call => if game.season.ending() is some(ending) {
+            <Finale ending={ending}/>
+          } else {
+            <Lessons/>
+          }
         }
       </div>
       <aside>

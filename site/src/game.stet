@@ -24,6 +24,9 @@ pub live finished_show: Show? = if @season.phase is :curtain_call {
   none
 }
 
+// What's still to be won of this town's rent.
+pub live owed = @season.town().owed(@season.shows)
+
 live bill = @season.hand.bill
 
 // Once a stunt is announced, what's shown comes from the offer that will be judged.
@@ -83,3 +86,5 @@ action leap() {
 }
 
 pub fn start_next_show(lesson: Trick?) { @saved.change(it => it.start_next_show(lesson)) }
+
+pub fn start_new_season() { @saved.set(Season(Random.below(seed_count))) }

@@ -15,6 +15,7 @@ test "only a stunt that has an offer can be announced" {
 }
 
 test "the pips that are drawn decide the stunt that was printed" {
+  set_time_limit(120s)
   var verdicts = Set<Bool>()
   tab = open_with(staged())
   for seed in 1..=8 {

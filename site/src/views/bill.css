@@ -1,4 +1,4 @@
-.bill { display: grid; grid-template-columns: minmax(0, 1fr) 215px; gap: 18px; min-height: 168px }
+.bill { display: grid; grid-template-columns: minmax(0, 1fr) 215px; gap: 18px; min-height: 176px }
 .wording { display: flex; flex-direction: column; gap: 6px }
 .sentence { font: 700 21px/1.25 var(--font-heading); text-wrap: pretty }
 .struck { text-decoration: line-through 2px var(--crimson) }
@@ -30,10 +30,12 @@
 }
 
 .offer { margin-block: auto }
-.odds { color: var(--faded-ink); font-size: 18px }
+.odds { color: var(--faded-ink); font-size: 18px; line-height: 1.2 }
 .prize { color: var(--crimson); font: 700 25px/1.1 var(--font-heading) }
 .blank { color: var(--faded-ink); font: italic 19px var(--font-sans) }
 
+.outlook { color: var(--faded-ink); font-size: 15px; line-height: 1.3 }
+.short { color: var(--crimson); font-style: italic }
 .payout { margin-top: 14px; font-size: 19px; font-weight: 700 }
 
 .stamp {

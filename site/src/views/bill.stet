@@ -5,6 +5,7 @@ import ../game
 import ../rules/act { Act, Show }
 import ../rules/figures { crowns, one_in }
 import ../rules/scraps { Gibberish, Scrap }
+import ../rules/tour { shows_per_town }
 import ../rules/wording { scrap_words, sentence }
 import ./checklist { Checklist }
 import ./words { Words }
@@ -12,7 +13,9 @@ import ./words { Words }
 pub view Bill() {
   <section id="bill" class="bill sheet-of-paper" aria-label="The bill" tabindex="-1">
     <div class="wording">
-      <h2 class="caption">"Ladies and gentlemen, tonight’s stunt"</h2>
+      <h2 class="caption">
+        "{game.season.town().title}, show {game.season.show_number() % shows_per_town + 1} of {shows_per_town}"
+      </h2>
       <Sentence/>
       if game.season.phase is :composing { <PastedScraps/> } else { <Checklist/> }
     </div>
@@ -77,14 +80,33 @@ view PastedScrap(scrap: Scrap) {
 view Prize() {
   <div class="offer">
     match game.current_quote {
-      :garbled(_) => <p class="prize blank">"No offer yet"</p>
+      :garbled(_) => {
+        <p class="prize blank">"No offer yet"</p>
+        <p class="outlook">{rent_due(game.owed)}</p>
+      }
       :impossible(_) => <p class="prize stamp">"Refused"</p>
       :offered(offer) => {
         <p class="odds">{one_in(offer.ways)}</p>
         <p class="prize">{crowns(offer.prize())}</p>
+        <p class="outlook" class.short={offer.prize() < game.owed}>
+          {outlook(offer.prize(), game.owed)}
+        </p>
       }
     }
   </div>
+}
+
+fn rent_due(owed: Int) -> Text {
+  if owed == 0 { "The rent here is paid" } else { "Rent to win: {crowns(owed)}" }
+}
+
+fn outlook(prize: Int, owed: Int) -> Text {
+  if owed == 0 { return "Rent’s paid, so go for glory" }
+  if prize >= owed {
+    "Enough to pay the rent"
+  } else {
+    "{(owed - prize).with_commas()} short of the rent"
+  }
 }
 
 view Payout(show: Show) {
@@ -96,6 +118,7 @@ view Payout(show: Show) {
       <p class="prize stamp">"Flopped"</p>
       <p class="payout">"You win nothing"</p>
     }
+    <p class="outlook">{rent_due(game.owed)}</p>
   </div>
 }
 

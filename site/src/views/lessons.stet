@@ -1,12 +1,18 @@
 // What the player does between one show and the next.
 import ../game
+import ../rules/figures { crowns }
+import ../rules/tour { town_of }
 import ../rules/training { Trick }
 import ./trick_card { TrickCard }
 
 pub view Lessons() {
   live lessons = game.season.lessons()
+  live next_town = town_of(game.season.shows.size)
 
   <section aria-label="After the show">
+    if @next_town != game.season.town() {
+      <h2>"On to {@next_town.title}, where the rent is {crowns(@next_town.rent)}!"</h2>
+    }
     if @lessons.is_empty() {
       <p>"Your sleeve is full, so there’s no lesson tonight."</p>
       <button class="big" on.click={go_on(none)}>"Next show"</button>

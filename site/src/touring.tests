@@ -1,0 +1,58 @@
+import test_tabs { css }
+import ./rules/act { Show }
+import ./rules/staging { four_alike, red_six, show_of, staged, thrown }
+import ./rules/training { Trick }
+import ./visitor { open_with, pick, read_out }
+
+with test_tabs
+
+fn won_60() -> Show { show_of([red_six], [6, 1, 2, 3, 4]) }
+fn won_12960() -> Show { show_of([:boast(:alike(5))], [6, 6, 6, 6, 6]) }
+fn flop() -> Show { show_of([four_alike], [6, 1, 2, 3, 4]) }
+
+test "the route shows what has been won in each town" {
+  tab = open_with(staged(shows: [won_60(), flop(), won_60(), won_60()]))
+  expect tab.texts(css(".rent")) == ["Won 120 of 100", "Won 60 of 500", "Rent 2,000", "Rent 6,000"]
+  expect read_out(tab, "[aria-current] .town") == "Nippenham"
+  expect tab.count(css(".lamp.landed")) == 3 and tab.count(css(".lamp.flopped")) == 1
+  expect read_out(tab, "#bill h2") == "Nippenham, show 2 of 3"
+}
+
+test "the bill says whether the prize would pay what's left of the rent" {
+  tab = open_with(staged(shows: [won_60()]))
+  expect read_out(tab, ".outlook") == "Rent to win: 40 crowns"
+  tab.click("Red beats Blue")
+  expect read_out(tab, ".outlook") == "16 short of the rent"
+  pick(tab, ["Red beats Blue", "Red shows a 6"])
+  expect read_out(tab, ".outlook") == "Enough to pay the rent"
+}
+
+test "paying the rent leads on to the next town" {
+  sleeve: List<Trick> = [:hop, :duck, :somersault, :stand_tall]
+  tab = open_with(
+    staged(sleeve: sleeve, shows: [won_60(), flop()], phase: thrown([red_six], [6, 1, 1, 1, 1]))
+  )
+  tab.click("Take a bow!")
+  expect tab.is_visible("On to Nippenham, where the rent is 500 crowns!")
+  tab.click("Next show")
+  expect read_out(tab, "#bill h2") == "Nippenham, show 1 of 3"
+  expect read_out(tab, ".outlook") == "Rent to win: 500 crowns"
+}
+
+test "an unpaid rent ends the season, and a new one starts clean" {
+  tab = open_with(staged(shows: [won_60(), flop()], phase: thrown([red_six], [3, 1, 1, 1, 1])))
+  tab.click("Accept the flop")
+  expect tab.is_visible("Run out of Itchfield, 40 crowns short of the rent.")
+  expect read_out(tab, ".summary") == "You landed 1 of 3 stunts, and won 60 crowns."
+  tab.click("Start a new season")
+  expect read_out(tab, "#bill h2") == "Itchfield, show 1 of 3"
+    and tab.count(css(".lamp.unplayed")) == 12
+}
+
+test "paying the last rent is a triumph" {
+  shows = List.filled(10, won_12960()) + [flop()]
+  tab = open_with(staged(shows: shows, phase: thrown([red_six], [6, 1, 1, 1, 1])))
+  tab.click("Take a bow!")
+  expect tab.is_visible("A triumph! The Palace is on its feet.")
+  expect read_out(tab, ".summary") == "You landed 11 of 12 stunts, and won 129,660 crowns."
+}

@@ -1,0 +1,27 @@
+import ../game
+import ../rules/figures { crowns }
+import ../rules/tour { Ending, takings }
+
+pub view Finale(ending: Ending) {
+  live shows = game.season.shows
+
+  <section aria-label="The end of the season">
+    match ending {
+      :triumph => <h2>"A triumph! The Palace is on its feet."</h2>
+      :run_out_of(town) => <h2>
+        "Run out of {town.title}, {crowns(town.owed(@shows))} short of the rent."
+      </h2>
+    }
+    <p class="summary">
+      "You landed {@shows.count(show => show.is_landed())} of {@shows.size} stunts, and won {crowns(takings(@shows))}."
+    </p>
+    <div class="row">
+      <button class="big subdued" on.click={start_over()}>"Start a new season"</button>
+    </div>
+  </section>
+}
+
+fn start_over() {
+  game.start_new_season()
+  Window.focus("bill")
+}
