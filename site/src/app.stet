@@ -1,3 +1,5 @@
+import icons { Icon }
+import widgets/dialog
 import ./aiming
 import ./game
 import ./views/bill { Bill }
@@ -5,6 +7,7 @@ import ./views/finale { Finale }
 import ./views/hand { Hand }
 import ./views/ledger { Ledger }
 import ./views/lessons { Lessons }
+import ./views/poster_dialog { PosterDialog, open_poster }
 import ./views/route { Route }
 import ./views/sleeve { Sleeve }
 import ./views/stage { Stage }
@@ -14,6 +17,11 @@ view Page() {
     <header>
       <h1><small>"Announce "</small>"Your Own Stunt"</h1>
       <div class="route"><Route/></div>
+      <div class="tools">
+        <button class="quiet" on.click={open_poster()}>
+          <Icon name={icons.scroll_text}/>"Poster"
+        </button>
+      </div>
     </header>
     <main>
       <div class="ring">
@@ -34,5 +42,7 @@ view Page() {
         if game.act is none { <Sleeve/> }
       </aside>
     </main>
+    <PosterDialog/>
+    <dialog.ConfirmDialog/>
   </div>
 }

@@ -1,6 +1,7 @@
 import ../game
 import ../rules/figures { crowns }
 import ../rules/tour { Ending, takings }
+import ./poster_dialog { open_poster }
 
 pub view Finale(ending: Ending) {
   live shows = game.season.shows
@@ -16,6 +17,7 @@ pub view Finale(ending: Ending) {
       "You landed {@shows.count(show => show.is_landed())} of {@shows.size} stunts, and won {crowns(takings(@shows))}."
     </p>
     <div class="row">
+      <button class="big" on.click={open_poster()}>"See your poster"</button>
       <button class="big subdued" on.click={start_over()}>"Start a new season"</button>
     </div>
   </section>

@@ -1,0 +1,58 @@
+import test_tabs { BrowserTab, css }
+import ./rules/staging { different, four_alike, red_beats_blue, red_six, show_of, staged, thrown }
+import ./visitor { open_with, pick, read_out }
+
+with test_tabs
+
+fn midseason() -> BrowserTab {
+  open_with(staged(shows: [
+    show_of([different], [1, 2, 3, 4, 6]),
+    show_of([four_alike], [1, 2, 3, 4, 6]),
+    show_of([red_six, :twice_in_a_row], [6, 1, 1, 1, 1]),
+    show_of([red_beats_blue], [2, 1, 1, 1, 1]),
+  ]))
+}
+
+test "the poster lists what was landed, rarest first, with the dice that did it" {
+  tab = midseason()
+  tab.click("Poster")
+  expect tab.texts(css(".feat-odds"))
+    == ["1 in 36 · 360 crowns", "1 in 10.8 · 108 crowns", "1 in 2.4 · 24 crowns"]
+  expect tab.texts(css(".feat-line"))
+    == ["Twice in a row: Red shows a 6!", "All five are different!", "Red beats Blue!"]
+  expect tab.count(css(".feat .pip")) == 2 * 10 + 16 + 6
+  expect read_out(tab, ".takings") == "492 crowns won in 4 shows"
+    and read_out(tab, ".billing") == "Now on tour"
+}
+
+test "an empty poster says what it's for, until a stunt is landed" {
+  tab = open_with(staged(phase: thrown([red_six], [6, 1, 1, 1, 1])))
+  tab.click("Poster")
+  expect tab.is_visible("THIS SPACE RESERVED")
+  pick(tab, ["Close", "Take a bow!", "That one’s on your poster"])
+  expect tab.texts(css(".feat-line")) == ["Red shows a 6!"]
+    and not tab.is_visible("THIS SPACE RESERVED")
+}
+
+test "a flop isn't said to be on the poster" {
+  tab = open_with(staged(phase: thrown([red_six], [1, 1, 1, 1, 1])))
+  tab.click("Accept the flop")
+  expect not tab.is_visible("That one’s on your poster")
+}
+
+test "the poster is saved as an SVG file" {
+  tab = midseason()
+  pick(tab, ["Poster", "Save as a picture"])
+  [file] = tab.downloads() else panic("there should be one download")
+  expect file.name == "flea-circus-poster.svg"
+  expect file.body.contains("http://www.w3.org/2000/svg")
+    and file.body.contains("All five are different!")
+}
+
+test "a season is only abandoned after a question" {
+  tab = midseason()
+  pick(tab, ["Poster", "New season", "Cancel"])
+  expect tab.count(css(".feat")) == 3
+  pick(tab, ["New season", "Start again"])
+  expect read_out(tab, "#bill h2") == "Itchfield, show 1 of 3" and tab.count(css("dialog")) == 0
+}
