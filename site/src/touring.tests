@@ -12,7 +12,7 @@ fn flop() -> Show { show_of([four_alike], [6, 1, 2, 3, 4]) }
 
 test "the route shows what has been won in each town" {
   tab = open_with(staged(shows: [won_60(), flop(), won_60(), won_60()]))
-  expect tab.texts(css(".rent")) == ["Won 120 of 100", "Won 60 of 500", "Rent 2,000", "Rent 6,000"]
+  expect tab.texts(css(".rent")) == ["Won 120 of 100", "Won 60 of 400", "Rent 1,200", "Rent 3,000"]
   expect read_out(tab, "[aria-current] .town") == "Nippenham"
   expect tab.count(css(".lamp.landed")) == 3 and tab.count(css(".lamp.flopped")) == 1
   expect read_out(tab, "#bill h2") == "Nippenham, show 2 of 3"
@@ -28,15 +28,15 @@ test "the bill says whether the prize would pay what's left of the rent" {
 }
 
 test "paying the rent leads on to the next town" {
-  sleeve: List<Trick> = [:hop, :duck, :somersault, :stand_tall]
+  sleeve: List<Trick> = [:hop, :duck, :somersault]
   tab = open_with(
     staged(sleeve: sleeve, shows: [won_60(), flop()], phase: thrown([red_six], [6, 1, 1, 1, 1]))
   )
   tab.click("Take a bow!")
-  expect tab.is_visible("On to Nippenham, where the rent is 500 crowns!")
+  expect tab.is_visible("On to Nippenham, where the rent is 400 crowns!")
   tab.click("Next show")
   expect read_out(tab, "#bill h2") == "Nippenham, show 1 of 3"
-  expect read_out(tab, ".outlook") == "Rent to win: 500 crowns"
+  expect read_out(tab, ".outlook") == "Rent to win: 400 crowns"
 }
 
 test "an unpaid rent ends the season, and a new one starts clean" {

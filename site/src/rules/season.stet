@@ -10,7 +10,7 @@ import ./scraps { Scrap, compose }
 import ./tour { Ending, Town, shows_per_season }
 import ./training { Nudge, Trick }
 
-pub const sleeve_size = 4
+pub const sleeve_size = 3
 
 pub type Phase = composing | performing(Act) | curtain_call
 
@@ -29,7 +29,7 @@ pub type Season {
     @shows.size < shows_per_season
   }
   // Only cards that are up the sleeve get played.
-  // allow(slow-guard): The inner loop is over four cards at most.
+  // allow(slow-guard): The inner loop is over three cards at most.
   claim if @phase is :performing(act) {
     every nudge in act.nudges { @sleeve.has(nudge.trick) }
   }

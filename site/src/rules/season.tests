@@ -63,7 +63,7 @@ test "only a lesson that's offered can be learned, and a full sleeve is offered 
   season.start_next_show(lesson)
   expect season.phase is :composing and season.sleeve == [:hop, :somersault, lesson]
 
-  full = staged(sleeve: [:hop, :duck, :trade, :seesaw], shows: shows, phase: :curtain_call)
+  full = staged(sleeve: [:hop, :duck, :trade], shows: shows, phase: :curtain_call)
   expect full.lessons().is_empty()
 }
 

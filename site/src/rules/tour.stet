@@ -3,9 +3,9 @@ import ./act { Show }
 
 pub table Town | title: Str   | rent: Int {
   itchfield    | "Itchfield"  | 100
-  nippenham    | "Nippenham"  | 500
-  scratchby    | "Scratchby"  | 2000
-  palace       | "The Palace" | 6000
+  nippenham    | "Nippenham"  | 400
+  scratchby    | "Scratchby"  | 1200
+  palace       | "The Palace" | 3000
 }
 
 pub const shows_per_town = 3
