@@ -11,3 +11,14 @@ main { display: grid; grid-template-columns: minmax(0, 1fr) 330px; gap: 18px; ma
   .tent { padding-inline: 10px }
   main { grid-template-columns: minmax(0, 1fr) }
 }
+
+@media (max-width: 860px) {
+  header { justify-content: space-between; column-gap: 8px }
+  .route { flex-basis: 100%; order: 1 }
+}
+
+/* On a phone, the buttons' words are left to screen readers. */
+@media (max-width: 640px) {
+  .tools button { min-height: 40px; padding-inline: 11px }
+  .tools span { position: absolute; clip-path: inset(50%); width: 1px; overflow: hidden }
+}

@@ -5,6 +5,7 @@ import ./game
 import ./views/bill { Bill }
 import ./views/finale { Finale }
 import ./views/hand { Hand }
+import ./views/help { Help }
 import ./views/ledger { Ledger }
 import ./views/lessons { Lessons }
 import ./views/poster_dialog { PosterDialog, open_poster }
@@ -13,13 +14,18 @@ import ./views/sleeve { Sleeve }
 import ./views/stage { Stage }
 
 view Page() {
+  var shows_help = false
+
   <div class="light tent" on.keydown.escape={aiming.cancel()}>
     <header>
       <h1><small>"Announce "</small>"Your Own Stunt"</h1>
       <div class="route"><Route/></div>
       <div class="tools">
         <button class="quiet" on.click={open_poster()}>
-          <Icon name={icons.scroll_text}/>"Poster"
+          <Icon name={icons.scroll_text}/><span>"Poster"</span>
+        </button>
+        <button class="quiet" on.click={@shows_help = true}>
+          <Icon name={icons.circle_question_mark}/><span>"How to play"</span>
         </button>
       </div>
     </header>
@@ -42,6 +48,7 @@ view Page() {
         if game.act is none { <Sleeve/> }
       </aside>
     </main>
+    if @shows_help { <Help on.close={@shows_help = false}/> }
     <PosterDialog/>
     <dialog.ConfirmDialog/>
   </div>

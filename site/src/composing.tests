@@ -59,3 +59,11 @@ test "the ringmaster names the prize that's on the bill, or says why he won't" {
   expect read_out(tab, ".speech")
     == "I have counted all 7,776 rolls, and not one will do that. Refused!"
 }
+
+test "the rules can be read without losing the bill" {
+  tab = open_with(staged())
+  pick(tab, ["Red shows a 6", "How to play"])
+  expect tab.count(css("dialog li")) == 4
+  tab.click("On with the show")
+  expect tab.count(css("dialog")) == 0 and read_out(tab, ".prize") == "60 crowns"
+}

@@ -19,6 +19,7 @@ test "the ledger gives both his odds and the true ones, and lights a dot for eac
   expect tab.texts(css(".tally b")) == ["1 in 6", "1 in 1.5"]
   expect tab.texts(css(".rolls"))
     == ["1,296 of 7,776 rolls", "3,888 more rolls can be nudged there"]
+  expect tab.texts(css(".true-chance")) == ["67% with your cards"]
   expect dots_lit(tab, "path.honest") == 1296 and dots_lit(tab, "path.savable") == 3888
 
   // Red's sixes are the last panel.

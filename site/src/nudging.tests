@@ -97,3 +97,10 @@ test "a lesson goes up the sleeve, and the next show begins" {
   expect tab.texts(css("#sleeve b")) == ["Hop", "Somersault", lessons[1]]
   expect tab.is_visible("No offer yet")
 }
+
+test "the total is added up for a stunt that's about it" {
+  tab = after_throw([:boast(:total_is(20))], [5, 2, 6, 1, 3])
+  expect read_out(tab, ".total") == "The total is 17"
+  pick(tab, ["Somersault", "Blue, 2"])
+  expect read_out(tab, ".total") == "The total is 20" and tab.is_visible("Take a bow!")
+}

@@ -13,6 +13,15 @@ pub fn one_in(ways: Int) -> Text {
   "1 in {rounded(pair_count, ways).with_commas()}"
 }
 
+// Only a sure thing is 100%, and only an impossible one is 0%.
+pub fn percent(ways: Int) -> Text {
+  match rounded(100 * ways, pair_count) {
+    0 if ways > 0 => "under 1%"
+    100 if ways < pair_count => "over 99%"
+    whole => "{whole}%"
+  }
+}
+
 fn rounded(amount: Int, divisor: Int) -> Int { (2 * amount + divisor) / (2 * divisor) }
 
 pub fn crowns(amount: Int) -> Text {

@@ -15,3 +15,8 @@ test "only a sure thing is called a certainty" {
 test "crowns are counted" {
   expect [0, 1, 1200].map(crowns) == ["0 crowns", "1 crown", "1,200 crowns"]
 }
+
+test "a chance is never rounded to nothing, or to a sure thing" {
+  expect [1, pair_count / 6, pair_count - 1, pair_count].map(percent)
+    == ["under 1%", "17%", "over 99%", "100%"]
+}

@@ -1,5 +1,7 @@
 .bill { display: grid; grid-template-columns: minmax(0, 1fr) 215px; gap: 18px; min-height: 176px }
 .wording { display: flex; flex-direction: column; gap: 6px }
+.heading-row { flex-wrap: wrap; gap: 2px 8px; min-height: 24px }
+.true-chance { padding: 0 10px; border-radius: 99px; background: #17504c; color: #d9fff5; font-size: 15px; line-height: 24px }
 .sentence { font: 700 21px/1.25 var(--font-heading); text-wrap: pretty }
 .struck { text-decoration: line-through 2px var(--crimson) }
 .prompt { color: var(--faded-ink); font-size: 21px; font-style: italic; line-height: 1.25 }

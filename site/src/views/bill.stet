@@ -3,7 +3,7 @@ import icons { Icon }
 import extra/sortable { Sortable }
 import ../game
 import ../rules/act { Act, Show }
-import ../rules/figures { crowns, one_in }
+import ../rules/figures { crowns, one_in, percent }
 import ../rules/scraps { Gibberish, Scrap }
 import ../rules/tour { shows_per_town }
 import ../rules/wording { scrap_words, sentence }
@@ -13,9 +13,12 @@ import ./words { Words }
 pub view Bill() {
   <section id="bill" class="bill sheet-of-paper" aria-label="The bill" tabindex="-1">
     <div class="wording">
-      <h2 class="caption">
-        "{game.season.town().title}, show {game.season.show_number() % shows_per_town + 1} of {shows_per_town}"
-      </h2>
+      <div class="heading-row">
+        <h2 class="caption">
+          "{game.season.town().title}, show {game.season.show_number() % shows_per_town + 1} of {shows_per_town}"
+        </h2>
+        if game.season.phase is :composing and game.current_quote is :offered(_) { <TrueChance/> }
+      </div>
       <Sentence/>
       if game.season.phase is :composing { <PastedScraps/> } else { <Checklist/> }
     </div>
@@ -35,6 +38,12 @@ pub view Bill() {
   </section>
 }
 
+view TrueChance() {
+  playbook = game.playbook else return
+
+  <p class="true-chance">"{percent(playbook.ways())} with your cards"</p>
+}
+
 view Sentence() {
   match game.current_quote {
     :garbled(reason) => <p class="prompt">{complaint(reason)}</p>
@@ -44,7 +53,7 @@ view Sentence() {
 }
 
 table complaint(reason: Gibberish) -> Str {
-  :no_boast            => "Pick boasts from your scraps below, and they’re joined into a sentence here."
+  :no_boast            => "Pick two or three scraps below, and boast about what the five dice will do. After the roll, you can nudge them with the cards up your sleeve."
   :stray_not           => "“Not” needs a boast right after it."
   :stray_or            => "“Or” needs a boast on each side."
   :two_counts_of_tries => "Choose “twice in a row” or “within two tries”, but not both."

@@ -18,3 +18,4 @@ li > :first-child { display: flex }
 .true > :first-child { color: #1d7036 }
 .false { border-color: var(--crimson); background: #f8d8c8 }
 .false > :first-child { color: var(--crimson) }
+.total { border-color: transparent; color: var(--faded-ink); font-style: italic }

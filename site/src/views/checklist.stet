@@ -1,6 +1,7 @@
 // Each part of the announced sentence, ticked off against the fleas as they lie.
 import icons { Icon }
 import ../game
+import ../rules/stunt { Stunt }
 import ../rules/wording { clause_words }
 import ./words { Words }
 
@@ -21,6 +22,9 @@ pub view Checklist() {
         is_true={if game.is_airborne { none } else { clause.is_true_of(game.fleas) }}
       />
     }
+    if not game.is_airborne and mentions_total(stunt) {
+      <li class="total">"The total is {game.fleas.total()}"</li>
+    }
   </ul>
 }
 
@@ -33,4 +37,12 @@ view Part(words: Str, is_true: Bool?) {
     }
     <span><Words text={words}/></span>
   </li>
+}
+
+fn mentions_total(stunt: Stunt) -> Bool {
+  stunt.clauses.any(
+    clause => clause.terms.any(
+      term => term.boast is :total_at_least(_) | :total_at_most(_) | :total_is(_)
+    )
+  )
 }

@@ -13,7 +13,7 @@ svg { width: 100%; max-width: 480px; margin-inline: auto; overflow: visible }
 .unlit { fill: #573446 }
 .grid { fill: var(--backstage); opacity: 0.75 }
 path.honest { fill: #ffd970 }
-path.savable { fill: #2fa595 }
+path.savable { fill: #23867d }
 
 .marker { fill: none; stroke: #fff; stroke-width: 0.8; transition: transform 100ms linear }
 .halo { stroke: var(--night); stroke-width: 2 }

@@ -24,7 +24,7 @@ pub view Ledger() {
 view RollMap() {
   live panels = roll_map.outline(_ => true)
   live honest = cells(:honest)
-  live savable = cells(:savable)
+  live savable = if game.finished_show is none { cells(:savable) } else { "" }
 
   <svg
     viewBox="0 0 {roll_map.width} {roll_map.height}"
@@ -74,7 +74,10 @@ view Tally(stunt: Stunt, playbook: Playbook) {
     </div>
   }
   if game.season.phase is not :composing {
-    <p class="legend">"The ring marks the roll that’s on the drums."</p>
+    <p class="legend">
+      "The circle marks the roll that’s on the drums."
+      if game.act is not none { " Your cards can nudge any green dot to a gold one." }
+    </p>
   }
 }
 

@@ -1,0 +1,27 @@
+import widgets/dialog
+
+pub view Help(on.close) {
+  <dialog.Dialog class="help sheet-of-paper" aria-label="How to play" on.close={on.close()}>
+    <h2 tabindex="-1" autofocus>"How to play"</h2>
+    <ol>
+      <li>
+        <b>"Boast. "</b>
+        "Pick scraps to make a sentence about five dice. Boasts side by side must all come true, and the yellow scraps add a twist. Drag them along the bill to change their order."
+      </li>
+      <li>
+        <b>"Get a price. "</b>
+        "The ringmaster counts all 7,776 rolls, and pays ten crowns times the odds, rounded down. So 1 in 6 pays 60. He refuses what can’t be done."
+      </li>
+      <li>
+        <b>"Roll, and cheat a little. "</b>
+        "He doesn’t know about the training cards up your sleeve. After the throw, pick a card and then a flea. Cards are used up only on a roll that comes true, and you can learn one after each show."
+      </li>
+      <li>
+        <b>"Pay the rent. "</b>
+        "You get three shows in each of four towns. Win a town’s rent while you’re there, or the season is over. Your five rarest feats go on the poster."
+      </li>
+    </ol>
+    <p>"The art is to find a boast that’s rare by his count, and easy with your cards."</p>
+    <button class="big" on.click={on.close()}>"On with the show"</button>
+  </dialog.Dialog>
+}
