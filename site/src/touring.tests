@@ -12,7 +12,7 @@ fn flop() -> Show { show_of([four_alike], [6, 1, 2, 3, 4]) }
 
 test "the route shows what has been won in each town" {
   tab = open_with(staged(shows: [won_60(), flop(), won_60(), won_60()]))
-  expect tab.texts(css(".rent")) == ["Won 120 of 100", "Won 60 of 400", "Rent 1,200", "Rent 3,000"]
+  expect tab.texts(css(".rent")) == ["Paid, won 120", "Won 60 of 400", "Rent 1,200", "Rent 3,000"]
   expect read_out(tab, "[aria-current] .town") == "Nippenham"
   expect tab.count(css(".lamp.landed")) == 3 and tab.count(css(".lamp.flopped")) == 1
   expect read_out(tab, "#bill h2") == "Nippenham, show 2 of 3"

@@ -28,7 +28,7 @@ pub view Bill() {
         <button
           class="big"
           disabled={game.current_quote is not :offered(_)}
-          on.click={game.announce()}
+          on.click={announce()}
         >
           "Announce it!"
         </button>
@@ -36,6 +36,12 @@ pub view Bill() {
       if game.act is some(act) { <PresentButton act={act}/> }
     </div>
   </section>
+}
+
+// On a small screen, the fleas may have been scrolled away while the scraps were picked.
+fn announce() {
+  game.announce()
+  Window.scroll_into_view("stage")
 }
 
 view TrueChance() {

@@ -2,8 +2,8 @@ svg {
   position: absolute;
   bottom: 2px;
   left: 1.5%;
-  width: 21%;
-  max-height: 90%;
+  width: min(21%, var(--stage-height) * 0.62);
+  aspect-ratio: 190 / 270;
   overflow: visible;
   stroke: var(--ink);
   stroke-width: 2.5;
@@ -47,8 +47,17 @@ svg {
   box-shadow: 0 3px 0 #0003;
 }
 
-/* On a phone he stands at the back of the ring, behind the fleas. */
+/* A phone has no room for him in the ring, so he looks on from a medallion. */
 @media (max-width: 640px) {
-  svg { top: 14px; bottom: auto; left: 4px; width: 80px }
-  .speech { top: 26px; left: 88px; max-width: calc(100% - 96px); padding: 6px 10px; font-size: 16px }
+  svg {
+    inset: 20px auto auto 6px;
+    width: 78px;
+    aspect-ratio: 1;
+    overflow: hidden;
+    border: 2px solid var(--ink);
+    border-radius: 50%;
+    background: var(--old-paper);
+  }
+
+  .speech { top: 26px; left: 90px; max-width: calc(100% - 96px); padding: 6px 10px; font-size: 16px }
 }

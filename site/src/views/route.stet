@@ -28,6 +28,8 @@ view Stop(town: Town) {
     <span class="rent">
       if Int(town) > Int(game.season.town()) {
         "Rent {town.rent.with_commas()}"
+      } else if @won >= town.rent {
+        "Paid, won {@won.with_commas()}"
       } else {
         "Won {@won.with_commas()} of {town.rent.with_commas()}"
       }

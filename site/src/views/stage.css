@@ -1,6 +1,7 @@
 .stage {
+  --stage-height: clamp(250px, 100dvh - 480px, 350px);
   position: relative;
-  height: clamp(250px, 100dvh - 490px, 340px);
+  height: var(--stage-height);
   overflow: hidden;
   border: 2px solid var(--brass);
   border-radius: 10px;
@@ -11,7 +12,7 @@
 .performer {
   position: relative;
   display: block;
-  flex: 0 1 clamp(100px, 14dvh, 122px);
+  flex: 0 1 calc(var(--stage-height) * 0.36);
   min-width: 0;
   padding: 0;
   border-radius: 14px;
@@ -37,6 +38,7 @@
 }
 
 @media (max-width: 640px) {
-  .stage { height: 236px }
+  .stage { order: -2; height: 236px }
+  .preview { padding: 0 6px; font-size: 13px }
   .troupe { inset-inline: 1% }
 }

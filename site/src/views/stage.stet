@@ -14,7 +14,7 @@ live pose: Pose = if game.is_airborne {
 }
 
 pub view Stage() {
-  <section class="stage" aria-label="The ring">
+  <section id="stage" class="stage" aria-label="The ring">
     <Scenery/>
     <Ringmaster/>
     <div class="troupe">
