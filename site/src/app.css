@@ -19,6 +19,7 @@ main { display: grid; grid-template-columns: minmax(0, 1fr) 330px; gap: 18px; ma
 
 /* On a phone, the buttons' words are left to screen readers. */
 @media (max-width: 640px) {
+  h1 { font-size: 20px }
   .tools button { min-height: 40px; padding-inline: 11px }
   .tools span { position: absolute; clip-path: inset(50%); width: 1px; overflow: hidden }
 }

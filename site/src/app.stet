@@ -1,6 +1,7 @@
 import icons { Icon }
 import widgets/dialog
 import ./aiming
+import ./band
 import ./game
 import ./views/bill { Bill }
 import ./views/finale { Finale }
@@ -26,6 +27,14 @@ view Page() {
         </button>
         <button class="quiet" on.click={@shows_help = true}>
           <Icon name={icons.circle_question_mark}/><span>"How to play"</span>
+        </button>
+        <button
+          class="quiet"
+          aria-label="Sound"
+          aria-pressed={not band.is_muted}
+          on.click={band.toggle_mute()}
+        >
+          if band.is_muted { <Icon name={icons.volume_x}/> } else { <Icon name={icons.volume_2}/> }
         </button>
       </div>
     </header>

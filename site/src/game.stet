@@ -1,5 +1,6 @@
 // The season that's being played, and the moves that the views can make in it.
 import storage
+import ./band
 import ./rules/act { Act, Show }
 import ./rules/dice { Roll, roll_at, roll_count }
 import ./rules/playbook { Drills, Playbook }
@@ -63,20 +64,27 @@ pub fn announce() {
   if @act is not none { leap() }
 }
 
-pub fn play(nudge: Nudge) { @saved.change(it => it.play(nudge)) }
+pub fn play(nudge: Nudge) {
+  @saved.change(it => it.play(nudge))
+  band.boing()
+}
 
 pub fn take_back() { @saved.change(it => it.take_back()) }
 
 pub fn present() {
-  if @is_airborne { return }
+  if @is_airborne or @act is none { return }
   @saved.change(it => it.present())
-  if @act is not none { leap() }
+  match @finished_show {
+    some(show) => if show.is_landed() { band.fanfare() } else { band.sad_trombone() }
+    none => leap()
+  }
 }
 
 // The throw has been saved already, so a reload in midair only skips the suspense.
 action leap() {
   restart if running
 
+  band.drum_roll()
   for _ in 0..10 {
     @tumbling = roll_at(Random.below(roll_count))
     await sleep(100ms)

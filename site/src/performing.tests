@@ -74,3 +74,20 @@ test "two tabs play one season" {
   expect read_out(other, ".sentence") == "Red shows a 6!" and pips(other) == pips(tab)
   expect not other.is_visible("Announce it!")
 }
+
+test "there's confetti for a landing, and none for a flop" {
+  tab = open_with(staged(phase: thrown([red_six], [6, 2, 6, 1, 6])))
+  tab.click("Take a bow!")
+  expect tab.count(css(".confetti")) == 1
+  reopen_with(tab, staged(phase: thrown([red_six], [3, 2, 6, 1, 6])))
+  tab.click("Accept the flop")
+  expect tab.count(css(".confetti")) == 0
+}
+
+test "the band stays muted after a reload" {
+  tab = open_with(staged())
+  expect tab.attribute("Sound", "aria-pressed") == "true"
+  tab.click("Sound")
+  tab.reload()
+  expect tab.attribute("Sound", "aria-pressed") == "false"
+}

@@ -25,11 +25,7 @@ pub view Bill() {
     <div class="stub">
       if game.finished_show is some(show) { <Payout show={show}/> } else { <Prize/> }
       if game.season.phase is :composing {
-        <button
-          class="big"
-          disabled={game.current_quote is not :offered(_)}
-          on.click={announce()}
-        >
+        <button class="big" disabled={game.current_quote is not :offered(_)} on.click={announce()}>
           "Announce it!"
         </button>
       }

@@ -12,7 +12,13 @@ live remark: Remark = if game.is_airborne {
 }
 
 pub view Ringmaster() {
-  <svg class={@remark.mood.name} viewBox="0 0 190 270" preserveAspectRatio="xMidYMin slice" role="img" aria-label="The ringmaster">
+  <svg
+    class={@remark.mood.name}
+    viewBox="0 0 190 270"
+    preserveAspectRatio="xMidYMin slice"
+    role="img"
+    aria-label="The ringmaster"
+  >
     <Body/>
     <Head mood={@remark.mood}/>
   </svg>

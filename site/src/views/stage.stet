@@ -1,6 +1,7 @@
 import ../aiming
 import ../game
 import ../rules/dice { Flea }
+import ./confetti { Confetti }
 import ./flea { FleaFigure, Pose }
 import ./ringmaster { Ringmaster }
 import ./scenery { Scenery }
@@ -20,6 +21,7 @@ pub view Stage() {
     <div class="troupe">
       for flea in Flea.all { <Performer flea={flea}/> }
     </div>
+    if game.finished_show is some(show) and show.is_landed() { <Confetti prize={show.winnings()}/> }
   </section>
 }
 
