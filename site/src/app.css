@@ -6,6 +6,8 @@ h1 small { display: block; color: var(--paper); font-size: 13px; letter-spacing:
 .route { flex: 1 }
 main { display: grid; grid-template-columns: minmax(0, 1fr) 330px; gap: 18px; margin-top: 10px }
 .ring, aside { display: flex; flex-direction: column; gap: 12px }
+.after-the-show { transition: opacity 300ms }
+.after-the-show[inert] { opacity: 0 }
 
 @media (max-width: 1000px) {
   .tent { padding-inline: 10px }

@@ -45,11 +45,7 @@ view Page() {
         match game.season.phase {
           :composing => <Hand/>
           :performing(_) => <Sleeve/>
-          :curtain_call => if game.season.ending() is some(ending) {
-            <Finale ending={ending}/>
-          } else {
-            <Lessons/>
-          }
+          :curtain_call => <AfterTheShow/>
         }
       </div>
       <aside>
@@ -60,5 +56,11 @@ view Page() {
     if @shows_help { <Help on.close={@shows_help = false}/> }
     <PosterDialog/>
     <dialog.ConfirmDialog/>
+  </div>
+}
+
+view AfterTheShow() {
+  <div class="after-the-show" inert={game.is_audience_reacting}>
+    if game.season.ending() is some(ending) { <Finale ending={ending}/> } else { <Lessons/> }
   </div>
 }

@@ -75,7 +75,7 @@ pub fn present() {
   if @is_airborne or @act is none { return }
   @saved.change(it => it.present())
   match @finished_show {
-    some(show) => if show.is_landed() { band.fanfare() } else { band.sad_trombone() }
+    some(show) => react(show.is_landed())
     none => leap()
   }
 }
@@ -92,6 +92,17 @@ action leap() {
 
   @tumbling = none
 }
+
+// The next choices wait until this is over, so that the second half of a double click can't land on
+// one of them.
+action react(is_landed: Bool) {
+  restart if running
+
+  if is_landed { band.fanfare() } else { band.sad_trombone() }
+  await sleep(600ms)
+}
+
+pub live is_audience_reacting = react.running
 
 pub fn start_next_show(lesson: Trick?) { @saved.change(it => it.start_next_show(lesson)) }
 

@@ -3,7 +3,7 @@ import ./rules/dice { Face }
 import ./rules/scraps { Scrap }
 import ./rules/staging { four_alike, red_six, staged, thrown }
 import ./rules/training { Trick }
-import ./visitor { open_with, pick, pips, read_out }
+import ./visitor { finish, open_with, pick, pips, read_out }
 
 with test_tabs
 
@@ -90,7 +90,7 @@ test "the trainer says when a roll is hopeless, and the cards are kept" {
 
 test "a lesson goes up the sleeve, and the next show begins" {
   tab = after_throw([red_six], [6, 2, 6, 1, 3])
-  tab.click("Take a bow!")
+  finish(tab, "Take a bow!")
   lessons = tab.texts(css(".choices b"))
   expect lessons.size == 2
   tab.click("Learn {lessons[1]}")

@@ -91,3 +91,11 @@ test "the band stays muted after a reload" {
   tab.reload()
   expect tab.attribute("Sound", "aria-pressed") == "false"
 }
+
+test "the choices after a show can't be clicked at once" {
+  tab = open_with(staged(phase: thrown([red_six], [6, 2, 6, 1, 6])))
+  tab.click("Take a bow!")
+  expect tab.count(css("[inert] .choices")) == 1
+  wait(1s)
+  expect tab.count(css("[inert]")) == 0 and tab.count(css(".choices")) == 1
+}

@@ -1,6 +1,6 @@
 import test_tabs { BrowserTab, css }
 import ./rules/staging { different, four_alike, red_beats_blue, red_six, show_of, staged, thrown }
-import ./visitor { open_with, pick, read_out }
+import ./visitor { finish, open_with, pick, read_out }
 
 with test_tabs
 
@@ -29,14 +29,16 @@ test "an empty poster says what it's for, until a stunt is landed" {
   tab = open_with(staged(phase: thrown([red_six], [6, 1, 1, 1, 1])))
   tab.click("Poster")
   expect tab.is_visible("THIS SPACE RESERVED")
-  pick(tab, ["Close", "Take a bow!", "That one’s on your poster"])
+  tab.click("Close")
+  finish(tab, "Take a bow!")
+  tab.click("That one’s on your poster")
   expect tab.texts(css(".feat-line")) == ["Red shows a 6!"]
     and not tab.is_visible("THIS SPACE RESERVED")
 }
 
 test "a flop isn't said to be on the poster" {
   tab = open_with(staged(phase: thrown([red_six], [1, 1, 1, 1, 1])))
-  tab.click("Accept the flop")
+  finish(tab, "Accept the flop")
   expect not tab.is_visible("That one’s on your poster")
 }
 

@@ -2,7 +2,7 @@ import test_tabs { css }
 import ./rules/act { Show }
 import ./rules/staging { four_alike, red_six, show_of, staged, thrown }
 import ./rules/training { Trick }
-import ./visitor { open_with, pick, read_out }
+import ./visitor { finish, open_with, pick, read_out }
 
 with test_tabs
 
@@ -32,7 +32,7 @@ test "paying the rent leads on to the next town" {
   tab = open_with(
     staged(sleeve: sleeve, shows: [won_60(), flop()], phase: thrown([red_six], [6, 1, 1, 1, 1]))
   )
-  tab.click("Take a bow!")
+  finish(tab, "Take a bow!")
   expect tab.is_visible("On to Nippenham, where the rent is 400 crowns!")
   tab.click("Next show")
   expect read_out(tab, "#bill h2") == "Nippenham, show 1 of 3"
@@ -41,7 +41,7 @@ test "paying the rent leads on to the next town" {
 
 test "an unpaid rent ends the season, and a new one starts clean" {
   tab = open_with(staged(shows: [won_60(), flop()], phase: thrown([red_six], [3, 1, 1, 1, 1])))
-  tab.click("Accept the flop")
+  finish(tab, "Accept the flop")
   expect tab.is_visible("Run out of Itchfield, 40 crowns short of the rent.")
   expect read_out(tab, ".summary") == "You landed 1 of 3 stunts, and won 60 crowns."
   tab.click("Start a new season")
@@ -52,7 +52,7 @@ test "an unpaid rent ends the season, and a new one starts clean" {
 test "paying the last rent is a triumph" {
   shows = List.filled(10, won_12960()) + [flop()]
   tab = open_with(staged(shows: shows, phase: thrown([red_six], [6, 1, 1, 1, 1])))
-  tab.click("Take a bow!")
+  finish(tab, "Take a bow!")
   expect tab.is_visible("A triumph! The Palace is on its feet.")
   expect read_out(tab, ".summary") == "You landed 11 of 12 stunts, and won 129,660 crowns."
 }

@@ -1,6 +1,6 @@
 // Helpers for the page's tests.
 import json
-import test_tabs { BrowserTab, css, open_blank_tab }
+import test_tabs { BrowserTab, css, open_blank_tab, wait }
 import ./rules/season { Season }
 
 // Opens the page with this season saved in the browser.
@@ -28,4 +28,10 @@ pub fn read_out(tab: BrowserTab, selector: Str) -> Text {
 // Counts the pips that are drawn on each flea.
 pub fn pips(tab: BrowserTab) -> List<Int> {
   ["red", "blue", "gold", "green", "violet"].map(name => tab.count(css(".seat-{name} .pip")))
+}
+
+// Ends the show by this button, and waits for the audience to settle.
+pub fn finish(tab: BrowserTab, button: Str) {
+  tab.click(button)
+  wait(1s)
 }
