@@ -7,6 +7,7 @@ pub const poster_size = 5
 pub fn greatest_feats(shows: [Show]) -> List<Show> {
   claim result.size == min(poster_size, shows.count(show => show.is_landed()))
   claim every feat in result { shows.has(feat) and feat.is_landed() }
+  claim every feat in result { result.count_of(feat) <= shows.count_of(feat) }
   claim every at in 1..result.size { result[at - 1].offer.ways <= result[at].offer.ways }
 
   // No feat is left off in favor of an easier one.

@@ -6,6 +6,8 @@ import ./stunt { Stunt }
 pub type Quote = garbled(Gibberish) | impossible(Stunt) | offered(Offer)
 
 pub fn quote(bill: [Scrap]) -> Quote {
+  // A bill that makes a sentence is always either priced or found impossible.
+  claim if compose(bill) returns composed { result.stunt() == composed }
   claim match result {
     :garbled(_) => true
     :impossible(stunt) => stunt == compose(bill) and landings(stunt) == 0

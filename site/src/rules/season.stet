@@ -92,6 +92,11 @@ pub fn Season.redraw(edit self) {
 
 // Announces what's on the bill and throws the fleas, unless the ringmaster refuses it.
 pub fn Season.announce(edit self) {
+  // Whatever has been offered can be announced, on just those terms.
+  claim if old @phase is :composing and quote(@hand.bill) is :offered(quoted) {
+    @phase is :performing(act) and act.offer == quoted
+  }
+
   claim if old @phase is :composing and @phase is :performing(act) {
     act.offer.stunt == compose(@hand.bill) and act.nudges.is_empty() and act.earlier is none
   }
