@@ -1,0 +1,96 @@
+// Whole sessions, played by looking only at the page.
+import test_tabs { BrowserTab, css, open_blank_tab, open_tab, wait }
+import ./rules/heckler { heckler_agrees }
+import ./rules/season { Season }
+import ./visitor { finish, open_with, pips, read_out }
+
+with test_tabs
+
+// Adds boasts until the prize would pay the rent.
+fn compose_a_stunt(tab: BrowserTab) {
+  for boast in tab.texts(css(".scrap:not(.twist) .phrase")) {
+    tab.click(boast)
+    if tab.is_disabled("Announce it!") { tab.click(boast) }
+    if not read_out(tab, ".outlook").ends_with("short of the rent") { return }
+  }
+}
+
+// A hint is such as "Play Stand Tall on Red." or "Play Copycat on Red, then Blue."
+fn follow_hints(tab: BrowserTab) {
+  if not tab.is_visible("Tell me how") { return }
+  tab.click("Tell me how")
+  while read_out(tab, ".whisper p").strip_prefix("Play ") is some(hint) {
+    (card, fleas) = hint.replace(".", "").cut_text(" on ")
+    tab.click(card)
+    for flea in (fleas else "").split_text(", then ") {
+      tab.click(css("#flea-{flea.lower_ascii()}"))
+    }
+  }
+
+  expect tab.is_visible("Take a bow!")
+}
+
+fn heckler_price(sentence: Str) -> Int {
+  var hits = 0
+  for number in 0..7776 {
+    roll = [1, 6, 36, 216, 1296].map(place => number / place % 6 + 1)
+    if heckler_agrees(sentence, roll, roll) { hits += 1 }
+  }
+
+  77_760 / hits
+}
+
+// Returns what the heckler says was won.
+fn play_a_show(tab: BrowserTab) -> Int {
+  compose_a_stunt(tab)
+  sentence = read_out(tab, ".sentence")
+  price = heckler_price(sentence)
+  expect read_out(tab, ".prize") == "{price.with_commas()} crowns"
+  tab.click("Announce it!")
+  wait(2s)
+  follow_hints(tab)
+  is_landed = heckler_agrees(sentence, pips(tab), pips(tab))
+  finish(tab, if is_landed { "Take a bow!" } else { "Accept the flop" })
+  if is_landed { price } else { 0 }
+}
+
+test "through a whole season, a heckler agrees with every price, every verdict and the total" {
+  set_time_limit(5m)
+  tab = open_with(Season(3))
+  tab.click("Sound")
+  var prizes = List<Int>()
+  loop {
+    prizes.push(play_a_show(tab))
+    if tab.is_visible("See your poster") { break }
+    tab.click(
+      if tab.is_visible("Next show") {
+        css(".after-the-show .big")
+      } else {
+        css(".choices button:first-child")
+      }
+    )
+  }
+
+  landed = prizes.count(prize => prize > 0)
+  expect prizes.size > 3
+  expect read_out(tab, ".summary")
+    == "You landed {landed} of {prizes.size} stunts, and won {prizes.sum().with_commas()} crowns."
+  tab.click("See your poster")
+  expect tab.count(css(".feat")) == min(5, landed)
+  expect tab.texts(css(".feat-odds"))[0].ends_with("· {(prizes.max() else 0).with_commas()} crowns")
+}
+
+test "a saved season that can't be read gives way to a new one" {
+  tab = open_blank_tab()
+  tab.store(:local, "season", `{"seed": "fleas"}`)
+  tab.visit("/")
+  tab.click(css(".scrap:first-child"))
+  expect not tab.is_disabled("Announce it!")
+}
+
+test "random clicks and reloads never break the page" {
+  set_time_limit(5m)
+  tab = open_tab("/")
+  tab.run_random_steps(80)
+  expect tab.count(css(".performer")) == 5
+}
