@@ -7,6 +7,7 @@ import ./rules/playbook { Drills, Playbook }
 import ./rules/quote { Quote, quote }
 import ./rules/scraps { Scrap }
 import ./rules/season { Season }
+import ./rules/tour { takings }
 import ./rules/training { Nudge, Trick }
 
 const seed_count = 1 << 40
@@ -106,4 +107,12 @@ pub live is_audience_reacting = react.running
 
 pub fn start_next_show(lesson: Trick?) { @saved.change(it => it.start_next_show(lesson)) }
 
-pub fn start_new_season() { @saved.set(Season(Random.below(seed_count))) }
+// The most that any earlier season in this browser has won.
+live record = storage.slot("best_takings", 0)
+
+pub live best_takings = @record.value
+
+pub fn start_new_season() {
+  @record.set(max(@best_takings, takings(@season.shows)))
+  @saved.set(Season(Random.below(seed_count)))
+}

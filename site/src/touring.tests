@@ -2,7 +2,7 @@ import test_tabs { css }
 import ./rules/act { Show }
 import ./rules/staging { four_alike, red_six, show_of, staged, thrown }
 import ./rules/training { Trick }
-import ./visitor { finish, open_with, pick, read_out }
+import ./visitor { finish, open_with, pick, read_out, reopen_with }
 
 with test_tabs
 
@@ -55,4 +55,20 @@ test "paying the last rent is a triumph" {
   finish(tab, "Take a bow!")
   expect tab.is_visible("A triumph! The Palace is on its feet.")
   expect read_out(tab, ".summary") == "You landed 11 of 12 stunts, and won 129,660 crowns."
+}
+
+test "the best season is remembered, and a worse one doesn't replace it" {
+  poor = staged(shows: [won_60(), flop(), flop()], phase: :curtain_call)
+  better =
+    staged(shows: [won_60(), won_60(), won_60(), flop(), flop(), flop()], phase: :curtain_call)
+  tab = open_with(poor)
+  expect tab.count(css(".record")) == 0
+  tab.click("Start a new season")
+  reopen_with(tab, better)
+  expect read_out(tab, ".record") == "That beats your record of 60 crowns."
+  for _ in 0..2 {
+    tab.click("Start a new season")
+    reopen_with(tab, poor)
+    expect read_out(tab, ".record") == "Your record is 180 crowns."
+  }
 }

@@ -16,6 +16,12 @@ pub view Finale(ending: Ending) {
     <p class="summary">
       "You landed {@shows.count(show => show.is_landed())} of {@shows.size} stunts, and won {crowns(takings(@shows))}."
     </p>
+    if game.best_takings > 0 {
+      <p class="record">
+        if takings(@shows) > game.best_takings { "That beats your record of " } else { "Your record is " }
+        "{crowns(game.best_takings)}."
+      </p>
+    }
     <div class="row">
       <button class="big" on.click={open_poster()}>"See your poster"</button>
       <button class="big subdued" on.click={start_over()}>"Start a new season"</button>
