@@ -15,7 +15,7 @@ pub fn heckler_agrees(sentence: Str, first: [Int], second: [Int]) -> Bool {
 }
 
 fn is_so(body: Str, pips: [Int]) -> Bool {
-  for part in body.replace(", and ", ", ").split_text(", ") {
+  for part in body.split_text(", and ") {
     choices = part.replace("either ", "").replace(" (or both)", "")
     if not choices.split_text(" or ").list().any(phrase => hears(phrase, pips)) { return false }
   }

@@ -4,7 +4,8 @@ import ./scraps { Scrap }
 import ./stunt { Clause, Stunt, Term }
 
 pub fn sentence(stunt: Stunt) -> Text {
-  body = listed(stunt.clauses.map(clause_words))
+  // Every "and" is said, so nobody can mistake where an "either" ends.
+  body = stunt.clauses.map(clause_words).join(", and ")
   match stunt.tries {
     :once => "{capitalized(body)}!"
     :twice_in_a_row => "Twice in a row: {body}!"
@@ -18,12 +19,6 @@ pub table scrap_words(scrap: Scrap) -> Text {
   :or_else          => "or"
   :twice_in_a_row   => "twice in a row"
   :within_two_tries => "within two tries"
-}
-
-// The comma before "and" shows where an "either" ends.
-fn listed(parts: [Text]) -> Text {
-  if parts.size < 2 { return parts.join("") }
-  "{parts[..parts.size - 1].join(", ")}, and {parts[parts.size - 1]}"
 }
 
 fn capitalized(words: Str) -> Text {

@@ -11,6 +11,8 @@ test "a sentence shows how its scraps are grouped" {
   expect sentence(compose([different])) == "All five are different!"
   expect sentence(compose([different, red_beats_blue, :twice_in_a_row]))
     == "Twice in a row: all five are different, and Red beats Blue!"
+  expect sentence(compose([different, three_alike, red_beats_blue]))
+    == "All five are different, and at least three are alike, and Red beats Blue!"
   expect sentence(compose([different, :or_else, three_alike, :deny, red_beats_blue]))
     == "Either all five are different or at least three are alike (or both), and Red does not beat Blue!"
 }
