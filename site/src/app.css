@@ -9,19 +9,21 @@ main { display: grid; grid-template-columns: minmax(0, 1fr) 330px; gap: 18px; ma
 .after-the-show { transition: opacity 300ms }
 .after-the-show[inert] { opacity: 0 }
 
-@media (max-width: 1000px) {
-  .tent { padding-inline: 10px }
-  main { grid-template-columns: minmax(0, 1fr) }
-}
-
-@media (max-width: 860px) {
-  header { justify-content: space-between; column-gap: 8px }
-  .route { flex-basis: 100%; order: 1 }
-}
-
-/* On a phone, the buttons' words are left to screen readers. */
-@media (max-width: 640px) {
-  h1 { font-size: 20px }
+/* Where room is short, the buttons' words are left to screen readers. */
+@media (max-width: 1180px) {
+  main { grid-template-columns: minmax(0, 1fr) 280px }
   .tools button { min-height: 40px; padding-inline: 11px }
   .tools span { position: absolute; clip-path: inset(50%); width: 1px; overflow: hidden }
+}
+
+@media (max-width: 1000px) {
+  .tent { padding-inline: 10px }
+  header { justify-content: space-between; column-gap: 8px }
+  .route { flex-basis: 100%; order: 1 }
+  main { grid-template-columns: minmax(0, 1fr) }
+  aside { display: grid; grid-template-columns: repeat(auto-fit, minmax(290px, 1fr)) }
+}
+
+@media (max-width: 640px) {
+  h1 { font-size: 20px }
 }

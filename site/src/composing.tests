@@ -81,3 +81,13 @@ test "a long bill with a huge prize fits a small phone" {
   expect not tab.overflows_horizontally(css("html"))
     and not tab.overflows_horizontally(css("#bill"))
 }
+
+test "a scrap can be dragged along the bill" {
+  tab = open_with(staged(twists: [:or_else, :twice_in_a_row]))
+  pick(tab, ["Red shows a 6", "Red matches Blue", "or"])
+  expect tab.is_visible("“Or” needs a boast on each side.")
+  tab.drag(css(".slip", text: "Red matches Blue"), css(".slip", text: "or"))
+  wait(1s)
+  expect read_out(tab, ".sentence") == "Either Red shows a 6 or Red matches Blue (or both)!"
+  expect read_out(tab, ".prize") == "32 crowns"
+}

@@ -20,7 +20,7 @@ test "the route shows what has been won in each town" {
 
 test "the bill says whether the prize would pay what's left of the rent" {
   tab = open_with(staged(shows: [won_60()]))
-  expect read_out(tab, ".outlook") == "Rent to win: 40 crowns"
+  expect read_out(tab, ".outlook") == "Rent owed: 40 crowns"
   tab.click("Red beats Blue")
   expect read_out(tab, ".outlook") == "16 short of the rent"
   pick(tab, ["Red beats Blue", "Red shows a 6"])
@@ -36,7 +36,7 @@ test "paying the rent leads on to the next town" {
   expect tab.is_visible("On to Nippenham, where the rent is 400 crowns!")
   tab.click("Next show")
   expect read_out(tab, "#bill h2") == "Nippenham, show 1 of 3"
-  expect read_out(tab, ".outlook") == "Rent to win: 400 crowns"
+  expect read_out(tab, ".outlook") == "Rent owed: 400 crowns"
 }
 
 test "an unpaid rent ends the season, and a new one starts clean" {

@@ -108,7 +108,7 @@ view Prize() {
 }
 
 fn rent_due(owed: Int) -> Text {
-  if owed == 0 { "The rent here is paid" } else { "Rent to win: {crowns(owed)}" }
+  if owed == 0 { "The rent here is paid" } else { "Rent owed: {crowns(owed)}" }
 }
 
 fn outlook(prize: Int, owed: Int) -> Text {

@@ -18,7 +18,11 @@ pub view Finale(ending: Ending) {
     </p>
     if game.best_takings > 0 {
       <p class="record">
-        if takings(@shows) > game.best_takings { "That beats your record of " } else { "Your record is " }
+        if takings(@shows) > game.best_takings {
+          "That beats your record of "
+        } else {
+          "Your record is "
+        }
         "{crowns(game.best_takings)}."
       </p>
     }

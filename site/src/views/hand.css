@@ -15,8 +15,9 @@
   flex-direction: column;
   align-items: center;
   justify-content: center;
+  gap: 1px;
   min-height: 68px;
-  padding: 6px 14px;
+  padding: 6px 10px;
   background: none;
   color: var(--ink);
   text-align: center;

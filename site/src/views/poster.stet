@@ -14,11 +14,12 @@ const brass: Literal = "#f0be55"
 
 const masthead_height = 215
 const footer_height = 105
-const least_height = 620
+const least_height = 520
 
 pub view Poster(shows: List<Show>) {
   live entries = set_entries(greatest_feats(shows), masthead_height)
-  live height = max(least_height, (@entries.last()?.bottom() else 0) + footer_height)
+  live needed_height = (@entries.last()?.bottom() else masthead_height) + footer_height
+  live height = max(least_height, @needed_height)
 
   <svg
     id="poster"
@@ -31,12 +32,14 @@ pub view Poster(shows: List<Show>) {
   >
     <rect width="600" height={@height} fill={cream}/>
     <Masthead/>
-    for rank, entry in @entries key rank { <Feat entry={entry}/> }
+    <g transform="translate(0 {(@height - @needed_height) / 2})">
+      for rank, entry in @entries key rank { <Feat entry={entry}/> }
+    </g>
     if @entries.is_empty() {
-      <text x="300" y="350" font-size="30" font-weight="bold" fill={red}>
+      <text x="300" y="310" font-size="30" font-weight="bold" fill={red}>
         "THIS SPACE RESERVED"
       </text>
-      <text x="300" y="386" font-size="21" font-style="italic">
+      <text x="300" y="346" font-size="21" font-style="italic">
         "for the five most improbable feats that you land"
       </text>
     }

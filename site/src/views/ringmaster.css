@@ -33,7 +33,7 @@ svg {
 
 .speech {
   position: absolute;
-  top: 28px;
+  top: calc(var(--stage-height) * 0.4 - 74px);
   left: 22%;
   max-width: 74%;
   padding: 7px 16px;
@@ -45,6 +45,19 @@ svg {
   font-style: italic;
   line-height: 1.25;
   box-shadow: 0 3px 0 #0003;
+}
+
+.speech::before {
+  content: "";
+  position: absolute;
+  bottom: 6px;
+  left: -8px;
+  width: 13px;
+  height: 13px;
+  border: solid var(--ink);
+  border-width: 0 0 2px 2px;
+  background: inherit;
+  rotate: 45deg;
 }
 
 /* A phone has no room for him in the ring, so he looks on from a medallion. */
