@@ -75,7 +75,9 @@ test "the trainer's hints lead to a landing" {
   tab = after_throw([red_six], [2, 2, 6, 1, 3])
   tab.click("Tell me how")
   expect read_out(tab, ".whisper p") == "Play Somersault on Red."
-  pick(tab, ["Somersault", "Red, 2"])
+  tab.click("Somersault")
+  expect read_out(tab, ".whisper p") == "Play Somersault on Red."
+  tab.click("Red, 2")
   expect read_out(tab, ".whisper p") == "Play Hop on Red."
   pick(tab, ["Hop", "Red, 5"])
   expect read_out(tab, ".whisper p") == "That’s it! Now look innocent."

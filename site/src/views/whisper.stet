@@ -12,7 +12,7 @@ pub view Whisper(act: Act) {
 
   <div class="whisper">
     <p role="status">
-      if aiming.aim is some(aim) {
+      if aiming.aim is some(aim) and not (@wants_hint and @advice?.trick == aim.trick) {
         {instruction(aim)}
       } else if @advice is some(nudge) {
         if @wants_hint {
