@@ -1,5 +1,7 @@
 import test_tabs { BrowserTab, css }
-import ./rules/staging { different, four_alike, red_beats_blue, red_six, show_of, staged, thrown }
+import ./rules/staging {
+  different, four_alike, red_beats_blue, red_six, show_of, show_of_two_rolls, staged, thrown,
+}
 import ./visitor { finish, open_with, pick, read_out }
 
 with test_tabs
@@ -57,4 +59,21 @@ test "a season is only abandoned after a question" {
   expect tab.count(css(".feat")) == 3
   pick(tab, ["New season", "Start again"])
   expect read_out(tab, "#bill h2") == "Itchfield, show 1 of 3" and tab.count(css("dialog")) == 0
+}
+
+test "the poster shows both rolls of a double, and only the good roll of two tries" {
+  twice = show_of_two_rolls([red_six, :twice_in_a_row], [6, 1, 1, 1, 1], [6, 2, 2, 2, 2])
+  retried = show_of_two_rolls([red_six, :within_two_tries], [1, 1, 1, 1, 1], [6, 5, 5, 5, 5])
+  tab = open_with(staged(shows: [twice, retried], phase: :curtain_call))
+  expect read_out(tab, ".which-roll") == "Second roll"
+  tab.click("Poster")
+  expect tab.count(css(".feat:first-of-type .pip")) == 10 + 14
+  expect tab.count(css(".feat:last-of-type .pip")) == 26
+}
+
+test "the poster says where the season ended" {
+  wins = List.filled(3, show_of([different], [1, 2, 3, 4, 6]))
+  tab = open_with(staged(shows: wins + wins, phase: :curtain_call))
+  tab.click("See your poster")
+  expect read_out(tab, ".billing") == "Banned in Nippenham"
 }

@@ -13,6 +13,7 @@ fn flop() -> Show { show_of([four_alike], [6, 1, 2, 3, 4]) }
 test "the route shows what has been won in each town" {
   tab = open_with(staged(shows: [won_60(), flop(), won_60(), won_60()]))
   expect tab.texts(css(".rent")) == ["Paid, won 120", "Won 60 of 400", "Rent 1,200", "Rent 3,000"]
+  expect (tab.attribute(css("[aria-current] .progress"), "style") else "").contains("width: 15%")
   expect read_out(tab, "[aria-current] .town") == "Nippenham"
   expect tab.count(css(".lamp.landed")) == 3 and tab.count(css(".lamp.flopped")) == 1
   expect read_out(tab, "#bill h2") == "Nippenham, show 2 of 3"
@@ -71,4 +72,13 @@ test "the best season is remembered, and a worse one doesn't replace it" {
     reopen_with(tab, poor)
     expect read_out(tab, ".record") == "Your record is 180 crowns."
   }
+}
+
+test "a prize of exactly what's owed pays the rent" {
+  won_40 = show_of([:boast(:is_odd(:red)), :boast(:is_odd(:blue))], [1, 1, 2, 3, 4])
+  tab = open_with(staged(shows: [won_40, flop()], phase: thrown([red_six], [6, 1, 1, 1, 1])))
+  expect read_out(tab, ".outlook") == "Enough to pay the rent"
+  finish(tab, "Take a bow!")
+  expect tab.texts(css(".rent"))[0] == "Paid, won 100"
+  expect tab.is_visible("On to Nippenham, where the rent is 400 crowns!")
 }

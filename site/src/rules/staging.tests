@@ -59,3 +59,10 @@ pub fn staged(
 pub fn thrown(scraps: [Scrap], faces: [Face; 5]) -> Phase {
   :performing(Act(make_offer(compose(scraps)), Roll { faces }))
 }
+
+pub fn show_of_two_rolls(scraps: [Scrap], first: [Face; 5], second: [Face; 5]) -> Show {
+  act = Act(make_offer(compose(scraps)), Roll { faces: first })
+  :roll_again(next) = act.present(Roll { faces: second }) else panic("one roll was enough")
+  :curtain(show) = next.present(Roll { faces: second }) else panic("two rolls weren't enough")
+  show
+}
