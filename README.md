@@ -31,7 +31,7 @@ Your five rarest feats go on the season poster, which you can save as an SVG fil
 These are only tested.
 
 - **That the English means what's judged.** The tests have a heckler, who reads only the printed sentence and shares no code with the rules. He agrees with them about every boast in the deck, and its denial, on all 7,776 rolls, and about generated sentences. He also checks every price and verdict of one season that's played through the page.
-- **How scraps are joined into a sentence,** what each trick does to a flea, and the deal.
+- **How scraps are joined into a sentence,** where the nudges leave the fleas, and the deal.
 - **The takings, the rents and the end of a season.**
 - **The chance "with your cards", and the hints.** The chance assumes the best play, and is compared with cases worked out by hand. The hints are compared with a plain search, and use the fewest cards, which isn't always the best play for a second roll.
 - **That the dice are fair,** by a rough count of 3,000 throws.

@@ -1,6 +1,6 @@
 // The ringmaster's arithmetic. Nothing here is told about training cards, so he can't price them.
 import json { Json }
-import ./dice { Roll, every_roll_has_one_number, roll_at, roll_count }
+import ./dice { Roll, roll_at, roll_count }
 import ./stunt { Stunt }
 
 part odds_proofs
@@ -80,7 +80,6 @@ pub proof fn only_the_impossible_is_refused(stunt: Stunt) {
     every second: Roll { not stunt.is_landed_by(first, second) }
   }
 
-  count_pairs_from_hits(stunt)
   prove every roll: Roll {
     if stunt.is_true_of(roll) { landings(stunt) > 0 }
   } by {

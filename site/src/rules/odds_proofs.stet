@@ -44,6 +44,5 @@ proof fn count_pairs_from_hits(stunt: Stunt) {
 proof fn a_true_roll_is_counted(stunt: Stunt, roll: Roll) {
   claim if stunt.is_true_of(roll) { all_hits(stunt) > 0 }
 
-  every_roll_has_one_number(roll, 0)
   prove range_list(0, roll_count)[roll.number()] == roll.number()
 }
