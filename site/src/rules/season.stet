@@ -10,6 +10,8 @@ import ./scraps { Scrap, compose }
 import ./tour { Ending, Town, shows_per_season }
 import ./training { Nudge, Trick }
 
+part season_proofs
+
 pub const sleeve_size = 3
 
 pub type Phase = composing | performing(Act) | curtain_call
@@ -33,6 +35,8 @@ pub type Season {
   claim if @phase is :performing(act) {
     every nudge in act.nudges { @sleeve.has(nudge.trick) }
   }
+  // No move changes the throws that are still to come.
+  claim every method { @seed == old @seed }
 
 pub Season is Json
 pub Phase is Json
@@ -41,11 +45,19 @@ pub Phase is Json
 // nothing that's announced can change how the fleas land.
 type Chance = dealing | redrawing | first_throw | second_throw | lessons
 
-fn generator(seed: Int, show_number: Int, chance: Chance) -> Rng {
-  random.stream(seed, show_number * Chance.all.size + Int(chance))
+type ShowCount = Int where 0 <= it <= shows_per_season
+
+fn stream_number(show_number: ShowCount, chance: Chance) -> Int {
+  show_number * Chance.all.size + Int(chance)
+}
+
+fn generator(seed: Int, show_number: ShowCount, chance: Chance) -> Rng {
+  random.stream(seed, stream_number(show_number, chance))
 }
 
 pub fn Season.new(seed: Int) -> Season {
+  claim result.seed == seed
+
   var rng = generator(seed, 0, :dealing)
   Season {
     seed,
@@ -58,6 +70,8 @@ pub fn Season.new(seed: Int) -> Season {
 }
 
 fn Season.throw(self, chance: Chance) -> Roll {
+  claim result == fated_roll(@seed, @shows.size, chance)
+
   var rng = generator(@seed, @shows.size, chance)
   roll_at(rng.below(roll_count))
 }
@@ -98,7 +112,10 @@ pub fn Season.announce(edit self) {
   }
 
   claim if old @phase is :composing and @phase is :performing(act) {
-    act.offer.stunt == compose(@hand.bill) and act.nudges.is_empty() and act.earlier is none
+    act.offer.stunt == compose(@hand.bill)
+      and act.nudges.is_empty()
+      and act.earlier is none
+      and act.thrown == fated_roll(@seed, @shows.size, :first_throw)
   }
 
   if @phase is not :composing { return }
@@ -129,6 +146,11 @@ pub fn Season.present(edit self) {
       and @shows == old @shows + [show]
       and show.offer == act.offer
       and show.is_landed() == act.offer.stunt.is_landed_by(act.earlier else act.roll(), act.roll())
+  }
+
+  // A second roll is a throw of its own, as the price assumes.
+  claim if @phase is :performing(next) {
+    next.thrown == fated_roll(@seed, @shows.size, :second_throw)
   }
 
   claim if old @phase is :performing(act) and act.is_true() {

@@ -1,4 +1,7 @@
-import ./staging { different, four_alike, red_matches_blue, red_six, show_of, staged, thrown }
+import ./staging {
+  all_odd, different, four_alike, red_beats_blue, red_matches_blue, red_six, show_of, staged,
+  thrown,
+}
 
 const red_hops = Nudge { trick: :hop, flea: :red }
 
@@ -86,6 +89,62 @@ test "the fleas are fair, and a second throw doesn't follow the first" {
 
   // Each count should be 500, with a standard deviation of 20.
   expect faces.all(count => 420 < count < 580) and 420 < repeats < 580
+}
+
+// The rolls that are thrown for this bill, if each is presented as it lands.
+fn throws(take season: Season, bill: [Scrap]) -> List<Roll> {
+  for scrap in bill { season.toggle(scrap) }
+
+  season.announce()
+  var rolls = List<Roll>()
+  while season.phase is :performing(act) {
+    rolls.push(act.thrown)
+    season.present()
+  }
+
+  rolls
+}
+
+test "every roll of a season is a fresh throw" {
+  long_shot = [four_alike, red_six, :within_two_tries]
+  win = show_of([four_alike, :twice_in_a_row], [6, 6, 6, 6, 6])
+  var rolls = Set<Roll>()
+  for played in 0..shows_per_season {
+    season = staged(twists: [:deny, :within_two_tries], shows: List.filled(played, win))
+    for roll in throws(season, long_shot) { rolls.add(roll) }
+  }
+
+  expect rolls.size == 2 * shows_per_season
+}
+
+test "neither the bill, a swap, the sleeve nor an earlier verdict changes a throw" (seed: Int) {
+  twists: [Scrap; 2] = [:deny, :within_two_tries]
+  modest = staged(seed: seed, twists: twists, shows: [show_of([red_six], [6, 1, 1, 1, 1])])
+  var bold = staged(seed: seed, twists: twists, sleeve: [], shows: [show_of([all_odd], [2; 5])])
+  for scrap in [four_alike, red_matches_blue, all_odd, :deny, red_six] { bold.toggle(scrap) }
+
+  bold.toggle(:within_two_tries)
+  bold.redraw()
+  (one, other) = (throws(modest, [red_six, :within_two_tries]), throws(bold, []))
+  expect one[0] == other[0]
+  if one.size == 2 and other.size == 2 { expect one[1] == other[1] }
+}
+
+test "untrained fleas land a stunt of two rolls as often as it's priced" {
+  set_time_limit(120s)
+  opening = staged(twists: [:twice_in_a_row, :within_two_tries])
+  var doubles = 0, retries = 0
+  for seed in 0..576 {
+    season = Season { ..opening, seed }
+    twice = throws(season, [red_beats_blue, :twice_in_a_row])
+    if twice.count(roll => roll.faces[0] > roll.faces[1]) == 2 { doubles += 1 }
+    retried = throws(season, [red_beats_blue, :within_two_tries])
+    if retried.any(roll => roll.faces[0] > roll.faces[1]) { retries += 1 }
+  }
+
+  // Red beats Blue 5 times in 12, so these should be 100 and 380, with standard deviations of 9 and
+  // 11. If the second roll repeated the first, both would be 240.
+  expect 70 < doubles < 130 and 345 < retries < 415
 }
 
 type Move = pick(u8) | redraw | announce | play(Nudge) | take_back | present | learn(u8)

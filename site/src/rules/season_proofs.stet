@@ -1,0 +1,23 @@
+// What the claims in season.stet mean by a throw.
+part of season
+
+// A throw is the first draw from a generator of its own. It's told nothing of the bill, the cards
+// or how earlier shows went.
+spec fn fated_roll(seed: Int, show_number: ShowCount, chance: Chance) -> Roll {
+  var rng = random.stream(seed, stream_number(show_number, chance))
+  number = rng.below(roll_count)
+  roll_at(number)
+}
+
+// So no show repeats another's throw, a second roll doesn't repeat the first, and no deal or lesson
+// gives a throw away.
+pub proof fn no_stream_is_shared(
+  show: ShowCount,
+  chance: Chance,
+  other_show: ShowCount,
+  other: Chance,
+) {
+  claim if stream_number(show, chance) == stream_number(other_show, other) {
+    show == other_show and chance == other
+  }
+}
