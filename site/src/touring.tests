@@ -1,8 +1,8 @@
-import test_tabs { css }
+import test_tabs { BrowserTab, css, open_tab, wait }
 import ./rules/act { Show }
 import ./rules/staging { four_alike, red_six, show_of, staged, thrown }
 import ./rules/training { Trick }
-import ./visitor { finish, open_with, pick, read_out, reopen_with }
+import ./visitor { finish, open_with, pick, pips, read_out, reopen_with }
 
 with test_tabs
 
@@ -81,4 +81,28 @@ test "a prize of exactly what's owed pays the rent" {
   finish(tab, "Take a bow!")
   expect tab.texts(css(".rent"))[0] == "Paid, won 100"
   expect tab.is_visible("On to Nippenham, where the rent is 400 crowns!")
+}
+
+// Returns the hand that was dealt, and the first throw.
+fn open_the_season(tab: BrowserTab) -> (List<Text>, List<Int>) {
+  hand = tab.texts(css(".scrap .phrase"))
+  pick(tab, [hand[0], "Announce it!"])
+  wait(2s)
+  (hand, pips(tab))
+}
+
+test "each visitor, and each new season, gets another hand and other dice" {
+  set_time_limit(120s)
+  tab = open_tab("/")
+  var openings: List<(List<Text>, List<Int>)> = [
+    open_the_season(tab),
+    open_the_season(open_tab("/", browser: "phone")),
+  ]
+  for _ in 0..2 {
+    pick(tab, ["Poster", "New season", "Start again"])
+    openings.push(open_the_season(tab))
+  }
+
+  expect Set.of(openings.map(opening => opening.0)).size == 4
+  expect Set.of(openings.map(opening => opening.1)).size == 4
 }
