@@ -114,7 +114,10 @@ pub live best_takings = @record.value
 
 pub fn start_new_season() {
   // A new season is a new game.
-  claim before Season.new(seed) { last Random.below(seed_count) returned drawn and seed == drawn }
+  claim before Season.new(seed) {
+    last Random.below(seed_count) returned drawn and seed == drawn
+  }
+
   claim Season.new called
 
   @record.set(max(@best_takings, takings(@season.shows)))

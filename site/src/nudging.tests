@@ -71,6 +71,13 @@ test "a wrong nudge can be taken back, even after a reload" {
   expect pips(tab) == [5, 2, 6, 1, 3] and not tab.is_disabled("Hop")
 }
 
+test "Take back undoes only the last nudge, and gives back only its card" {
+  tab = after_throw([red_six], [2, 2, 6, 1, 3])
+  pick(tab, ["Somersault", "Red, 2", "Hop", "Blue, 2", "Take back"])
+  expect pips(tab) == [5, 2, 6, 1, 3]
+  expect tab.is_disabled("Somersault") and not tab.is_disabled("Hop")
+}
+
 test "the trainer's hints lead to a landing" {
   tab = after_throw([red_six], [2, 2, 6, 1, 3])
   tab.click("Tell me how")

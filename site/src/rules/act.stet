@@ -31,6 +31,10 @@ pub type Act {
   claim every later in 0..@nudges.size {
     every sooner in 0..later { @nudges[sooner].trick != @nudges[later].trick }
   }
+  // Training changes neither the sentence, its price, nor what was thrown or presented.
+  claim every method {
+    @offer == old @offer and @earlier == old @earlier and @thrown == old @thrown
+  }
 
 pub Act is Json
 
@@ -38,10 +42,23 @@ pub fn Act.new(offer: Offer, thrown: Roll) -> Act {
   Act { offer, earlier: none, thrown, nudges: [] }
 }
 
+// Each nudge starts from where the ones before it left the fleas.
+spec fn after_nudges(thrown: Roll, nudges: [Nudge]) -> Roll {
+  latest = nudges.last() else return thrown
+  before = after_nudges(thrown, nudges[..nudges.size - 1])
+  latest.applied_to(before) else before
+}
+
 // The fleas as they now lie.
 pub fn Act.roll(self) -> Roll {
+  claim result == after_nudges(@thrown, @nudges)
+
   var roll = @thrown
-  for nudge in @nudges { roll = nudge.applied_to(roll) else roll }
+  for at, nudge in @nudges {
+    invariant roll == after_nudges(@thrown, @nudges[..at])
+
+    roll = nudge.applied_to(roll) else roll
+  }
 
   roll
 }
@@ -56,14 +73,24 @@ pub fn Act.has_played(self, trick: Trick) -> Bool { @nudges.any(nudge => nudge.t
 
 // Does nothing if the card has been played already, or the fleas can't do it.
 pub fn Act.play(edit self, nudge: Nudge) {
-  claim @offer == old @offer
+  spec is_fresh = every played in old @nudges { played.trick != nudge.trick }
+  claim if is_fresh and nudge.applied_to(old @roll()) is some(nudged) {
+    @nudges == old @nudges + [nudge] and @roll() == nudged
+  } else {
+    identical(self, old self)
+  }
 
   if @has_played(nudge.trick) or nudge.applied_to(@roll()) is none { return }
   @nudges.push(nudge)
 }
 
 pub fn Act.take_back(edit self) {
-  claim @offer == old @offer
+  // Only the last nudge is undone.
+  claim if old @nudges.last() is some(latest) {
+    @nudges + [latest] == old @nudges
+  } else {
+    identical(self, old self)
+  }
 
   _ = @nudges.pop()
 }

@@ -34,6 +34,18 @@ test "a nudge can spoil a good roll, until it's taken back" {
   expect ending(act).is_landed()
 }
 
+test "nudges work in the order that they're played, and are taken back one at a time" {
+  var act = begin([red_six], Roll { faces: [2, 1, 1, 1, 1] })
+  act.play(Nudge { trick: :somersault, flea: :red })
+  act.play(red_hops)
+  act.play(Nudge { trick: :trade, flea: :red, partner: :gold })
+  expect act.roll() == Roll { faces: [1, 1, 6, 1, 1] }
+  for red in [6, 5, 2, 2] {
+    act.take_back()
+    expect act.roll().faces == [red, 1, 1, 1, 1]
+  }
+}
+
 test "a card is played once, and isn't wasted on a nudge that can't be done" {
   var act = begin([red_six], hit)
   act.play(red_hops)

@@ -124,16 +124,45 @@ pub fn Season.announce(edit self) {
 }
 
 pub fn Season.play(edit self, nudge: Nudge) {
-  // Training never changes the sentence or its price.
+  // Training never changes the sentence, its price, or what was thrown or presented.
   claim if old @phase is :performing(before) {
-    @phase is :performing(after) and after.offer == before.offer
+    @phase is :performing(after)
+      and after.offer == before.offer
+      and after.earlier == before.earlier
+      and after.thrown == before.thrown
   }
+
+  // A card that's up the sleeve and hasn't been played moves the fleas, if they can do it.
+  claim if old @phase is :performing(before)
+      and @sleeve.has(nudge.trick)
+      and not before.has_played(nudge.trick)
+      and nudge.applied_to(before.roll()) is some(nudged) {
+    @phase is :performing(after)
+      and after.nudges == before.nudges + [nudge]
+      and after.roll() == nudged
+  } else {
+    identical(self, old self)
+  }
+
+  claim identical(self, Season { ..old self, phase: @phase })
 
   if not @sleeve.has(nudge.trick) { return }
   if edit @phase is :performing(act) { act.play(nudge) }
 }
 
 pub fn Season.take_back(edit self) {
+  claim if old @phase is :performing(before) and before.nudges.last() is some(latest) {
+    @phase is :performing(after)
+      and after.nudges + [latest] == before.nudges
+      and after.offer == before.offer
+      and after.earlier == before.earlier
+      and after.thrown == before.thrown
+  } else {
+    identical(self, old self)
+  }
+
+  claim identical(self, Season { ..old self, phase: @phase })
+
   if edit @phase is :performing(act) { act.take_back() }
 }
 

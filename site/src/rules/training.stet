@@ -29,6 +29,11 @@ pub fn Nudge.applied_to(self, roll: Roll) -> Roll? {
     }
   }
 
+  // It's done whenever its card's words can be, and it does just what they say.
+  claim every nudged: Roll {
+    (result == nudged) == (nudged != roll and does_as_printed(self, roll, nudged))
+  }
+
   if @trick.takes_two != (@partner is not none) or @partner == @flea { return none }
   partner = @partner else @flea
   (own, other) = new_faces(@trick, roll.face(@flea), roll.face(partner))
@@ -36,6 +41,26 @@ pub fn Nudge.applied_to(self, roll: Roll) -> Roll? {
   nudged.faces[Int(partner)] = try Face.of(other)
   nudged.faces[Int(@flea)] = try Face.of(own)
   if nudged == roll { none } else { nudged }
+}
+
+// The words on each card, as a rule about the rolls before and after.
+spec fn does_as_printed(nudge: Nudge, before: Roll, after: Roll) -> Bool {
+  (was, now) = (before.face(nudge.flea), after.face(nudge.flea))
+  others_stay = every flea: Flea {
+    flea == nudge.flea or flea == nudge.partner or after.face(flea) == before.face(flea)
+  }
+
+  others_stay and match (nudge.trick, nudge.partner) {
+    (:hop, none) => now == was + 1
+    (:duck, none) => now == was - 1
+    (:somersault, none) => now + was == 7
+    (:stand_tall, none) => now == 6
+    (:play_dead, none) => now == 1
+    (:trade, some(other)) => now == before.face(other) and after.face(other) == was
+    (:copycat, some(other)) => now == before.face(other) and after.face(other) == now
+    (:seesaw, some(other)) => now == was + 1 and after.face(other) == before.face(other) - 1
+    else => false
+  }
 }
 
 // What the flea and its partner show after a trick.
