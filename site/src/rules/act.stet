@@ -107,6 +107,13 @@ pub fn Act.present(self, next_throw: Roll) -> Sequel {
       and show.is_landed() == @offer.stunt.is_landed_by(@earlier else @roll(), @roll())
   }
 
+  // The record has the very rolls that were shown.
+  claim if result is :curtain(show) {
+    show.first == (@earlier else @roll()) and show.last_roll() == @roll()
+  }
+
+  claim (result is :roll_again(_)) == @has_roll_to_come()
+
   roll = @roll()
   if @earlier is some(first) { return :curtain(Show { offer: @offer, first, second: roll }) }
   if not @offer.stunt.needs_second_roll(roll) {

@@ -168,23 +168,43 @@ pub fn Season.take_back(edit self) {
 
 // Shows the fleas to the audience. The cards that were played are used up only if they worked.
 pub fn Season.present(edit self) {
+  // Presenting always moves the show on, to a second roll or to the curtain.
+  claim if old @phase is :performing(act) {
+    if act.has_roll_to_come() { @phase is :performing(_) } else { @phase is :curtain_call }
+  } else {
+    identical(self, old self)
+  }
+
   // The record gains the stunt that was announced, with its verdict, and earlier shows stay as they
   // were.
   claim if old @phase is :performing(act) and @phase is :curtain_call {
     @shows.last() is some(show)
       and @shows == old @shows + [show]
       and show.offer == act.offer
+      and show.first == (act.earlier else act.roll())
+      and show.last_roll() == act.roll()
       and show.is_landed() == act.offer.stunt.is_landed_by(act.earlier else act.roll(), act.roll())
   }
 
-  // A second roll is a throw of its own, as the price assumes.
-  claim if @phase is :performing(next) {
-    next.thrown == fated_roll(@seed, @shows.size, :second_throw)
+  // A second roll is for the same offer, and is a throw of its own, as the price assumes.
+  claim if old @phase is :performing(act) and @phase is :performing(next) {
+    next.offer == act.offer
+      and next.earlier == act.roll()
+      and next.thrown == fated_roll(@seed, @shows.size, :second_throw)
+      and next.nudges.is_empty()
+      and @shows == old @shows
   }
 
-  claim if old @phase is :performing(act) and act.is_true() {
-    every nudge in act.nudges { not @sleeve.has(nudge.trick) }
+  // A card goes if it was played on a roll that came true, and every other card stays.
+  claim if old @phase is :performing(act) {
+    every trick: Trick {
+      is_spent = act.offer.stunt.is_true_of(act.roll())
+        and any nudge in act.nudges { nudge.trick == trick }
+      @sleeve.has(trick) == (old @sleeve.has(trick) and not is_spent)
+    }
   }
+
+  claim @hand == old @hand
 
   :performing(act) = copy @phase else return
   sequel = act.present(@throw(:second_throw))

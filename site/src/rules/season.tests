@@ -57,6 +57,17 @@ test "a card that saved the first roll is gone for the second" {
   expect season.phase is :performing(act) and act.nudges.is_empty()
 }
 
+test "a card that failed on the first try is still there for the second, at the same price" {
+  var season = staged(phase: thrown([red_six, :within_two_tries], [3, 1, 1, 1, 1]))
+  season.play(red_hops)
+  season.present()
+  expect season.sleeve == [:hop, :somersault]
+  expect season.phase is :performing(act)
+    and act.offer.prize() == 32
+    and act.earlier == Roll { faces: [4, 1, 1, 1, 1] }
+    and not act.has_played(:hop)
+}
+
 test "only a lesson that's offered can be learned, and a full sleeve is offered none" {
   shows: List<Show> = [show_of([red_six], [6, 1, 1, 1, 1])]
   var season = staged(shows: shows, phase: :curtain_call)
