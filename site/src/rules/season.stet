@@ -37,6 +37,26 @@ pub type Season {
   }
   // No move changes the throws that are still to come.
   claim every method { @seed == old @seed }
+  // Only these moves change the record, the sleeve and the bill.
+  claim every method except [present] { @shows == old @shows }
+  claim every method except [present, start_next_show] { @sleeve == old @sleeve }
+  claim every method except [toggle, move, clear_bill, start_next_show] {
+    @hand.bill == old @hand.bill
+  }
+  // The swap isn't given back, or lost, in the middle of a show.
+  claim every method except [redraw, start_next_show] {
+    @may_redraw == old @may_redraw and @hand.scraps == old @hand.scraps
+  }
+  // Nobody can get out of a stunt once it's announced, or reword it.
+  claim every method except [play, take_back, present] {
+    if old @phase is :performing(_) { identical(self, old self) }
+  }
+  // A season that has ended stays ended.
+  claim every method {
+    if old @phase is :curtain_call and tour.ending(old @shows) is not none {
+      identical(self, old self)
+    }
+  }
 
 pub Season is Json
 pub Phase is Json
@@ -56,7 +76,8 @@ fn generator(seed: Int, show_number: ShowCount, chance: Chance) -> Rng {
 }
 
 pub fn Season.new(seed: Int) -> Season {
-  claim result.seed == seed
+  claim result.seed == seed and result.shows.is_empty()
+  claim result.phase is :composing and result.may_redraw
 
   var rng = generator(seed, 0, :dealing)
   Season {
@@ -98,6 +119,13 @@ pub fn Season.clear_bill(edit self) {
 }
 
 pub fn Season.redraw(edit self) {
+  // There's one swap in a show, before the stunt is announced.
+  claim if old @phase is :composing and old @may_redraw {
+    not @may_redraw and @phase is :composing
+  } else {
+    identical(self, old self)
+  }
+
   if @phase is not :composing or not @may_redraw { return }
   var rng = generator(@seed, @shows.size, :redrawing)
   @hand.replace_unused(edit rng)
@@ -106,9 +134,11 @@ pub fn Season.redraw(edit self) {
 
 // Announces what's on the bill and throws the fleas, unless the ringmaster refuses it.
 pub fn Season.announce(edit self) {
-  // Whatever has been offered can be announced, on just those terms.
+  // Whatever has been offered can be announced, on just those terms, and nothing else can.
   claim if old @phase is :composing and quote(@hand.bill) is :offered(quoted) {
     @phase is :performing(act) and act.offer == quoted
+  } else {
+    identical(self, old self)
   }
 
   claim if old @phase is :composing and @phase is :performing(act) {
@@ -144,8 +174,6 @@ pub fn Season.play(edit self, nudge: Nudge) {
     identical(self, old self)
   }
 
-  claim identical(self, Season { ..old self, phase: @phase })
-
   if not @sleeve.has(nudge.trick) { return }
   if edit @phase is :performing(act) { act.play(nudge) }
 }
@@ -160,8 +188,6 @@ pub fn Season.take_back(edit self) {
   } else {
     identical(self, old self)
   }
-
-  claim identical(self, Season { ..old self, phase: @phase })
 
   if edit @phase is :performing(act) { act.take_back() }
 }
@@ -204,8 +230,6 @@ pub fn Season.present(edit self) {
     }
   }
 
-  claim @hand == old @hand
-
   :performing(act) = copy @phase else return
   sequel = act.present(@throw(:second_throw))
   if act.is_true() { @sleeve.retain(trick => not act.has_played(trick)) }
@@ -220,12 +244,31 @@ pub fn Season.present(edit self) {
 
 // After each show the fleas may learn one of these, if there's room up the sleeve.
 pub fn Season.lessons(self) -> List<Trick> {
+  claim every trick in result { not @sleeve.has(trick) }
+
   if @phase is not :curtain_call or @sleeve.size == sleeve_size { return [] }
   var rng = generator(@seed, @shows.size, :lessons)
   rng.sample(Trick.all.filter(trick => not @sleeve.has(trick)), 2)
 }
 
 pub fn Season.start_next_show(edit self, lesson: Trick?) {
+  spec may_go_on = old @phase is :curtain_call and tour.ending(old @shows) is none
+  spec is_on_offer = if lesson is some(trick) { (old self).lessons().has(trick) } else { true }
+
+  // Each show starts with an empty bill and a swap of its own.
+  claim if may_go_on and is_on_offer {
+    @phase is :composing
+      and @may_redraw
+      and @hand.bill.is_empty()
+      and if lesson is some(trick) {
+        @sleeve == old @sleeve + [trick]
+      } else {
+        @sleeve == old @sleeve
+      }
+  } else {
+    identical(self, old self)
+  }
+
   if @phase is not :curtain_call or @ending() is not none { return }
   if lesson is some(trick) {
     if not @lessons().has(trick) { return }

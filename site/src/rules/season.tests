@@ -36,6 +36,45 @@ test "scraps can be redrawn once in each show" {
   expect season == redrawn and season.hand != staged().hand
 }
 
+test "each show has a swap of its own" {
+  var season = staged(), hands = Set<List<Scrap>>()
+  for _ in 0..3 {
+    expect season.may_redraw and season.hand.bill.is_empty()
+    season.toggle(copy season.hand.scraps[0])
+    hands.add(season.hand.scraps)
+    season.redraw()
+    hands.add(season.hand.scraps)
+    season.announce()
+    season.present()
+    season.start_next_show(none)
+  }
+
+  expect season.shows.size == 3 and hands.size == 6
+}
+
+test "a new show replaces the scraps that were used, and no others" {
+  var season = staged()
+  for scrap in [red_beats_blue, different] { season.toggle(scrap) }
+
+  season.announce()
+  season.present()
+  season.start_next_show(none)
+  expect season.hand.scraps.filter(scrap => staged().hand.scraps.has(scrap))
+    == [red_six, red_matches_blue, four_alike, all_odd, :deny, :twice_in_a_row]
+}
+
+test "the lessons are two different tricks that aren't held, and vary from show to show" {
+  flop = show_of([red_six], [1, 1, 1, 1, 1])
+  var offered = Set<Trick>()
+  for played in 1..=shows_per_season {
+    lessons = staged(shows: List.filled(played, flop), phase: :curtain_call).lessons()
+    expect lessons.size == 2 and lessons[0] != lessons[1]
+    for trick in lessons { offered.add(trick) }
+  }
+
+  expect offered.size == 6 and not offered.has(:hop) and not offered.has(:somersault)
+}
+
 test "a card that works is used up, and one that doesn't is kept" {
   var landed = staged(phase: thrown([red_six], [5, 1, 1, 1, 1]))
   landed.play(red_hops)
