@@ -15,6 +15,10 @@ pub fn Show.last_roll(self) -> Roll { @second else @first }
 pub fn Show.is_landed(self) -> Bool { @offer.stunt.is_landed_by(@first, @last_roll()) }
 
 pub fn Show.winnings(self) -> Int {
+  // A landing is paid what was offered, and a flop is neither paid nor fined.
+  claim result
+    == if @offer.stunt.is_landed_by(@first, @second else @first) { @offer.prize() } else { 0 }
+
   if @is_landed() { @offer.prize() } else { 0 }
 }
 

@@ -10,9 +10,9 @@ pub fn greatest_feats(shows: [Show]) -> List<Show> {
   claim every feat in result { result.count_of(feat) <= shows.count_of(feat) }
   claim every at in 1..result.size { result[at - 1].offer.ways <= result[at].offer.ways }
 
-  // No feat is left off in favor of an easier one.
+  // No feat is left off in favor of an easier one, even if the same feat was landed twice.
   claim every show in shows {
-    if show.is_landed() and not result.has(show) {
+    if show.is_landed() and result.count_of(show) < shows.count_of(show) {
       every feat in result { feat.offer.ways <= show.offer.ways }
     }
   }

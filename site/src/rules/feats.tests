@@ -15,3 +15,9 @@ test "the poster has the five rarest landings, and no flop" {
   expect greatest_feats(shows) == [shows[5], shows[3], shows[6], shows[1], shows[4]]
   expect greatest_feats([]).is_empty() and greatest_feats([shows[2]]).is_empty()
 }
+
+test "a rare feat that was landed twice is printed twice, ahead of easier ones" {
+  rare = show_of([four_alike], [1, 1, 1, 1, 2])
+  easy = [2, 3, 4, 5].map(gold => show_of([red_beats_blue], [2, 1, gold, 1, 1]))
+  expect greatest_feats([rare] + easy + [rare]) == [rare, rare, easy[0], easy[1], easy[2]]
+}

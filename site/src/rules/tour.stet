@@ -22,12 +22,37 @@ pub fn Town.shows(self, season: [Show]) -> [Show] {
 pub fn takings(shows: [Show]) -> Int { shows.sum(show => show.winnings()) }
 
 // Each town's rent has to be won in that town, so one lucky night can't pay for the whole tour.
-pub fn Town.owed(self, season: [Show]) -> Int { max(0, @rent - takings(@shows(season))) }
+pub fn Town.owed(self, season: [Show]) -> Int {
+  claim result == max(0, @rent - won_in(self, season))
+
+  max(0, @rent - takings(@shows(season)))
+}
+
+// The first town has shows 0, 1 and 2, the next has 3, 4 and 5, and so on.
+spec fn won_in(town: Town, season: [Show]) -> Int {
+  first = 3 * Int(town)
+  won_at(first, season) + won_at(first + 1, season) + won_at(first + 2, season)
+}
+
+spec fn won_at(show_number: Int, season: [Show]) -> Int {
+  season.get(show_number)?.winnings() else 0
+}
+
+spec fn has_just_played(town: Town, season: [Show]) -> Bool { season.size == 3 * (Int(town) + 1) }
 
 pub type Ending = run_out_of(Town) | triumph
 
 pub fn ending(season: [Show]) -> Ending? {
   claim if season.size == shows_per_season { result is not none }
+
+  // Nobody is run out of a town before its last show, or with its rent won.
+  claim every town: Town {
+    (result == Ending.run_out_of(town))
+      == (has_just_played(town, season) and won_in(town, season) < town.rent)
+  }
+
+  claim (result == Ending.triumph)
+    == (has_just_played(:palace, season) and won_in(:palace, season) >= Town.palace.rent)
 
   if season.is_empty() or season.size % shows_per_town != 0 { return none }
   town = town_of(season.size - 1)
