@@ -32,6 +32,13 @@ fn draw(edit rng: Rng, place: Int, held: [Scrap]) -> Scrap {
 
 // Pastes a scrap at the end of the bill, or peels it off if it's there already.
 pub fn Hand.toggle(edit self, scrap: Scrap) {
+  claim @bill
+    == if old @bill.has(scrap) or not @scraps.has(scrap) {
+      old @bill.filter(other => other != scrap)
+    } else {
+      old @bill + [scrap]
+    }
+
   if @bill.has(scrap) {
     @bill.retain(other => other != scrap)
   } else if @scraps.has(scrap) {
@@ -41,6 +48,9 @@ pub fn Hand.toggle(edit self, scrap: Scrap) {
 
 // Moves a scrap on the bill to just before another, or else to the end.
 pub fn Hand.move(edit self, scrap: Scrap, before: Scrap?) {
+  // Dragging never adds a scrap or loses one.
+  claim is_permutation(@bill, old @bill)
+
   from = @bill.find(scrap) else return
   _ = @bill.remove(from)
   @bill.insert(@bill.find_where(other => other == before) else @bill.size, scrap)
@@ -50,6 +60,8 @@ pub fn Hand.clear_bill(edit self) { @bill.clear() }
 
 // Draws a new scrap for each one that's on the bill.
 pub fn Hand.replace_used(edit self, edit rng: Rng) {
+  claim every place, scrap in old @scraps { old @bill.has(scrap) or @scraps[place] == scrap }
+
   unused = @scraps.filter(scrap => not @bill.has(scrap))
   self = Hand { scraps: redrawn(edit rng, @scraps, unused), bill: [] }
 }

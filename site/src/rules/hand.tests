@@ -33,6 +33,8 @@ test "scraps can be moved along the bill" {
   expect hand.bill == [c, a, b]
   hand.move(c, none)
   expect hand.bill == [a, b, c]
+  hand.move(a, c)
+  expect hand.bill == [b, a, c]
 }
 
 test "replaced scraps are new ones, and the others keep their places" (

@@ -63,3 +63,45 @@ test "following the advice saves just the rolls that a search does, with as few 
     }
   }
 }
+
+// Whether some of these cards, in some order, make the stunt true.
+fn can_save(stunt: Stunt, roll: Roll, cards: [Trick]) -> Bool {
+  fewest_cards(stunt, roll, cards) is not none
+}
+
+fn count_saved(stunt: Stunt, cards: [Trick]) -> Int {
+  List.filled_by(roll_count, number => roll_at(number)).count(roll => can_save(stunt, roll, cards))
+}
+
+test "the chance with two cards is what a search of every roll finds" {
+  set_time_limit(120s)
+  (one, other) = each(
+    (Trick.hop, Trick.stand_tall),
+    (:trade, :duck),
+    (:play_dead, :seesaw),
+    (:somersault, :copycat),
+  )
+  bill: List<Scrap> = [red_beats_blue, :boast(:total_at_least(21)), :boast(:shows(:gold, 3))]
+  stunt = compose(bill)
+  ways_to_split: List<(List<Trick>, List<Trick>)> = [
+    ([], [one, other]),
+    ([one], [other]),
+    ([other], [one]),
+    ([one, other], []),
+  ]
+  hopes = ways_to_split.map(((_, kept)) => count_saved(stunt, kept))
+  var doubles = 0, retries = 0
+  for number in 0..roll_count {
+    var best_hope = 0
+    for at, (spent, _) in ways_to_split {
+      if can_save(stunt, roll_at(number), spent) { best_hope = max(best_hope, hopes[at]) }
+    }
+
+    doubles += best_hope
+    retries += if can_save(stunt, roll_at(number), [one, other]) { roll_count } else { hopes[0] }
+  }
+
+  expect playbook(bill, [one, other]).ways() == hopes[0] * roll_count
+  expect playbook(bill + [:twice_in_a_row], [one, other]).ways() == doubles
+  expect playbook(bill + [:within_two_tries], [one, other]).ways() == retries
+}
