@@ -2,7 +2,8 @@
 import test_tabs { BrowserTab, css, open_blank_tab, open_tab, wait }
 import ./rules/heckler { heckler_agrees }
 import ./rules/season { Season }
-import ./visitor { finish, open_with, pips, read_out }
+import ./rules/staging { staged }
+import ./visitor { finish, open_with, pick, pips, read_out, reopen_with }
 
 with test_tabs
 
@@ -78,6 +79,38 @@ test "through a whole season, a heckler agrees with every price, every verdict a
   tab.click("See your poster")
   expect tab.count(css(".feat")) == min(5, landed)
   expect tab.texts(css(".feat-odds"))[0].ends_with("· {(prizes.max() else 0).with_commas()} crowns")
+}
+
+test "a heckler agrees with each way that a stunt of two rolls can go" {
+  set_time_limit(5m)
+  (tries, again, prize) =
+    each(("twice in a row", "Now do it again!", 57), ("within two tries", "Try once more", 15))
+  tab = open_with(staged())
+  tab.click("Sound")
+  var outcomes = Set<(Int, Bool)>()
+  for seed in 1..=12 {
+    reopen_with(tab, staged(seed: seed, twists: [:twice_in_a_row, :within_two_tries]))
+    pick(tab, ["Red beats Blue", tries])
+    sentence = read_out(tab, ".sentence")
+    tab.click("Announce it!")
+    wait(2s)
+    var rolls: List<List<Int>> = [pips(tab)]
+    if tab.is_visible(again) {
+      tab.click(again)
+      wait(2s)
+      rolls.push(pips(tab))
+    }
+
+    expect read_out(tab, ".sentence") == sentence and read_out(tab, ".prize") == "{prize} crowns"
+    is_landed = heckler_agrees(sentence, rolls[0], rolls[rolls.size - 1])
+    tab.click(if is_landed { "Take a bow!" } else { "Accept the flop" })
+    expect read_out(tab, ".payout")
+      == if is_landed { "You win {prize} crowns" } else { "You win nothing" }
+    outcomes.add((rolls.size, is_landed))
+  }
+
+  // The first roll settled some, and the second both landed and flopped.
+  expect outcomes.size == 3
 }
 
 test "a saved season that can't be read gives way to a new one" {
