@@ -115,7 +115,7 @@ pub live best_takings = @record.value
 pub fn start_new_season() {
   // A new season is a new game.
   claim before Season.new(seed) {
-    last Random.below(seed_count) returned drawn and seed == drawn
+    last Random.below(choices) returned drawn and seed == drawn and choices >= 1 << 32
   }
 
   claim Season.new called

@@ -1,3 +1,4 @@
+import random
 import ./dice { roll_at, roll_count }
 import ./heckler { heckler_agrees }
 import ./odds { count_true_rolls }
@@ -22,5 +23,24 @@ test "every boast in the deck, and its denial, means what it says on every roll"
         expect stunt.is_true_of(roll_at(number)) == heckler_agrees(said, pips, pips)
       }
     }
+  }
+}
+
+test "every boast gets dealt, and each family and each twist about as often as another" {
+  var rng = random.new(1), dealt = Map<Scrap, Int>()
+  for _ in 0..4000 {
+    dealt.get_or_insert(draw_boast(edit rng, []), 0) += 1
+    dealt.get_or_insert(draw_twist(edit rng, []), 0) += 1
+  }
+
+  expect every_boast().all(boast => dealt.has(:boast(boast)))
+
+  // These should be 400 and 1,000, with standard deviations of 19 and 27.
+  for family in families() {
+    expect 330 < family.sum(boast => dealt.get(:boast(boast)) else 0) < 470
+  }
+
+  for twist in [Scrap.deny, :or_else, :twice_in_a_row, :within_two_tries] {
+    expect 900 < (dealt.get(twist) else 0) < 1100
   }
 }

@@ -78,6 +78,7 @@ fn generator(seed: Int, show_number: ShowCount, chance: Chance) -> Rng {
 pub fn Season.new(seed: Int) -> Season {
   claim result.seed == seed and result.shows.is_empty()
   claim result.phase is :composing and result.may_redraw
+  claim draws_only_for(seed, 0, [:dealing])
 
   var rng = generator(seed, 0, :dealing)
   Season {
@@ -125,6 +126,8 @@ pub fn Season.redraw(edit self) {
   } else {
     identical(self, old self)
   }
+
+  claim draws_only_for(@seed, @shows.size, [:redrawing])
 
   if @phase is not :composing or not @may_redraw { return }
   var rng = generator(@seed, @shows.size, :redrawing)
@@ -245,6 +248,7 @@ pub fn Season.present(edit self) {
 // After each show the fleas may learn one of these, if there's room up the sleeve.
 pub fn Season.lessons(self) -> List<Trick> {
   claim every trick in result { not @sleeve.has(trick) }
+  claim draws_only_for(@seed, @shows.size, [:lessons])
 
   if @phase is not :curtain_call or @sleeve.size == sleeve_size { return [] }
   var rng = generator(@seed, @shows.size, :lessons)
@@ -268,6 +272,8 @@ pub fn Season.start_next_show(edit self, lesson: Trick?) {
   } else {
     identical(self, old self)
   }
+
+  claim draws_only_for(@seed, @shows.size, [:lessons, :dealing])
 
   if @phase is not :curtain_call or @ending() is not none { return }
   if lesson is some(trick) {

@@ -5,6 +5,11 @@ import ./staging {
 
 const red_hops = Nudge { trick: :hop, flea: :red }
 
+test "a season opens with Hop and Somersault up the sleeve, and nothing on the bill" (seed: Int) {
+  season = Season(seed)
+  expect season.sleeve == [:hop, :somersault] and season.hand.bill.is_empty()
+}
+
 test "an empty, garbled or impossible bill can't be announced" {
   var season = staged()
   for bill in [List<Scrap>(), [red_six, :deny], [different, red_matches_blue]] {

@@ -1,4 +1,4 @@
-// What the claims in season.stet mean by a throw.
+// What the claims in season.stet mean by chance.
 part of season
 
 // A throw is the first draw from a generator of its own. It's told nothing of the bill, the cards
@@ -9,7 +9,14 @@ spec fn fated_roll(seed: Int, show_number: ShowCount, chance: Chance) -> Roll {
   roll_at(number)
 }
 
-// So no show repeats another's throw, a second roll doesn't repeat the first, and no deal or lesson
+// Each generator that a call makes is this show's, for one of these uses.
+spec fn draws_only_for(seed: Int, show_number: Int, uses: [Chance]) -> Bool {
+  every generator(from, show, chance) returned _ {
+    from == seed and show == show_number and uses.has(chance)
+  }
+}
+
+// No show repeats another's throw, a second roll doesn't repeat the first, and no deal or lesson
 // gives a throw away.
 pub proof fn no_stream_is_shared(
   show: ShowCount,
