@@ -1,4 +1,5 @@
 import test_tabs { css, open_tab, wait }
+import ./rules/scraps { Scrap }
 import ./rules/staging { staged }
 import ./visitor { open_with, pick, read_out }
 
@@ -39,6 +40,40 @@ test "a stray word is explained, and can be moved to where it makes sense" {
 
   expect read_out(tab, ".sentence") == "Red does not beat Blue!"
   expect read_out(tab, ".prize") == "17 crowns"
+}
+
+test "each twist does what its fine print says" {
+  (twist, fine_print, sentence) = each(
+    ("not", "reverses the next boast", "Red shows a 6, and Red does not beat Blue!"),
+    ("or", "goes between two boasts", "Either Red shows a 6 or Red beats Blue (or both)!"),
+    (
+      "twice in a row",
+      "two rolls, both must land",
+      "Twice in a row: Red shows a 6, and Red beats Blue!",
+    ),
+    (
+      "within two tries",
+      "roll again if you miss",
+      "Within two tries: Red shows a 6, and Red beats Blue!",
+    ),
+  )
+  twists: [Scrap; 2] = if twist is "not" | "or" {
+    [:deny, :or_else]
+  } else {
+    [:twice_in_a_row, :within_two_tries]
+  }
+
+  tab = open_with(staged(twists: twists))
+  expect tab.attribute(twist, "aria-description") == fine_print
+  pick(tab, ["Red shows a 6", twist, "Red beats Blue"])
+  expect read_out(tab, ".sentence") == sentence
+}
+
+test "two counts of tries are explained, and can't be announced" {
+  tab = open_with(staged(twists: [:twice_in_a_row, :within_two_tries]))
+  pick(tab, ["Red shows a 6", "twice in a row", "within two tries"])
+  expect tab.is_visible("Choose “twice in a row” or “within two tries”, but not both.")
+  expect tab.is_disabled("Announce it!")
 }
 
 test "a swap keeps the bill, and a reload neither undoes it nor allows another" {

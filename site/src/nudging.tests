@@ -38,6 +38,57 @@ test "a trick for two fleas waits for both, and the first can be changed" {
   expect pips(tab) == [4, 4, 4, 4, 2] and tab.is_visible("Take a bow!")
 }
 
+test "a card for one flea does what's printed on it" {
+  (trick, words, red) = each(
+    (Trick.hop, "One flea goes up by 1.", 5),
+    (:duck, "One flea goes down by 1.", 3),
+    (:somersault, "One flea flips: 1↔6, 2↔5, 3↔4.", 3),
+    (:stand_tall, "One flea becomes a 6.", 6),
+    (:play_dead, "One flea becomes a 1.", 1),
+  )
+  tab = after_throw([four_alike], [4, 2, 6, 1, 3], sleeve: [trick])
+  expect read_out(tab, "#sleeve small") == words
+  pick(tab, ["Sound", trick.title, "Red, 4"])
+  expect pips(tab) == [red, 2, 6, 1, 3]
+}
+
+test "a card for two fleas does what's printed on it, and what the trainer says of each flea" {
+  (trick, words, first, second, red, blue) = each(
+    (
+      Trick.trade,
+      "Two fleas swap numbers.",
+      "the first flea to swap",
+      "the flea that Red swaps with",
+      2,
+      4,
+    ),
+    (
+      :copycat,
+      "One flea copies another.",
+      "the flea that will change",
+      "the flea that Red copies",
+      2,
+      2,
+    ),
+    (
+      :seesaw,
+      "One goes up by 1, another down by 1.",
+      "the flea that goes up",
+      "the flea that goes down",
+      5,
+      1,
+    ),
+  )
+  tab = after_throw([four_alike], [4, 2, 6, 1, 3], sleeve: [trick])
+  expect read_out(tab, "#sleeve small") == words
+  pick(tab, ["Sound", trick.title])
+  expect read_out(tab, ".whisper p") == "Pick {first}."
+  tab.click("Red, 4")
+  expect read_out(tab, ".whisper p") == "Pick {second}."
+  tab.click("Blue, 2")
+  expect pips(tab) == [red, blue, 6, 1, 3]
+}
+
 test "a card is put down by a second click, by Escape, or by the end of the roll" {
   tab = after_throw([red_six, :within_two_tries], [3, 2, 6, 1, 3])
   pick(tab, ["Hop", "Hop"])

@@ -3,7 +3,7 @@ import ./dice { roll_at, roll_count }
 import ./heckler { heckler_agrees }
 import ./odds { count_true_rolls }
 import ./scraps { compose }
-import ./wording { sentence }
+import ./wording { scrap_words, sentence }
 
 fn every_boast() -> List<Boast> { families().flat_map(family => family) }
 
@@ -23,6 +23,13 @@ test "every boast in the deck, and its denial, means what it says on every roll"
         expect stunt.is_true_of(roll_at(number)) == heckler_agrees(said, pips, pips)
       }
     }
+  }
+}
+
+test "each scrap is printed with the words that it puts in the sentence" {
+  for boast in every_boast() {
+    said = sentence(compose([:boast(boast)]))
+    expect said.equals_no_case_ascii("{scrap_words(:boast(boast))}!")
   }
 }
 
