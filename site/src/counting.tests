@@ -35,6 +35,17 @@ test "better cards change the true odds, and never his" {
   expect tab.is_visible("1,296 of 7,776 rolls, needed twice") and tab.is_visible("360 crowns")
 }
 
+test "the true odds count all three cards, on both of two tries" {
+  tab = open_with(staged(twists: [:deny, :within_two_tries], sleeve: [:hop, :duck, :somersault]))
+  pick(tab, ["Red shows a 6", "within two tries"])
+
+  // It takes all three cards to save a 3, and none save a 4. So one pair of tries in 36 is lost.
+  expect tab.texts(css(".tally b")) == ["1 in 3.3", "almost certain"]
+  expect tab.texts(css(".rolls"))
+    == ["1,296 of 7,776 rolls, with two tries", "5,184 more rolls can be nudged there"]
+  expect tab.texts(css(".true-chance")) == ["97% with your cards"]
+}
+
 test "an impossible stunt lights nothing" {
   tab = open_with(staged())
   pick(tab, ["Red shows a 6", "all five are odd"])

@@ -1,6 +1,8 @@
 import test_tabs { css, open_tab, wait }
 import ./rules/heckler { heckler_agrees }
-import ./rules/staging { different, red_beats_blue, red_six, staged, thrown }
+import ./rules/staging {
+  different, red_beats_blue, red_six, show_of, show_of_two_rolls, staged, thrown,
+}
 import ./visitor { open_with, pick, pips, read_out, reopen_with }
 
 with test_tabs
@@ -37,6 +39,22 @@ test "the checklist shows which part of the sentence has failed" {
   expect pips(tab) == [5, 2, 6, 1, 6]
   expect tab.texts(css(".checklist .true")) == ["Red beats Blue"]
   expect tab.texts(css(".checklist .false")) == ["all five are different"]
+}
+
+test "the checklist ticks an either that's true by its second half alone" {
+  bill = [red_six, :or_else, red_beats_blue, :deny, different]
+  tab = open_with(staged(phase: thrown(bill, [5, 2, 6, 1, 3])))
+  expect tab.texts(css(".checklist .true")) == ["either Red shows a 6 or Red beats Blue (or both)"]
+  expect tab.texts(css(".checklist .false")) == ["at least two are alike"]
+}
+
+test "after the curtain, the page shows this show's sentence, last roll and prize" {
+  earlier = show_of([different], [1, 2, 3, 4, 5])
+  latest = show_of_two_rolls([red_six, :twice_in_a_row], [6, 1, 1, 1, 1], [6, 5, 4, 2, 2])
+  tab = open_with(staged(shows: [earlier, latest], phase: :curtain_call))
+  expect read_out(tab, ".sentence") == "Twice in a row: Red shows a 6!"
+  expect pips(tab) == [6, 5, 4, 2, 2] and read_out(tab, ".payout") == "You win 360 crowns"
+  expect read_out(tab, ".speech") == "Bravo! 360 crowns! I must check my sums…"
 }
 
 test "a reload in midair doesn't give a new throw" {

@@ -27,6 +27,17 @@ test "the poster lists what was landed, rarest first, with the dice that did it"
     and read_out(tab, ".billing") == "Now on tour"
 }
 
+test "the poster prints the whole of a long sentence, and each flea's own face" {
+  feat = show_of([different, red_beats_blue, red_six], [6, 1, 2, 3, 4])
+  tab = open_with(staged(shows: [feat]))
+  tab.click("Poster")
+  lines = tab.texts(css(".feat-line"))
+  expect lines.size == 2
+  expect lines.join(" ") == "All five are different, and Red beats Blue, and Red shows a 6!"
+  expect [1, 2, 3, 4, 5].map(place => tab.count(css(".feat g:nth-child({place}) > .die .pip")))
+    == [6, 1, 2, 3, 4]
+}
+
 test "an empty poster says what it's for, until a stunt is landed" {
   tab = open_with(staged(phase: thrown([red_six], [6, 1, 1, 1, 1])))
   tab.click("Poster")
@@ -76,4 +87,11 @@ test "the poster says where the season ended" {
   tab = open_with(staged(shows: wins + wins, phase: :curtain_call))
   tab.click("See your poster")
   expect read_out(tab, ".billing") == "Banned in Nippenham"
+}
+
+test "the poster of a triumph says so" {
+  wins = List.filled(12, show_of([:boast(:alike(5))], [6, 6, 6, 6, 6]))
+  tab = open_with(staged(shows: wins, phase: :curtain_call))
+  tab.click("See your poster")
+  expect read_out(tab, ".billing") == "As performed before the Queen"
 }
