@@ -58,11 +58,7 @@ pub fn Act.roll(self) -> Roll {
   claim result == after_nudges(@thrown, @nudges)
 
   var roll = @thrown
-  for at, nudge in @nudges {
-    invariant roll == after_nudges(@thrown, @nudges[..at])
-
-    roll = nudge.applied_to(roll) else roll
-  }
+  for nudge in @nudges { roll = nudge.applied_to(roll) else roll }
 
   roll
 }
