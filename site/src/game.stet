@@ -13,7 +13,18 @@ import ./rules/training { Nudge, Trick }
 const seed_count = 1 << 40
 const opening_pose = Roll { faces: [5, 3, 6, 2, 4] }
 
-var first_season = Season(Random.below(seed_count))
+fn fresh_season() -> Season {
+  // A new season is a new game.
+  claim before Season.new(seed) {
+    last Random.below(choices) returned drawn and seed == drawn and choices >= 1 << 32
+  }
+
+  claim Season.new called
+
+  Season(Random.below(seed_count))
+}
+
+var first_season = fresh_season()
 live saved = storage.slot("season", @first_season)
 
 pub live season = @saved.value
@@ -52,29 +63,39 @@ pub live is_airborne = @tumbling is not none
 pub live fleas: Roll =
   @tumbling else @act?.roll() else @season.shows.last()?.last_roll() else opening_pose
 
-pub fn toggle(scrap: Scrap) { @saved.change(it => it.toggle(scrap)) }
+// A tab can miss another's save, and its player would then announce or present what they haven't
+// seen. So a move is only made in the season that's on show. If another has been saved, this tab
+// just catches up, and the result is false.
+fn make_move(change: pure fn(edit Season)) -> ignorable Bool {
+  on_show = copy @season
+  @saved.change(it => {
+    if it != on_show { return false }
+    change(edit it)
+    true
+  })
+}
 
-pub fn move(scrap: Scrap, before: Scrap?) { @saved.change(it => it.move(scrap, before)) }
+pub fn toggle(scrap: Scrap) { make_move(it => it.toggle(scrap)) }
 
-pub fn clear_bill() { @saved.change(it => it.clear_bill()) }
+pub fn move(scrap: Scrap, before: Scrap?) { make_move(it => it.move(scrap, before)) }
 
-pub fn redraw() { @saved.change(it => it.redraw()) }
+pub fn clear_bill() { make_move(it => it.clear_bill()) }
+
+pub fn redraw() { make_move(it => it.redraw()) }
 
 pub fn announce() {
-  @saved.change(it => it.announce())
-  if @act is not none { leap() }
+  if make_move(it => it.announce()) and @act is not none { leap() }
 }
 
 pub fn play(nudge: Nudge) {
-  @saved.change(it => it.play(nudge))
-  band.boing()
+  if make_move(it => it.play(nudge)) { band.boing() }
 }
 
-pub fn take_back() { @saved.change(it => it.take_back()) }
+pub fn take_back() { make_move(it => it.take_back()) }
 
 pub fn present() {
   if @is_airborne or @act is none { return }
-  @saved.change(it => it.present())
+  if not make_move(it => it.present()) { return }
   match @finished_show {
     some(show) => react(show.is_landed())
     none => leap()
@@ -105,7 +126,7 @@ action react(is_landed: Bool) {
 
 pub live is_audience_reacting = react.running
 
-pub fn start_next_show(lesson: Trick?) { @saved.change(it => it.start_next_show(lesson)) }
+pub fn start_next_show(lesson: Trick?) { make_move(it => it.start_next_show(lesson)) }
 
 // The most that any earlier season in this browser has won.
 live record = storage.slot("best_takings", 0)
@@ -113,13 +134,9 @@ live record = storage.slot("best_takings", 0)
 pub live best_takings = @record.value
 
 pub fn start_new_season() {
-  // A new season is a new game.
-  claim before Season.new(seed) {
-    last Random.below(choices) returned drawn and seed == drawn and choices >= 1 << 32
-  }
+  claim fresh_season called
 
-  claim Season.new called
-
-  @record.set(max(@best_takings, takings(@season.shows)))
-  @saved.set(Season(Random.below(seed_count)))
+  won = takings(@season.shows)
+  fresh = fresh_season()
+  if make_move(it => it = fresh) { @record.change(best => best = max(best, won)) }
 }

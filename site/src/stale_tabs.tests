@@ -1,0 +1,79 @@
+// A tab that was frozen, or kept for the Back button, can miss what another tab has saved.
+import json
+import test_tabs { BrowserTab, css, wait }
+import ./rules/season { Season }
+import ./rules/staging { different, red_six, show_of, staged, thrown }
+import ./rules/training { Nudge }
+import ./visitor { open_with, pick, pips, read_out }
+
+with test_tabs
+
+fn save_unheard(tab: BrowserTab, season: Season) {
+  tab.store(:local, "season", json.encode(season), is_heard: false)
+}
+
+fn saved_season(tab: BrowserTab) -> Season {
+  json.decode<Season>(tab.stored(:local, "season") else panic("no season is saved"))
+}
+
+test "a stale tab doesn't announce a sentence that it wasn't showing" {
+  tab = open_with(staged())
+  pick(tab, ["Sound", "Red shows a 6"])
+  var newer = staged()
+  newer.toggle(different)
+  save_unheard(tab, newer)
+  tab.click("Announce it!")
+  expect saved_season(tab) == newer and read_out(tab, ".sentence") == "All five are different!"
+
+  // Now that it has caught up, the same click works.
+  tab.click("Announce it!")
+  expect saved_season(tab).phase is :performing(_)
+}
+
+test "a stale tab doesn't present a second roll that it hasn't shown" {
+  var season = staged(phase: thrown([red_six, :twice_in_a_row], [6, 2, 6, 1, 6]))
+  tab = open_with(season)
+  tab.click("Sound")
+  season.present()
+  save_unheard(tab, season)
+  tab.click("Now do it again!")
+  expect saved_season(tab) == season and read_out(tab, ".which-roll") == "Second roll"
+}
+
+test "a stale tab doesn't play a card on fleas that have moved" {
+  var season = staged(phase: thrown([red_six], [1, 2, 6, 1, 3]))
+  tab = open_with(season)
+  pick(tab, ["Sound", "Somersault"])
+  season.play(Nudge { trick: :hop, flea: :red })
+  save_unheard(tab, season)
+  tab.click("Red, 1")
+  expect saved_season(tab) == season and pips(tab) == [2, 2, 6, 1, 3]
+}
+
+test "a stale finale doesn't throw away the season that has been started since" {
+  flop = show_of([red_six], [1, 1, 1, 1, 1])
+  tab = open_with(staged(shows: [flop, flop, flop], phase: :curtain_call))
+  newer = staged(seed: 2, shows: [show_of([red_six], [6, 1, 1, 1, 1])])
+  save_unheard(tab, newer)
+  tab.click("Start a new season")
+  expect saved_season(tab) == newer and read_out(tab, "#bill h2") == "Itchfield, show 2 of 3"
+}
+
+test "a stale tab doesn't lower the record" {
+  win = show_of([red_six], [6, 1, 1, 1, 1])
+  flop = show_of([red_six], [1, 1, 1, 1, 1])
+  tab = open_with(staged(shows: [win, flop, flop], phase: :curtain_call))
+  tab.store(:local, "best_takings", "500", is_heard: false)
+  tab.click("Start a new season")
+  expect tab.stored(:local, "best_takings") == "500"
+}
+
+test "a tab that can't save isn't taken for a stale one" {
+  tab = open_with(staged())
+  tab.click("Sound")
+  tab.set_storage_full(true)
+  pick(tab, ["Red shows a 6", "Red beats Blue", "Announce it!"])
+  wait(2s)
+  expect read_out(tab, ".sentence") == "Red shows a 6, and Red beats Blue!"
+  expect tab.count(css("#present")) == 1
+}
