@@ -14,40 +14,67 @@ It's a page of HTML and SVG with no server, written in Stet. Stet's pages are ex
 3. **Roll, and cheat a little.** Pick a card and then a flea. You can take a nudge back, or ask the trainer for a hint. Cards are used up only on a roll that comes true. You hold up to three, and learn one after each show if there's room.
 4. **Pay the rent.** There are three shows in each of four towns. Each town's rent has to be won in that town, or the season ends.
 
-Your five rarest feats go on the season poster, which you can save as an SVG file. The season is kept in the browser, and a reload doesn't give a new throw. A sure thing isn't refused, but pays only ten crowns.
+Your five rarest feats go on the season poster, which you can save as an SVG file. The season is kept in the browser from your first move, and a reload doesn't give a new throw. A sure thing isn't refused, but pays only ten crowns.
 
 ## The rules that it keeps
 
-`stet prove` proves these, for every stunt and every roll. They're about the code in site/src/rules, and say nothing of a call that panics.
+### Proved
 
-- **The prize comes from counting every roll.** A stunt's odds are the share of all pairs of rolls that land it, with each roll counted once. Pairs are counted so that stunts of one roll and of two are on the same scale. The prize is the fair one, less under a crown, and a harder stunt never pays less.
+`stet prove` proves these, for every stunt and every roll. They're about the code in site/src/rules, and say nothing of a call that panics, or of what the page draws.
+
+The price:
+
+- **The prize comes from counting every roll.** A stunt's odds are the share of all pairs of rolls that land it, with each roll counted once. Pairs are counted so that stunts of one roll and of two are on the same scale. The prize is the base prize times the odds, rounded down, and a harder stunt never pays less. That the base prize is ten crowns is only tested.
 - **Training cards aren't priced.** The price depends on the stunt alone, and playing a card changes neither the stunt nor its price.
 - **Impossible stunts are refused,** and any other sentence gets an offer that can be announced.
 - **Equivalent boasts get the same price.** That's any two stunts which are landed by the same rolls, however they're put.
-- **The stunt that's announced is the one that's judged,** by the same function that priced it, on the dice as they lie after any nudges. A second roll is skipped only when it couldn't change the verdict.
-- **A card has to be up your sleeve,** is played at most once on a roll, moves only the fleas that it's played on, and is gone after a roll that it made true.
-- **The poster's feats are the rarest that were landed,** up to five, and rarest first.
 
-These are only tested.
+The verdict:
 
-- **That the English means what's judged.** The tests have a heckler, who reads only the printed sentence and shares no code with the rules. He agrees with them about every boast in the deck, and its denial, on all 7,776 rolls, and about generated sentences. He also checks every price and verdict of one season that's played through the page.
-- **How scraps are joined into a sentence,** where the nudges leave the fleas, and the deal.
-- **The takings, the rents and the end of a season.**
-- **The chance "with your cards", and the hints.** The chance assumes the best play, and is compared with cases worked out by hand. The hints are compared with a plain search, and use the fewest cards, which isn't always the best play for a second roll.
-- **That the dice are fair,** by a rough count of 3,000 throws.
+- **The stunt is just what the bill spells,** with no boast, *not* or *or* added, dropped or moved, and with the bill's count of tries. A bill is turned away as gibberish only if it breaks the grammar.
+- **The stunt that's announced is the one that's judged,** by the same function that priced it, on the dice as they lie after any nudges. It can't be reworded or withdrawn. That this function agrees with the English is only tested.
+- **Presenting always moves the show on.** A second roll is for the same sentence and prize, and is skipped only when it couldn't change the verdict. The record keeps the rolls that were shown, and earlier shows never change.
+- **Each roll is a throw of its own.** It depends only on the season's seed, the show's number and whether it's the first roll or the second, so nothing that's announced, swapped or played can change it. No two throws of a season use the same stream of random numbers, and no deal or lesson uses a throw's. That the streams behave like fair, independent dice is only tested.
+
+The cards:
+
+- **A card can be played if it's up your sleeve,** hasn't been played on this roll, and would move a flea without taking any off the die. Otherwise nothing happens.
+- **Each trick moves the fleas by its own rule,** from where the earlier nudges left them, and moves no others. That the words on the card give that rule is only tested.
+- **Take back undoes the last nudge,** and no other.
+- **A card is used up only by a roll that it was played on and that came true.** Every other card stays. The only way to gain one is a lesson that was on offer, and the sleeve never holds more than three.
+
+The season:
+
+- **There's one swap in each show,** before the stunt is announced, and it leaves the bill alone. Each show starts with an empty bill. That a swap brings new scraps is only tested.
+- **A landing wins the prize that was offered,** and a flop wins nothing.
+- **You're run out of a town just when its three shows are over and haven't won its rent,** and paying the last town's is a triumph. A season that has ended takes no more moves, and any other can go on.
+- **The poster's feats are the rarest that were landed,** as many as it has room for, and rarest first. That it has room for five is only tested.
+
+One proof is about the page, in game.stet, and rests on Stet's experimental model of pages. **Starting a new season draws a fresh random seed.** That the page then plays that season is only tested.
+
+### Only tested
+
+- **That the English means what's judged.** The tests have a heckler, who reads only the printed sentence and shares no code with the rules. He agrees with them about every boast in the deck, and its denial, on all 7,776 rolls, and about generated sentences. Through the page, he checks every price and verdict of one season, and the verdicts of two dozen stunts of two rolls.
+- **That the dice are fair,** by a rough count of 3,000 throws, and of how often stunts of two rolls land.
+- **The deal and the lessons:** that a hand has six boasts and two twists with no repeats, that the whole deck gets dealt, and that there are two lessons to choose from.
+- **The size of each rent, a season's total takings, and the record.**
+- **The chance "with your cards", and the hints.** The chance assumes the best play. It's compared with a plain search for two cards, and with cases worked out by hand for up to three. The hints are compared with a plain search, and use the fewest cards, which isn't always the best play for a second roll.
+- **That a tab which has missed another's save makes no move.** Its click only brings it up to date, so nobody announces or presents what they haven't seen.
 - **All that the page shows and does,** including reloads, two tabs, double clicks and a phone's screen. No test listens to the sound or watches the animation.
 
-The season's seed is in the browser's storage, so someone who reads it there could foresee the throws.
+### Checked as it runs
+
+A saved season is checked when it's read: each price is counted again, and each card that's in play has to be up the sleeve. One that fails gives way to a new season. That doesn't stop a cheat, since the dice and the seed are in the browser's storage, where someone could change them or foresee the throws.
 
 ## The code
 
 | In site/src | What it has |
 |-|-|
 | rules/dice, boasts, stunt | Rolls, what can be said of them, and the verdict |
-| rules/scraps, wording, figures | The grammar, the English, and how numbers are written |
+| rules/scraps, wording, figures | The grammar, the English, and how numbers are written. scraps_proofs has the grammar as the claims state it |
 | rules/odds, quote | The ringmaster's count and his offer, with lemmas in odds_proofs |
 | rules/training, playbook | The cards, and which rolls they can save |
-| rules/deck, hand, act, tour, season, feats | A season, from the deal to the poster |
+| rules/deck, hand, act, tour, season, feats | A season, from the deal to the poster. season_proofs has what the claims mean by chance |
 | game, aiming | The page's state |
 | patter, band, roll_map, typesetting | The ringmaster's lines, the sound, and the layout of the map and the poster |
 | app, views/ | What's drawn, with each view's styles beside it |
