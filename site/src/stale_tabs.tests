@@ -4,16 +4,12 @@ import test_tabs { BrowserTab, css, wait }
 import ./rules/season { Season }
 import ./rules/staging { different, red_six, show_of, staged, thrown }
 import ./rules/training { Nudge }
-import ./visitor { open_with, pick, pips, read_out }
+import ./visitor { open_with, pick, pips, read_out, saved_season }
 
 with test_tabs
 
 fn save_unheard(tab: BrowserTab, season: Season) {
   tab.store(:local, "season", json.encode(season), is_heard: false)
-}
-
-fn saved_season(tab: BrowserTab) -> Season {
-  json.decode<Season>(tab.stored(:local, "season") else panic("no season is saved"))
 }
 
 test "a stale tab doesn't announce a sentence that it wasn't showing" {

@@ -15,6 +15,10 @@ pub fn reopen_with(tab: BrowserTab, season: Season) {
   tab.visit("/")
 }
 
+pub fn saved_season(tab: BrowserTab) -> Season {
+  json.decode<Season>(tab.stored(:local, "season") else panic("no season is saved"))
+}
+
 pub fn pick(tab: BrowserTab, scraps: [Str]) {
   for scrap in scraps { tab.click(scrap) }
 }

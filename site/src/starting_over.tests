@@ -1,0 +1,31 @@
+// A new season takes the place of the old one, and of its poster.
+import test_tabs { open_tab, wait }
+import ./rules/season { Season }
+import ./rules/staging { red_six, show_of, staged }
+import ./visitor { open_with, pick, saved_season }
+
+with test_tabs
+
+fn finished() -> Season {
+  flop = show_of([red_six], [1, 1, 1, 1, 1])
+  staged(shows: [show_of([red_six], [6, 1, 1, 1, 1]), flop, flop], phase: :curtain_call)
+}
+
+test "one click beside See your poster doesn't throw the poster away" {
+  tab = open_with(finished())
+  tab.click("Start a new season")
+  expect saved_season(tab) == finished()
+  pick(tab, ["Cancel", "See your poster"])
+  expect tab.is_visible("Red shows a 6!")
+}
+
+test "a question that was left open doesn't end the season that another tab has started since" {
+  tab = open_with(finished())
+  pick(tab, ["Poster", "New season"])
+  other = open_tab("/")
+  pick(other, ["Poster", "New season", "Start again", "Swap unused scraps"])
+  newer = saved_season(other)
+  wait(1s)
+  tab.click("Start again")
+  expect saved_season(tab) == newer
+}
