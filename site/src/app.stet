@@ -14,6 +14,9 @@ import ./views/route { Route }
 import ./views/sleeve { Sleeve }
 import ./views/stage { Stage }
 
+// No button, on any screen, throws away a season and its poster without a yes from the player.
+claim before game.start_new_season() { dialog.confirm returned true }
+
 view Page() {
   var shows_help = false
 

@@ -1,4 +1,5 @@
 // A new season takes the place of the old one, and of its poster.
+import json
 import test_tabs { open_tab, wait }
 import ./rules/season { Season }
 import ./rules/staging { red_six, show_of, staged }
@@ -28,4 +29,22 @@ test "a question that was left open doesn't end the season that another tab has 
   wait(1s)
   tab.click("Start again")
   expect saved_season(tab) == newer
+}
+
+test "a yes ends the season that was asked about, and no other" {
+  set_time_limit(120s)
+  way_in = each("Start a new season", "New season")
+  is_heard = each(true, false)
+  meanwhile = each(finished(), Season(2), staged(shows: finished().shows[..1].map(show => show)))
+  tab = open_with(finished())
+  if way_in == "New season" { tab.click("Poster") }
+  tab.click(way_in)
+  tab.store(:local, "season", json.encode(meanwhile), is_heard: is_heard)
+  wait(1s)
+  tab.click("Start again")
+  if meanwhile == finished() {
+    expect saved_season(tab).shows.is_empty() and tab.stored(:local, "best_takings") == "60"
+  } else {
+    expect saved_season(tab) == meanwhile and tab.stored(:local, "best_takings") is none
+  }
 }
