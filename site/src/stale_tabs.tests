@@ -51,7 +51,7 @@ test "a stale finale doesn't throw away the season that has been started since" 
   tab = open_with(staged(shows: [flop, flop, flop], phase: :curtain_call))
   newer = staged(seed: 2, shows: [show_of([red_six], [6, 1, 1, 1, 1])])
   save_unheard(tab, newer)
-  tab.click("Start a new season")
+  pick(tab, ["Start a new season", "Start again"])
   expect saved_season(tab) == newer and read_out(tab, "#bill h2") == "Itchfield, show 2 of 3"
 }
 
@@ -60,7 +60,7 @@ test "a stale tab doesn't lower the record" {
   flop = show_of([red_six], [1, 1, 1, 1, 1])
   tab = open_with(staged(shows: [win, flop, flop], phase: :curtain_call))
   tab.store(:local, "best_takings", "500", is_heard: false)
-  tab.click("Start a new season")
+  pick(tab, ["Start a new season", "Start again"])
   expect tab.stored(:local, "best_takings") == "500"
 }
 

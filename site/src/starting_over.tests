@@ -1,4 +1,3 @@
-// A new season takes the place of the old one, and of its poster.
 import json
 import test_tabs { open_tab, wait }
 import ./rules/season { Season }

@@ -45,9 +45,10 @@ test "an unpaid rent ends the season, and a new one starts clean" {
   finish(tab, "Accept the flop")
   expect tab.is_visible("Run out of Itchfield, 40 crowns short of the rent.")
   expect read_out(tab, ".summary") == "You landed 1 of 3 stunts, and won 60 crowns."
-  tab.click("Start a new season")
+  pick(tab, ["Start a new season", "Start again"])
   expect read_out(tab, "#bill h2") == "Itchfield, show 1 of 3"
     and tab.count(css(".lamp.unplayed")) == 12
+  expect tab.is_focused(css("#bill"))
 }
 
 test "paying the last rent is a triumph" {
@@ -64,11 +65,11 @@ test "the best season is remembered, and a worse one doesn't replace it" {
     staged(shows: [won_60(), won_60(), won_60(), flop(), flop(), flop()], phase: :curtain_call)
   tab = open_with(poor)
   expect tab.count(css(".record")) == 0
-  tab.click("Start a new season")
+  pick(tab, ["Start a new season", "Start again"])
   reopen_with(tab, better)
   expect read_out(tab, ".record") == "That beats your record of 60 crowns."
   for _ in 0..2 {
-    tab.click("Start a new season")
+    pick(tab, ["Start a new season", "Start again"])
     reopen_with(tab, poor)
     expect read_out(tab, ".record") == "Your record is 180 crowns."
   }

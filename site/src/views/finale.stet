@@ -1,6 +1,7 @@
 import ../game
 import ../rules/figures { crowns }
 import ../rules/tour { Ending, takings }
+import ../starting_over { ask_to_start_over }
 import ./poster_dialog { open_poster }
 
 pub view Finale(ending: Ending) {
@@ -28,12 +29,11 @@ pub view Finale(ending: Ending) {
     }
     <div class="row">
       <button class="big" on.click={open_poster()}>"See your poster"</button>
-      <button class="big subdued" on.click={start_over()}>"Start a new season"</button>
+      <button class="big subdued" on.click={await start_over()}>"Start a new season"</button>
     </div>
   </section>
 }
 
 fn start_over() {
-  game.start_new_season()
-  Window.focus("bill")
+  if await ask_to_start_over() { Window.focus("bill") }
 }

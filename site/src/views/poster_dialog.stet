@@ -2,6 +2,7 @@ import browser
 import icons { Icon }
 import widgets/dialog
 import ../game
+import ../starting_over { ask_to_start_over }
 import ./poster { Poster }
 
 var is_open = false
@@ -31,14 +32,5 @@ fn save() {
 }
 
 fn abandon_season() {
-  detail = "This season’s takings and its poster will be gone."
-  if await dialog.confirm(
-    "Start a new season?",
-    detail: detail,
-    accept: "Start again",
-    is_destructive: true,
-  ) {
-    game.start_new_season()
-    @is_open = false
-  }
+  if await ask_to_start_over() { @is_open = false }
 }
