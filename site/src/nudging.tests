@@ -141,6 +141,13 @@ test "the trainer's hints lead to a landing" {
   expect read_out(tab, ".whisper p") == "That’s it! Now look innocent."
 }
 
+test "the trainer doesn't waste the card that would make the second roll a sure thing" {
+  // Either card saves a 5, but only Stand Tall can save whatever comes next.
+  tab = after_throw([red_six, :twice_in_a_row], [5, 2, 6, 1, 3], sleeve: [:stand_tall, :hop])
+  tab.click("Tell me how")
+  expect read_out(tab, ".whisper p") == "Play Hop on Red."
+}
+
 test "the trainer says when a roll is hopeless, and the cards are kept" {
   tab = after_throw([red_six], [3, 2, 6, 1, 3])
   expect read_out(tab, ".whisper p") == "No card can save this roll. You’ll keep them all."
