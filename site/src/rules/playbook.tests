@@ -1,4 +1,7 @@
-import ./odds { count_ways, pair_count }
+import random
+import ./act { Act }
+import ./deck
+import ./odds { count_ways, make_offer, pair_count }
 import ./scraps { Scrap, compose }
 import ./staging { different, four_alike, red_beats_blue, red_six }
 
@@ -104,4 +107,56 @@ test "the chance with two cards is what a search of every roll finds" {
   expect playbook(bill, [one, other]).ways() == hopes[0] * roll_count
   expect playbook(bill + [:twice_in_a_row], [one, other]).ways() == doubles
   expect playbook(bill + [:within_two_tries], [one, other]).ways() == retries
+}
+
+fn follow_advice(book: Playbook, take act: Act) -> Act {
+  while book.advice(act.roll(), act.nudges.map(nudge => nudge.trick)) is some(nudge) {
+    before = copy act
+    act.play(nudge)
+    if act == before { panic("the advice can't be followed") }
+  }
+
+  act
+}
+
+// Of all pairs of rolls, how many a player lands by doing just what the trainer says.
+fn landings_by_advice(stunt: Stunt, sleeve: [Trick]) -> Int {
+  offer = make_offer(stunt)
+  book = Playbook(stunt, Drills(sleeve))
+  var landings = 0, second_rolls_saved = Map<List<Trick>, Int>()
+  for first in 0..roll_count {
+    act = follow_advice(book, Act(offer, roll_at(first)))
+    if not act.has_roll_to_come() {
+      if act.is_true() { landings += roll_count }
+      continue
+    }
+
+    kept = sleeve.filter(trick => not (act.is_true() and act.has_played(trick)))
+    if not second_rolls_saved.has(kept) {
+      second_rolls_saved[kept] = count_second_rolls(Playbook(stunt, Drills(kept)), act)
+    }
+
+    landings += second_rolls_saved.get(kept) else panic("it has just been counted")
+  }
+
+  landings
+}
+
+fn count_second_rolls(book: Playbook, act: Act) -> Int {
+  var saved = 0
+  for second in 0..roll_count {
+    :roll_again(next) = act.present(roll_at(second)) else panic("there's no second roll")
+    if follow_advice(book, next).is_true() { saved += 1 }
+  }
+
+  saved
+}
+
+test "a player who follows the advice lands just as often as the chance with cards says" {
+  set_time_limit(120s)
+  var rng = random.new(each(0..8))
+  count = each(List<Scrap>(), [:twice_in_a_row], [:within_two_tries])
+  stunt = compose([deck.draw_boast(edit rng, []), red_beats_blue] + count)
+  sleeve = rng.sample(Trick.all, 3)
+  expect landings_by_advice(stunt, sleeve) == Playbook(stunt, Drills(sleeve)).ways()
 }
