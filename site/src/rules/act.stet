@@ -69,6 +69,8 @@ pub fn Act.has_roll_to_come(self) -> Bool {
   @earlier is none and @offer.stunt.needs_second_roll(@roll())
 }
 
+pub fn Act.played(self) -> List<Trick> { @nudges.map(nudge => nudge.trick) }
+
 pub fn Act.has_played(self, trick: Trick) -> Bool { @nudges.any(nudge => nudge.trick == trick) }
 
 // Does nothing if the card has been played already, or the fleas can't do it.

@@ -1,5 +1,6 @@
 // What the trainer knows and the ringmaster doesn't: which rolls the training cards can save.
-import ./dice { Roll, RollNumber, roll_at, roll_count }
+import ./act { Act }
+import ./dice { RollNumber, roll_at, roll_count }
 import ./stunt { Stunt }
 import ./training { Nudge, Trick }
 
@@ -24,8 +25,9 @@ fn has_card(set: CardSet, card: Int) -> Bool { set & (1 << card) != 0 }
 
 fn without(set: CardSet, card: Int) -> CardSet { set & ~(1 << card) }
 
-// `saves[set][number]` says whether some of that set's cards can make the stunt true of that roll.
-pub type Playbook { stunt: Stunt, cards: List<Trick>, saves: List<List<Bool>> }
+// `saves[set][number]` says whether some of that set's cards can make the stunt true of that roll,
+// and `hits[set]` is how many such rolls there are.
+pub type Playbook { stunt: Stunt, cards: List<Trick>, saves: List<List<Bool>>, hits: List<Int> }
 
 // A set saves a roll if one of its cards leads to a roll that the others save. So each set is
 // worked out from the smaller ones, which come before it.
@@ -47,7 +49,8 @@ pub fn Playbook.new(stunt: Stunt, drills: Drills) -> Playbook {
     saves.push(saved)
   }
 
-  Playbook { stunt, cards: drills.cards, saves }
+  hits = saves.map(saved => saved.count(is_saved => is_saved))
+  Playbook { stunt, cards: drills.cards, saves, hits }
 }
 
 fn Playbook.whole_sleeve(self) -> CardSet { @saves.size - 1 }
@@ -64,38 +67,39 @@ pub fn Playbook.prospect(self, number: RollNumber) -> Prospect {
   }
 }
 
-pub fn Playbook.savable_count(self) -> Int { @hits(@whole_sleeve()) - @hits(0) }
-
-fn Playbook.hits(self, set: CardSet) -> Int { @saves[set].count(is_saved => is_saved) }
+pub fn Playbook.savable_count(self) -> Int { @hits[@whole_sleeve()] - @hits[0] }
 
 // Of all pairs of rolls, how many land the stunt if the cards are played as well as they can be.
 pub fn Playbook.ways(self) -> Int {
-  hits = List.filled_by(@saves.size, set => @hits(set))
-  best = hits[@whole_sleeve()]
+  best = @hits[@whole_sleeve()]
   match @stunt.tries {
     :once => best * roll_count
     :within_two_tries => best * roll_count + (roll_count - best) * best
-    :twice_in_a_row => List.filled_by(roll_count, first => @best_second_roll(first, hits)).sum()
+    :twice_in_a_row => List.filled_by(roll_count, first => @best_second_roll(first)).sum()
   }
 }
 
 // The first roll is saved with whichever cards leave the most hope for the second.
-fn Playbook.best_second_roll(self, first: RollNumber, hits: [Int]) -> Int {
+fn Playbook.best_second_roll(self, first: RollNumber) -> Int {
   var best = 0
   for set, saved in @saves {
-    if saved[first] { best = max(best, hits[@whole_sleeve() - set]) }
+    if saved[first] { best = max(best, @hits[@whole_sleeve() - set]) }
   }
 
   best
 }
 
-// The first nudge of the shortest way to make the stunt true, without the cards that have been
-// played. It's none if the stunt is true already, or if there's no way.
-pub fn Playbook.advice(self, roll: Roll, played: [Trick]) -> Nudge? {
+// The first nudge of the best way to make the stunt true, with the cards that haven't been played.
+// That's the shortest way, of those that leave the most hope if the stunt has to be done again.
+// It's none if the stunt is true already, or if there's no way.
+pub fn Playbook.advice(self, act: Act) -> Nudge? {
+  roll = act.roll()
+  unplayed = @cards_except(act.played())
+  must_repeat = @stunt.tries == :twice_in_a_row and act.earlier is none
   set = try List
     .filled_by(@saves.size, set => set)
-    .filter(set => @saves[set][roll.number()] and not @cards_in(set).any(card => played.has(card)))
-    .min_by(set => @cards_in(set).size)
+    .filter(set => set & ~unplayed == 0 and @saves[set][roll.number()])
+    .min_by(set => (if must_repeat { -@hits[unplayed - set] } else { 0 }, set.count_ones()))
   for card, trick in @cards {
     if not has_card(set, card) { continue }
     for nudge in trick.nudges() {
@@ -107,11 +111,11 @@ pub fn Playbook.advice(self, roll: Roll, played: [Trick]) -> Nudge? {
   none
 }
 
-fn Playbook.cards_in(self, set: CardSet) -> List<Trick> {
-  var found = List<Trick>()
+fn Playbook.cards_except(self, played: [Trick]) -> CardSet {
+  var set = @whole_sleeve()
   for card, trick in @cards {
-    if has_card(set, card) { found.push(trick) }
+    if played.has(trick) { set = without(set, card) }
   }
 
-  found
+  set
 }

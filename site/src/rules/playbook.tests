@@ -1,6 +1,6 @@
 import random
-import ./act { Act }
 import ./deck
+import ./dice { Roll }
 import ./odds { count_ways, make_offer, pair_count }
 import ./scraps { Scrap, compose }
 import ./staging { different, four_alike, red_beats_blue, red_six }
@@ -49,16 +49,11 @@ test "following the advice saves just the rolls that a search does, with as few 
   stunt = compose([four_alike, red_beats_blue])
   sleeve: List<Trick> = [:seesaw, :duck, :copycat]
   book = Playbook(stunt, Drills(sleeve))
+  offer = make_offer(stunt)
   for number in 0..roll_count by 13 {
-    var roll = roll_at(number), played = List<Trick>()
-    fewest = fewest_cards(stunt, roll, sleeve)
-    while book.advice(roll, played) is some(nudge) {
-      expect not played.has(nudge.trick)
-      roll = nudge.applied_to(roll) else panic("the advice can't be followed")
-      played.push(nudge.trick)
-    }
-
-    expect stunt.is_true_of(roll) == (fewest is not none) and played.size == (fewest else 0)
+    fewest = fewest_cards(stunt, roll_at(number), sleeve)
+    act = follow_advice(book, Act(offer, roll_at(number)))
+    expect act.is_true() == (fewest is not none) and act.nudges.size == (fewest else 0)
     expect book.prospect(number) == match fewest {
       none => Prospect.lost
       some(0) => :honest
@@ -110,7 +105,7 @@ test "the chance with two cards is what a search of every roll finds" {
 }
 
 fn follow_advice(book: Playbook, take act: Act) -> Act {
-  while book.advice(act.roll(), act.nudges.map(nudge => nudge.trick)) is some(nudge) {
+  while book.advice(act) is some(nudge) {
     before = copy act
     act.play(nudge)
     if act == before { panic("the advice can't be followed") }

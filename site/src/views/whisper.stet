@@ -8,7 +8,7 @@ import ../rules/training { Nudge }
 pub view Whisper(act: Act) {
   var wants_hint = false
 
-  live advice = game.playbook?.advice(act.roll(), act.nudges.map(nudge => nudge.trick))
+  live advice = game.playbook?.advice(act)
 
   <div class="whisper">
     <p role="status">
