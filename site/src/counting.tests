@@ -59,3 +59,12 @@ test "the marker follows a nudge" {
   pick(tab, ["Hop", "Red, 5"])
   expect tab.attribute(css(".marker"), "transform") == "translate(78 39)"
 }
+
+test "a card that has been played lights no dots, until it's taken back" {
+  tab = open_with(staged(sleeve: [:hop], phase: thrown([red_six], [4, 1, 2, 1, 3])))
+  pick(tab, ["Sound", "Hop", "Red, 4"])
+  expect tab.is_visible("No card can save this roll. You’ll keep them all.")
+  expect dots_lit(tab, "path.savable") == 0
+  tab.click("Take back")
+  expect dots_lit(tab, "path.savable") == 1296
+}
