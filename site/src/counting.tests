@@ -1,6 +1,7 @@
 import test_tabs { BrowserTab, css }
-import ./rules/staging { red_six, staged, thrown }
-import ./visitor { open_with, pick }
+import ./rules/staging { four_alike, red_six, staged, thrown }
+import ./rules/training { Trick }
+import ./visitor { open_with, pick, reopen_with }
 
 with test_tabs
 
@@ -67,4 +68,22 @@ test "a card that has been played lights no dots, until it's taken back" {
   expect dots_lit(tab, "path.savable") == 0
   tab.click("Take back")
   expect dots_lit(tab, "path.savable") == 1296
+}
+
+test "after any nudges, the green dots are those of a sleeve that holds just the other cards" {
+  set_time_limit(120s)
+  first = each(0..Trick.all.size)
+  sleeve = List.filled_by(3, place => Trick.all[(first + place) % Trick.all.size])
+  phase = thrown([four_alike, red_six], [2, 3, 4, 5, 3])
+  var season = staged(sleeve: sleeve, phase: phase)
+  tab = open_with(season)
+  for trick in [sleeve[1], sleeve[0], sleeve[2]] {
+    season.play(trick.nudges()[0])
+    :performing(act) = season.phase else panic("the act is over")
+    expect act.has_played(trick)
+    reopen_with(tab, season)
+    green = tab.attribute(css("path.savable"), "d")
+    reopen_with(tab, staged(sleeve: sleeve.filter(card => not act.has_played(card)), phase: phase))
+    expect green == tab.attribute(css("path.savable"), "d")
+  }
 }
