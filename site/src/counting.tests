@@ -1,7 +1,10 @@
+import json
 import test_tabs { BrowserTab, css }
+import ./roll_map
+import ./rules/playbook { Drills, Playbook }
 import ./rules/staging { four_alike, red_six, staged, thrown }
 import ./rules/training { Trick }
-import ./visitor { open_with, pick, reopen_with }
+import ./visitor { open_with, pick }
 
 with test_tabs
 
@@ -74,16 +77,17 @@ test "after any nudges, the green dots are those of a sleeve that holds just the
   set_time_limit(120s)
   first = each(0..Trick.all.size)
   sleeve = List.filled_by(3, place => Trick.all[(first + place) % Trick.all.size])
-  phase = thrown([four_alike, red_six], [2, 3, 4, 5, 3])
-  var season = staged(sleeve: sleeve, phase: phase)
+  var season = staged(sleeve: sleeve, phase: thrown([four_alike, red_six], [2, 3, 4, 5, 3]))
   tab = open_with(season)
   for trick in [sleeve[1], sleeve[0], sleeve[2]] {
-    season.play(trick.nudges()[0])
+    // The first that the fleas can do is played, and the rest are ignored.
+    for nudge in trick.nudges() { season.play(nudge) }
+
     :performing(act) = season.phase else panic("the act is over")
     expect act.has_played(trick)
-    reopen_with(tab, season)
-    green = tab.attribute(css("path.savable"), "d")
-    reopen_with(tab, staged(sleeve: sleeve.filter(card => not act.has_played(card)), phase: phase))
-    expect green == tab.attribute(css("path.savable"), "d")
+    tab.store(:local, "season", json.encode(season))
+    others = Playbook(act.offer.stunt, Drills(sleeve.filter(card => not act.has_played(card))))
+    expect tab.attribute(css("path.savable"), "d")
+      == roll_map.outline(number => others.prospect(number, []) == :savable)
   }
 }

@@ -57,10 +57,11 @@ fn Playbook.whole_sleeve(self) -> CardSet { @saves.size - 1 }
 
 pub type Prospect = honest | savable | lost
 
-pub fn Playbook.prospect(self, number: RollNumber) -> Prospect {
+// What can be made of a roll, without the cards that have been played.
+pub fn Playbook.prospect(self, number: RollNumber, played: [Trick]) -> Prospect {
   if @saves[0][number] {
     :honest
-  } else if @saves[@whole_sleeve()][number] {
+  } else if @saves[@cards_except(played)][number] {
     :savable
   } else {
     :lost

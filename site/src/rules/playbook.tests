@@ -54,7 +54,7 @@ test "following the advice saves just the rolls that a search does, with as few 
     fewest = fewest_cards(stunt, roll_at(number), sleeve)
     act = follow_advice(book, Act(offer, roll_at(number)))
     expect act.is_true() == (fewest is not none) and act.nudges.size == (fewest else 0)
-    expect book.prospect(number) == match fewest {
+    expect book.prospect(number, []) == match fewest {
       none => Prospect.lost
       some(0) => :honest
       else => :savable

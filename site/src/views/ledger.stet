@@ -52,7 +52,8 @@ view RollMap() {
 
 fn cells(prospect: Prospect) -> Text {
   playbook = game.playbook else return ""
-  roll_map.outline(number => playbook.prospect(number) == prospect)
+  played = game.act?.played() else []
+  roll_map.outline(number => playbook.prospect(number, played) == prospect)
 }
 
 view Tally(stunt: Stunt, playbook: Playbook) {

@@ -57,7 +57,7 @@ fn assessment(act: Act) -> Str {
     } else {
       "That’s it! Now look innocent."
     }
-  } else if game.playbook?.prospect(act.thrown.number()) != :lost {
+  } else if game.playbook?.prospect(act.thrown.number(), []) != :lost {
     "Not that way. Take it back, and try something else."
   } else if game.season.sleeve.is_empty() {
     "You have no cards to save this roll."
