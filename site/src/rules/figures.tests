@@ -1,3 +1,6 @@
+import ./odds { make_offer }
+import ./scraps { compose }
+
 test "odds are rounded to a tenth while that matters" {
   expect one_in(pair_count / 6) == "1 in 6"
   expect one_in(3240 * 7776) == "1 in 2.4"
@@ -19,4 +22,9 @@ test "crowns are counted" {
 test "a chance is never rounded to nothing, or to a sure thing" {
   expect [1, pair_count / 6, pair_count - 1, pair_count].map(percent)
     == ["under 1%", "17%", "over 99%", "100%"]
+}
+
+test "a stunt that pays 99 isn't called 1 in 10" {
+  offer = make_offer(compose([:boast(:all_at_least(3)), :boast(:someone_shows(4))]))
+  expect offer.prize() == 99 and one_in(offer.ways) == "1 in 9.9"
 }
