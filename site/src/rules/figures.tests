@@ -28,3 +28,24 @@ test "a stunt that pays 99 isn't called 1 in 10" {
   offer = make_offer(compose([:boast(:all_at_least(3)), :boast(:someone_shows(4))]))
   expect offer.prize() == 99 and one_in(offer.ways) == "1 in 9.9"
 }
+
+// Reads "1 in 2.4" as 240.
+fn hundredths_in(odds: Str) -> Int? {
+  (whole, fraction) = (try odds.strip_prefix("1 in ")).replace(",", "").cut('.')
+  "{whole}{(fraction else "").pad_end(2, fill: '0')}".to_int()
+}
+
+test "for every price that can be offered, ten times the printed odds is the prize" {
+  for hits in 1..=7776 {
+    for ways in [hits * 7776, hits * hits, 7776 * 7776 - (7776 - hits) * (7776 - hits)] {
+      prize = 10 * 7776 * 7776 / ways
+      match hundredths_in(one_in(ways)) {
+        // Only what fails less than one time in twenty goes without a figure.
+        none => expect 20 * ways > 19 * 7776 * 7776
+        some(odds) if prize < 1000 => expect odds > 100 and odds / 10 == prize
+        // Long odds have no tenths, so they leave out the prize's last digit.
+        some(odds) => expect odds / 10 == prize - prize % 10
+      }
+    }
+  }
+}
