@@ -17,7 +17,7 @@ test "each scrap changes the sentence, the odds and the prize" {
   expect read_out(tab, ".odds") == "1 in 10.8" and read_out(tab, ".prize") == "108 crowns"
   pick(tab, ["Red beats Blue", "twice in a row"])
   expect read_out(tab, ".sentence") == "Twice in a row: all five are different, and Red beats Blue!"
-  expect read_out(tab, ".odds") == "1 in 467" and read_out(tab, ".prize") == "4,665 crowns"
+  expect read_out(tab, ".odds") == "1 in 466" and read_out(tab, ".prize") == "4,665 crowns"
   tab.click("Remove all five are different")
   tab.click("twice in a row")
   expect read_out(tab, ".sentence") == "Red beats Blue!" and read_out(tab, ".prize") == "24 crowns"

@@ -35,7 +35,7 @@ test "better cards change the true odds, and never his" {
   pick(tab, ["Red shows a 6", "twice in a row"])
 
   // One card covers everything but two misses, which leaves 11 of 36.
-  expect tab.texts(css(".tally b")) == ["1 in 36", "1 in 3.3"]
+  expect tab.texts(css(".tally b")) == ["1 in 36", "1 in 3.2"]
   expect tab.is_visible("1,296 of 7,776 rolls, needed twice") and tab.is_visible("360 crowns")
 }
 
@@ -44,7 +44,7 @@ test "the true odds count all three cards, on both of two tries" {
   pick(tab, ["Red shows a 6", "within two tries"])
 
   // It takes all three cards to save a 3, and none save a 4. So one pair of tries in 36 is lost.
-  expect tab.texts(css(".tally b")) == ["1 in 3.3", "almost certain"]
+  expect tab.texts(css(".tally b")) == ["1 in 3.2", "almost certain"]
   expect tab.texts(css(".rolls"))
     == ["1,296 of 7,776 rolls, with two tries", "5,184 more rolls can be nudged there"]
   expect tab.texts(css(".true-chance")) == ["97% with your cards"]

@@ -1,16 +1,18 @@
 // How odds and money are written.
 import ./odds { pair_count }
 
-// Such as "1 in 6", "1 in 2.4" or "1 in 1,296". Long odds are rounded to a whole number, and short
-// ones to a tenth.
+// Such as "1 in 6", "1 in 2.4" or "1 in 1,296". The odds are rounded down, as the prize is, so that
+// they never promise more than he pays. The longer they are, the fewer decimals they have.
 pub fn one_in(ways: Int) -> Text {
   require 0 < ways <= pair_count
 
   if ways == pair_count { return "a certainty" }
-  tenths = rounded(10 * pair_count, ways)
-  if tenths == 10 { return "almost certain" }
+  hundredths = 100 * pair_count / ways
+  if hundredths < 105 { return "almost certain" }
+  if hundredths < 110 { return "1 in 1.0{hundredths % 10}" }
+  tenths = hundredths / 10
   if tenths < 1000 and tenths % 10 != 0 { return "1 in {tenths / 10}.{tenths % 10}" }
-  "1 in {rounded(pair_count, ways).with_commas()}"
+  "1 in {(tenths / 10).with_commas()}"
 }
 
 // Only a sure thing is 100%, and only an impossible one is 0%.

@@ -1,7 +1,7 @@
 import ./odds { make_offer }
 import ./scraps { compose }
 
-test "odds are rounded to a tenth while that matters" {
+test "odds are rounded down to a tenth while that matters" {
   expect one_in(pair_count / 6) == "1 in 6"
   expect one_in(3240 * 7776) == "1 in 2.4"
   expect one_in(156 * 7776) == "1 in 49.8"
