@@ -69,7 +69,8 @@ pub fn make_offer(stunt: Stunt) -> Offer fails Impossible {
 
 pub fn Offer.prize(self) -> Int {
   // Untrained fleas can't beat the house, and the house shaves off less than a crown.
-  claim result * landings(@stunt) <= base_prize * pair_count < (result + 1) * landings(@stunt)
+  spec stakes = base_prize * roll_count * roll_count
+  claim result * landings(@stunt) <= stakes < (result + 1) * landings(@stunt)
   claim base_prize <= result <= base_prize * pair_count
 
   base_prize * pair_count / @ways

@@ -77,7 +77,7 @@ fn generator(seed: Int, show_number: ShowCount, chance: Chance) -> Rng {
 
 pub fn Season.new(seed: Int) -> Season {
   claim result.seed == seed and result.shows.is_empty()
-  claim result.phase is :composing and result.may_redraw
+  claim result.phase is :composing and result.may_redraw and result.hand.bill.is_empty()
   claim draws_only_for(seed, 0, [:dealing])
 
   var rng = generator(seed, 0, :dealing)
@@ -108,6 +108,11 @@ pub fn Season.town(self) -> Town { tour.town_of(@show_number()) }
 pub fn Season.ending(self) -> Ending? { tour.ending(@shows) }
 
 pub fn Season.toggle(edit self, scrap: Scrap) {
+  // Until the stunt is announced, any scrap in the hand can go on the bill or come off it.
+  claim if @phase is :composing and @hand.scraps.has(scrap) {
+    @hand.bill.has(scrap) != old @hand.bill.has(scrap)
+  }
+
   if @phase is :composing { @hand.toggle(scrap) }
 }
 

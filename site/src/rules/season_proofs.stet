@@ -9,10 +9,10 @@ spec fn fated_roll(seed: Int, show_number: ShowCount, chance: Chance) -> Roll {
   roll_at(number)
 }
 
-// Each generator that a call makes is this show's, for one of these uses.
-spec fn draws_only_for(seed: Int, show_number: Int, uses: [Chance]) -> Bool {
-  every generator(from, show, chance) returned _ {
-    from == seed and show == show_number and uses.has(chance)
+// Each generator that a call makes, by whatever route, is this show's, for one of these uses.
+spec fn draws_only_for(seed: Int, show_number: ShowCount, uses: [Chance]) -> Bool {
+  random.new never called and every random.stream(from, number) returned _ {
+    from == seed and any chance in uses { number == stream_number(show_number, chance) }
   }
 }
 
