@@ -7,10 +7,19 @@ A dice game in a flea circus. You compose your own bet from scraps of boasting, 
 
 It's a page of HTML and SVG with no server, written in Stet. Stet's pages are experimental, and this one has only been tried in Chromium.
 
+## Open questions
+
+The spec is silent on these.
+
+- **Should an abandoned season count for the record?** It does. The alternative is to count only seasons that were played to their end.
+- **Should the game stop when the browser can't save?** It says so and plays on. A reload then goes back to the last save, with the same throws to come, so a player can boast of a roll that they've already seen. Throws that are drawn afresh would stop that, but a reload would then give a second try.
+- **Should a first hand be saved before the first move?** It isn't, so a reload deals another, as New season does for free.
+- **Should old posters be kept?** Only the current season's is. The page warns of that before it starts a new season.
+
 ## How to play
 
 1. **Boast.** Pick scraps to make a sentence. Boasts side by side must all come true. *Not* reverses the next boast, *or* joins its two neighbors, and *twice in a row* or *within two tries* covers the whole sentence. Once in each show, you can swap the scraps that you aren't using.
-2. **Get a price.** He pays ten crowns times the odds, rounded down, so 1 in 6 pays 60. A map of all 7,776 rolls shows in gold the ones that he counts, and in green the ones that your cards could save.
+2. **Get a price.** He pays ten crowns times the odds, rounded down, so 1 in 6 pays 60. The printed odds are rounded down too. A map of all 7,776 rolls shows in gold the ones that he counts, and in green the ones that your unplayed cards could save.
 3. **Roll, and cheat a little.** Pick a card and then a flea. You can take a nudge back, or ask the trainer for a hint. Cards are used up only on a roll that comes true. You hold up to three, and learn one after each show if there's room.
 4. **Pay the rent.** There are three shows in each of four towns. Each town's rent has to be won in that town, or the season ends.
 
@@ -31,6 +40,7 @@ The price:
 
 The verdict:
 
+- **Any scrap in your hand can go on the bill or come off it,** until the stunt is announced. Dragging and clearing are only tested.
 - **The stunt is just what the bill spells,** with no boast, *not* or *or* added, dropped or moved, and with the bill's count of tries. A bill is turned away as gibberish only if it breaks the grammar.
 - **The stunt that's announced is the one that's judged,** by the same function that priced it, on the dice as they lie after any nudges. It can't be reworded or withdrawn. That this function agrees with the English is only tested.
 - **Presenting always moves the show on.** A second roll is for the same sentence and prize, and is skipped only when it couldn't change the verdict. The record keeps the rolls that were shown, and earlier shows never change.
@@ -41,16 +51,19 @@ The cards:
 - **A card can be played if it's up your sleeve,** hasn't been played on this roll, and would move a flea without taking any off the die. Otherwise nothing happens.
 - **Each trick moves the fleas by its own rule,** from where the earlier nudges left them, and moves no others. That the words on the card give that rule is only tested.
 - **Take back undoes the last nudge,** and no other.
-- **A card is used up only by a roll that it was played on and that came true.** Every other card stays. The only way to gain one is a lesson that was on offer, and the sleeve never holds more than three.
+- **A card is used up only by a roll that it was played on and that came true.** Every other card stays. The only way to gain one is a lesson that was on offer, and the sleeve never holds more than it has room for. That it has room for three is only tested.
 
 The season:
 
 - **There's one swap in each show,** before the stunt is announced, and it leaves the bill alone. Each show starts with an empty bill. That a swap brings new scraps is only tested.
 - **A landing wins the prize that was offered,** and a flop wins nothing.
-- **You're run out of a town just when its three shows are over and haven't won its rent,** and paying the last town's is a triumph. A season that has ended takes no more moves, and any other can go on.
+- **You're run out of a town just when its three shows are over and haven't won its rent,** and paying the last town's is a triumph. A season that has ended takes no more moves, and any other can go on to its next show. That the page is told the right town and ending is only tested.
 - **The poster's feats are the rarest that were landed,** as many as it has room for, and rarest first. That it has room for five is only tested.
 
-One proof is about the page, in game.stet, and rests on Stet's experimental model of pages. **Starting a new season draws a fresh random seed.** That the page then plays that season is only tested.
+Two proofs are about the page, in game.stet and app.stet, and rest on Stet's experimental model of pages:
+
+- **Starting a new season draws a fresh random seed.** That the page then plays that season is only tested.
+- **No button starts a new season until the player has said yes to a question.** That a yes ends only the season that it was asked about, and does nothing if another tab has moved on, is only tested.
 
 ### Only tested
 
@@ -58,7 +71,8 @@ One proof is about the page, in game.stet, and rests on Stet's experimental mode
 - **That the dice are fair,** by a rough count of 3,000 throws, and of how often stunts of two rolls land.
 - **The deal and the lessons:** that a hand has six boasts and two twists with no repeats, that the whole deck gets dealt, and that there are two lessons to choose from.
 - **The size of each rent, a season's total takings, and the record.**
-- **The chance "with your cards", and the hints.** The chance assumes the best play. It's compared with a plain search for two cards, and with cases worked out by hand for up to three. The hints are compared with a plain search, and use the fewest cards, which isn't always the best play for a second roll.
+- **The chance "with your cards", and the hints.** The chance assumes the best play. It's compared with a plain search for two cards, and with cases worked out by hand for up to three. A player who follows the hints lands just that often, which is counted over every roll for two dozen stunts. The hints use the fewest cards, unless others would leave more hope for the second roll of *twice in a row*.
+- **That ten times the printed odds is the prize,** for every price that can be offered. Odds of 1 in 100 and longer leave out the prize's last digit.
 - **That a tab which has missed another's save makes no move.** Its click only brings it up to date, so nobody announces or presents what they haven't seen.
 - **All that the page shows and does,** including reloads, two tabs, double clicks and a phone's screen. No test listens to the sound or watches the animation.
 
@@ -75,7 +89,7 @@ A saved season is checked when it's read: each price is counted again, and each 
 | rules/odds, quote | The ringmaster's count and his offer, with lemmas in odds_proofs |
 | rules/training, playbook | The cards, and which rolls they can save |
 | rules/deck, hand, act, tour, season, feats | A season, from the deal to the poster. season_proofs has what the claims mean by chance |
-| game, aiming | The page's state |
+| game, aiming, starting_over | The page's state, and the question before a new season |
 | patter, band, roll_map, typesetting | The ringmaster's lines, the sound, and the layout of the map and the poster |
 | app, views/ | What's drawn, with each view's styles beside it |
 
