@@ -9,21 +9,49 @@ It's a page of HTML and SVG with no server, written in Stet. Stet's pages are ex
 
 ## Open questions
 
-The spec is silent on these.
+The spec and the ticket are silent on these.
 
-- **Should an abandoned season count for the record?** It does. The alternative is to count only seasons that were played to their end.
-- **Should the game stop when the browser can't save?** It says so and plays on. A reload then goes back to the last save, with the same throws to come, so a player can boast of a roll that they've already seen. Throws that are drawn afresh would stop that, but a reload would then give a second try.
-- **Should a first hand be saved before the first move?** It isn't, so a reload deals another, as New season does for free.
-- **Should old posters be kept?** Only the current season's is. The page warns of that before it starts a new season.
+- **Should she sell a second swap when all eight scraps are on the bill?** She doesn't, since it would take the crowns and change nothing. She says to take a scrap off first.
+- **Should a sleeve that has room be able to skip its lessons?** It still can't. Only a full one can.
 
 ## How to play
 
-1. **Boast.** Pick scraps to make a sentence. Boasts side by side must all come true. *Not* reverses the next boast, *or* joins its two neighbors, and *twice in a row* or *within two tries* covers the whole sentence. Once in each show, you can swap the scraps that you aren't using.
+1. **Boast.** Pick scraps to make a sentence. Boasts side by side must all come true. *Not* reverses the next boast, *or* joins its two neighbors, and *twice in a row* or *within two tries* covers the whole sentence. Once in each show, you can swap the scraps that you aren't using, for free.
 2. **Get a price.** He pays ten crowns times the odds, rounded down, so 1 in 6 pays 60. The printed odds are rounded down too. A map of all 7,776 rolls shows in gold the ones that he counts, and in green the ones that your unplayed cards could save.
-3. **Roll, and cheat a little.** Pick a card and then a flea. You can take a nudge back, or ask the trainer for a hint. Cards are used up only on a roll that comes true. You hold up to three, and learn one after each show if there's room.
+3. **Roll, and cheat a little.** Pick a card and then a flea. You can take a nudge back, or ask the trainer for a hint. Cards are used up only on a roll that comes true. You hold up to three, and are offered two lessons after each show. With a full sleeve, you give up a card for one, free, or skip them.
 4. **Pay the rent.** There are three shows in each of four towns. Each town's rent has to be won in that town, or the season ends.
+5. **Spend the rest.** Every crown won in a town beyond its rent goes into your purse, and an offer says how much of its prize would. The purse starts each season empty, travels from town to town, and can't pay rent. Spending never reduces what a town has won, the takings, the record or the poster.
 
 Your five rarest feats go on the season poster, which you can save as an SVG file. The season is kept in the browser from your first move, and a reload doesn't give a new throw. A sure thing isn't refused, but pays only ten crowns.
+
+### The pedlar
+
+Her cart can be opened while you compose, in every show, and shuts when the stunt is announced. She sells each of these at most once in a show, and gives no refunds.
+
+| | Itchfield | Nippenham | Scratchby | The Palace |
+|-|-|-|-|-|
+| Each of three training cards | 30 | 120 | 360 | 900 |
+| Each of two boasts | 10 | 40 | 120 | 300 |
+| A second swap | 10 | 40 | 120 | 300 |
+| A fourth pocket | 100 | 400 | 1,200 | 3,000 |
+
+- **Her cards and boasts** are drawn for each show, all different, from those that you didn't hold when it began. Swapping, buying and reloading don't change them.
+- **A card** goes up your sleeve. If that's full, you choose one to give up, or cancel. Before you pay, she shows what "with your cards" would become.
+- **A boast** replaces a boast of your choice, which comes off the bill. The new one starts off the bill.
+- **The second swap** is on sale once the free one is used, and happens at once.
+- **The pocket** is sold once in a season, and gives the sleeve room for four until the season ends.
+- **You can't buy what you hold or can't afford.** She says which, and how many crowns you're short.
+- **A double click pays once,** and a tab that has missed another's save buys nothing.
+- **No purchase changes a throw,** or the prize for any sentence.
+
+### Saves
+
+- Purchases survive a reload.
+- A season that was saved before there was a purse opens with the purse that its shows have earned, and the same throws to come. If it was saved after that show's swap, her boasts are drawn from those that it doesn't hold now, since the earlier hand wasn't kept.
+- An abandoned season counts for the record.
+- If the browser can't save, the game says so and plays on. A reload then goes back to the last save, with the same throws to come.
+- A first hand isn't saved until the first move, so a reload deals another, as New season does.
+- Only the current season's poster is kept. The page warns of that before it starts a new season.
 
 ## The rules that it keeps
 
