@@ -1,0 +1,83 @@
+// The save, the throws and the deals here were all written down from the page as it was before it
+// had a purse.
+import json
+import test_tabs { BrowserTab, css, open_blank_tab }
+import ./rules/dice { Face }
+import ./rules/season { Season }
+import ./rules/staging { four_alike, red_six, show_of, staged }
+import ./visitor { finish, pick, pips, read_out }
+
+// It's in the middle of Nippenham's second show, with 498 won in Itchfield and 648 in Nippenham.
+const old_save = concat([
+  `{"seed":2027,"hand":{"scraps":[{"boast":{"shows":["red",6]}},{"boast":{"beats":["red","blue"]}},`,
+  `{"boast":{"matches":["red","blue"]}},{"boast":"all_different"},{"boast":{"alike":4}},`,
+  `{"boast":"all_odd"},"deny","twice_in_a_row"],"bill":[{"boast":{"shows":["red",6]}}]},`,
+  `"may_redraw":true,"sleeve":["hop","somersault"],"shows":[`,
+  `{"offer":{"stunt":{"clauses":[{"terms":[{"boast":{"alike":4},"is_denied":false}]}],`,
+  `"tries":"once"},"ways":1213056},"first":{"faces":[3,3,3,3,5]}},`,
+  `{"offer":{"stunt":{"clauses":[{"terms":[{"boast":{"shows":["red",6]},"is_denied":false}]}],`,
+  `"tries":"once"},"ways":10077696},"first":{"faces":[1,2,3,4,5]}},`,
+  `{"offer":{"stunt":{"clauses":[{"terms":[{"boast":{"shows":["red",6]},"is_denied":false}]}],`,
+  `"tries":"once"},"ways":10077696},"first":{"faces":[1,2,3,4,5]}},`,
+  `{"offer":{"stunt":{"clauses":[{"terms":[{"boast":{"shows":["red",6]},"is_denied":false}]},`,
+  `{"terms":[{"boast":"all_different","is_denied":false}]}],`,
+  `"tries":"once"},"ways":933120},"first":{"faces":[6,1,2,3,4]}}],`,
+  `"phase":{"performing":{"offer":{"stunt":{"clauses":[{"terms":[{"boast":{"shows":["red",6]},`,
+  `"is_denied":false}]}],"tries":"once"},"ways":10077696},"thrown":{"faces":[3,2,4,2,5]},`,
+  `"nudges":[]}}}`,
+])
+
+// The first and second throws of each of that season's shows.
+const old_throws: List<([Face; 5], [Face; 5])> = [
+  ([1, 4, 6, 5, 1], [3, 3, 5, 5, 1]),
+  ([1, 2, 2, 5, 3], [1, 1, 2, 3, 4]),
+  ([2, 3, 1, 3, 2], [5, 2, 2, 4, 4]),
+  ([6, 4, 2, 4, 4], [4, 6, 1, 2, 6]),
+  ([3, 2, 4, 2, 5], [6, 4, 6, 4, 1]),
+  ([2, 3, 3, 4, 3], [4, 5, 3, 5, 6]),
+  ([2, 4, 6, 6, 4], [1, 4, 1, 2, 6]),
+  ([5, 2, 3, 1, 2], [6, 2, 3, 1, 3]),
+  ([4, 1, 1, 4, 2], [3, 5, 6, 4, 5]),
+  ([2, 3, 2, 4, 2], [1, 3, 5, 3, 5]),
+  ([2, 1, 1, 5, 3], [1, 6, 2, 2, 6]),
+  ([1, 2, 5, 1, 4], [5, 5, 5, 4, 6]),
+]
+
+fn open_old_save() -> BrowserTab {
+  tab = open_blank_tab()
+  tab.store(:local, "season", old_save.utf8_lossy())
+  tab.visit("/")
+  tab.click("Sound")
+  tab
+}
+
+test "a seed gives the throws that it always gave, in every show" {
+  flop = show_of([red_six], [1, 2, 3, 4, 5])
+  for played, (first, second) in old_throws {
+    var season =
+      staged(seed: 2027, twists: [:deny, :within_two_tries], shows: List.filled(played, flop))
+    for scrap in [four_alike, red_six, :within_two_tries] { season.toggle(scrap) }
+
+    season.announce()
+    expect season.phase is :performing(act) and act.thrown.faces == first
+    season.present()
+    expect season.phase is :performing(next) and next.thrown.faces == second
+  }
+}
+
+test "an old save opens at the same roll, and goes on to the same lessons, scraps and throw"
+    with test_tabs {
+  tab = open_old_save()
+  expect read_out(tab, "#bill h2") == "Nippenham, show 2 of 3" and pips(tab) == [3, 2, 4, 2, 5]
+  expect read_out(tab, "#sleeve h2") == "Up your sleeve: 2 of 3"
+  finish(tab, "Accept the flop")
+  expect tab.texts(css(".choices b")) == ["Trapeze", "Copycat"]
+  tab.click("Learn Copycat")
+  expect tab.texts(css(".scrap .phrase"))[0] == "nobody shows a 3"
+  tab.click("Swap unused scraps")
+  expect tab.texts(css(".scrap .phrase"))[..3]
+    == ["somebody shows a 1", "Red beats all the others", "Gold beats Blue"]
+  pick(tab, ["Gold beats Blue", "Announce it!"])
+  tab.reload()
+  expect pips(tab) == [2, 3, 3, 4, 3]
+}
