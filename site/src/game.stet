@@ -40,6 +40,8 @@ pub live finished_show: Show? = if @season.phase is :curtain_call {
 // What's still to be won of this town's rent.
 pub live owed = @season.town().owed(@season.shows)
 
+pub live purse = @season.purse()
+
 live bill = @season.hand.bill
 
 // Once a stunt is announced, what's shown comes from the offer that will be judged.

@@ -5,7 +5,7 @@ import test_tabs { BrowserTab, css, open_blank_tab }
 import ./rules/dice { Face }
 import ./rules/season { Season }
 import ./rules/staging { four_alike, red_six, show_of, staged }
-import ./visitor { finish, pick, pips, read_out }
+import ./visitor { finish, pick, pips, purse, read_out }
 
 // It's in the middle of Nippenham's second show, with 498 won in Itchfield and 648 in Nippenham.
 const old_save = concat([
@@ -70,6 +70,7 @@ test "an old save opens at the same roll, and goes on to the same lessons, scrap
   tab = open_old_save()
   expect read_out(tab, "#bill h2") == "Nippenham, show 2 of 3" and pips(tab) == [3, 2, 4, 2, 5]
   expect read_out(tab, "#sleeve h2") == "Up your sleeve: 2 of 3"
+  expect purse(tab) == "646 crowns"
   finish(tab, "Accept the flop")
   expect tab.texts(css(".choices b")) == ["Trapeze", "Copycat"]
   tab.click("Learn Copycat")

@@ -29,6 +29,8 @@ pub fn read_out(tab: BrowserTab, selector: Str) -> Text {
   text
 }
 
+pub fn purse(tab: BrowserTab) -> Text { read_out(tab, "#stage .purse b") }
+
 // Counts the pips that are drawn on each flea.
 pub fn pips(tab: BrowserTab) -> List<Int> {
   ["red", "blue", "gold", "green", "violet"].map(name => tab.count(css(".seat-{name} .pip")))

@@ -107,6 +107,8 @@ pub fn Season.town(self) -> Town { tour.town_of(@show_number()) }
 
 pub fn Season.ending(self) -> Ending? { tour.ending(@shows) }
 
+pub fn Season.purse(self) -> Int { tour.surplus(@shows) }
+
 pub fn Season.toggle(edit self, scrap: Scrap) {
   // Until the stunt is announced, any scrap in the hand can go on the bill or come off it.
   claim if @phase is :composing and @hand.scraps.has(scrap) {

@@ -28,6 +28,32 @@ pub fn Town.owed(self, season: [Show]) -> Int {
   max(0, @rent - takings(@shows(season)))
 }
 
+// All that has gone into the purse, which is what each town has won beyond its rent.
+pub fn surplus(season: [Show]) -> Int {
+  claim result
+    == won_beyond_rent(:itchfield, season)
+      + won_beyond_rent(:nippenham, season)
+      + won_beyond_rent(:scratchby, season)
+      + won_beyond_rent(:palace, season)
+
+  Town.all.sum(town => max(0, takings(town.shows(season)) - town.rent))
+}
+
+// How much of a prize that's won in the next show would go into the purse.
+pub fn purse_share(prize: Int, season: [Show]) -> Int {
+  max(0, prize - town_of(season.size).owed(season))
+}
+
+// The purse gains just what the offer said it would.
+pub proof fn a_prize_fills_the_purse_as_offered(season: List<Show>, show: Show) {
+  require season.size < shows_per_season
+  claim surplus(season + [show]) == surplus(season) + purse_share(show.winnings(), season)
+}
+
+spec fn won_beyond_rent(town: Town, season: [Show]) -> Int {
+  max(0, won_in(town, season) - town.rent)
+}
+
 // The first town has shows 0, 1 and 2, the next has 3, 4 and 5, and so on.
 spec fn won_in(town: Town, season: [Show]) -> Int {
   first = 3 * Int(town)

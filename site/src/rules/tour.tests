@@ -27,3 +27,10 @@ test "a season is a triumph only if the last rent is paid too" {
   expect ending(eleven + [won_12960()]) == Ending.triumph
   expect ending(eleven + [won_60()]) == Ending.run_out_of(:palace)
 }
+
+test "only what's won beyond a town's own rent goes into the purse" {
+  expect surplus([]) == 0 and surplus([won_60()]) == 0
+  expect surplus([won_60(), flop(), won_60()]) == 20
+  expect surplus([won_60(), flop(), won_60(), won_60()]) == 20
+  expect surplus(List.filled(12, won_12960())) == 12 * 12_960 - (100 + 400 + 1200 + 3000)
+}

@@ -1,4 +1,4 @@
-.bill { display: grid; grid-template-columns: minmax(0, 1fr) 215px; gap: 18px; min-height: 176px }
+.bill { display: grid; grid-template-columns: minmax(0, 1fr) 215px; gap: 18px; min-height: 192px }
 .wording { display: flex; flex-direction: column; gap: 6px }
 .heading-row { flex-wrap: wrap; gap: 2px 8px; min-height: 24px }
 .true-chance { padding: 0 10px; border-radius: 99px; background: #17504c; color: #d9fff5; font-size: 15px; line-height: 24px }
@@ -36,7 +36,7 @@
 .prize { color: var(--crimson); font: 700 25px/1.1 var(--font-heading) }
 .blank { color: var(--faded-ink); font: italic 19px var(--font-sans) }
 
-.outlook { color: var(--faded-ink); font-size: 15px; line-height: 1.3 }
+.outlook, .purse-share { color: var(--faded-ink); font-size: 15px; line-height: 1.3 }
 .short { color: var(--crimson); font-style: italic }
 .payout { margin-top: 14px; font-size: 19px; font-weight: 700 }
 

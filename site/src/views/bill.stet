@@ -5,7 +5,7 @@ import ../game
 import ../rules/act { Act, Show }
 import ../rules/figures { crowns, one_in, percent }
 import ../rules/scraps { Gibberish, Scrap }
-import ../rules/tour { shows_per_town }
+import ../rules/tour { purse_share, shows_per_town }
 import ../rules/wording { scrap_words, sentence }
 import ./checklist { Checklist }
 import ./words { Words }
@@ -102,6 +102,7 @@ view Prize() {
         <p class="outlook" class.short={offer.prize() < game.owed}>
           {outlook(offer.prize(), game.owed)}
         </p>
+        <p class="purse-share">{for_the_purse(purse_share(offer.prize(), game.season.shows))}</p>
       }
     }
   </div>
@@ -118,6 +119,10 @@ fn outlook(prize: Int, owed: Int) -> Text {
   } else {
     "{(owed - prize).with_commas()} short of the rent"
   }
+}
+
+fn for_the_purse(share: Int) -> Text {
+  if share == 0 { "Nothing for the purse" } else { "{share.with_commas()} for the purse" }
 }
 
 view Payout(show: Show) {

@@ -1,5 +1,5 @@
 .stage {
-  --stage-height: clamp(250px, 100dvh - 480px, 350px);
+  --stage-height: clamp(250px, 100dvh - 496px, 350px);
   position: relative;
   height: var(--stage-height);
   overflow: hidden;
@@ -7,6 +7,8 @@
   border-radius: 10px;
   box-shadow: 0 6px 18px #0006;
 }
+
+.stage :global(.purse) { position: absolute; top: 0; right: 0; border-width: 0 0 2px 2px; border-radius: 0 0 0 10px }
 
 .troupe { position: absolute; inset: auto 3% 8px 23%; display: flex; justify-content: space-around; gap: 1% }
 .performer {

@@ -3,6 +3,7 @@ import ../game
 import ../rules/dice { Flea }
 import ./confetti { Confetti }
 import ./flea { FleaFigure, Pose }
+import ./purse { Purse }
 import ./ringmaster { Ringmaster }
 import ./scenery { Scenery }
 
@@ -18,6 +19,7 @@ pub view Stage() {
   <section id="stage" class="stage" aria-label="The ring">
     <Scenery/>
     <Ringmaster/>
+    <Purse/>
     <div class="troupe">
       for flea in Flea.all { <Performer flea={flea}/> }
     </div>
