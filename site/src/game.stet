@@ -128,7 +128,9 @@ action react(is_landed: Bool) {
 
 pub live is_audience_reacting = react.running
 
-pub fn start_next_show(lesson: Trick?) { make_move(it => it.start_next_show(lesson)) }
+pub fn start_next_show(lesson: Trick?, given_up: Trick?) {
+  make_move(it => it.start_next_show(lesson, given_up: given_up))
+}
 
 // The most that any earlier season in this browser has won.
 live record = storage.slot("best_takings", 0)

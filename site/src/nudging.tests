@@ -159,7 +159,7 @@ test "a lesson goes up the sleeve, and the next show begins" {
   tab = after_throw([red_six], [6, 2, 6, 1, 3])
   finish(tab, "Take a bow!")
   lessons = tab.texts(css(".choices b"))
-  expect lessons.size == 2
+  expect lessons.size == 2 and not tab.is_visible("Skip the lessons")
   tab.click("Learn {lessons[1]}")
   expect tab.texts(css("#sleeve b")) == ["Hop", "Somersault", lessons[1]]
   expect tab.is_visible("No offer yet")

@@ -64,8 +64,8 @@ test "through a whole season, a heckler agrees with every price, every verdict a
     prizes.push(play_a_show(tab))
     if tab.is_visible("See your poster") { break }
     tab.click(
-      if tab.is_visible("Next show") {
-        css(".after-the-show .big")
+      if tab.is_visible("Skip the lessons") {
+        "Skip the lessons"
       } else {
         css(".choices button:first-child")
       }

@@ -35,7 +35,7 @@ test "paying the rent leads on to the next town" {
   )
   finish(tab, "Take a bow!")
   expect tab.is_visible("On to Nippenham, where the rent is 400 crowns!")
-  tab.click("Next show")
+  tab.click("Skip the lessons")
   expect read_out(tab, "#bill h2") == "Nippenham, show 1 of 3"
   expect read_out(tab, ".outlook") == "Rent owed: 400 crowns"
 }

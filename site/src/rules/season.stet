@@ -252,19 +252,39 @@ pub fn Season.present(edit self) {
   }
 }
 
-// After each show the fleas may learn one of these, if there's room up the sleeve.
+pub fn Season.is_sleeve_full(self) -> Bool { @sleeve.size == sleeve_size }
+
+// A card is given up for a new one if the sleeve is full, and only then.
+fn Season.makes_room(self, given_up: Trick?) -> Bool {
+  if given_up is some(card) {
+    @is_sleeve_full() and @sleeve.has(card)
+  } else {
+    not @is_sleeve_full()
+  }
+}
+
+// What the sleeve would be after gaining a card.
+pub fn Season.sleeve_with(self, card: Trick, given_up: Trick?) -> List<Trick> {
+  @sleeve.filter(held => held != given_up) + [card]
+}
+
+// After each show the fleas may learn one of these.
 pub fn Season.lessons(self) -> List<Trick> {
   claim every trick in result { not @sleeve.has(trick) }
   claim draws_only_for(@seed, @shows.size, [:lessons])
 
-  if @phase is not :curtain_call or @sleeve.size == sleeve_size { return [] }
+  if @phase is not :curtain_call { return [] }
   var rng = generator(@seed, @shows.size, :lessons)
   rng.sample(Trick.all.filter(trick => not @sleeve.has(trick)), 2)
 }
 
-pub fn Season.start_next_show(edit self, lesson: Trick?) {
+pub fn Season.start_next_show(edit self, lesson: Trick?, given_up: Trick? = none) {
   spec may_go_on = old @phase is :curtain_call and tour.ending(old @shows) is none
-  spec is_on_offer = if lesson is some(trick) { (old self).lessons().has(trick) } else { true }
+  spec is_on_offer = if lesson is some(trick) {
+    (old self).lessons().has(trick) and is_fair_trade(old @sleeve, sleeve_size, given_up)
+  } else {
+    true
+  }
 
   // Each show starts with an empty bill and a swap of its own.
   claim if may_go_on and is_on_offer {
@@ -272,7 +292,7 @@ pub fn Season.start_next_show(edit self, lesson: Trick?) {
       and @may_redraw
       and @hand.bill.is_empty()
       and if lesson is some(trick) {
-        @sleeve == old @sleeve + [trick]
+        has_gained(old @sleeve, @sleeve, trick, given_up)
       } else {
         @sleeve == old @sleeve
       }
@@ -284,8 +304,8 @@ pub fn Season.start_next_show(edit self, lesson: Trick?) {
 
   if @phase is not :curtain_call or @ending() is not none { return }
   if lesson is some(trick) {
-    if not @lessons().has(trick) { return }
-    @sleeve.push(trick)
+    if not @lessons().has(trick) or not @makes_room(given_up) { return }
+    @sleeve = @sleeve_with(trick, given_up)
   }
 
   var rng = generator(@seed, @shows.size, :dealing)

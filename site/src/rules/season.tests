@@ -112,17 +112,28 @@ test "a card that failed on the first try is still there for the second, at the 
     and not act.has_played(:hop)
 }
 
-test "only a lesson that's offered can be learned, and a full sleeve is offered none" {
+test "only a lesson that's offered can be learned, and a sleeve with room gives nothing up" {
   shows: List<Show> = [show_of([red_six], [6, 1, 1, 1, 1])]
   var season = staged(shows: shows, phase: :curtain_call)
   season.start_next_show(:hop)
   expect season.phase is :curtain_call
   lesson = season.lessons()[1]
+  season.start_next_show(lesson, given_up: :hop)
+  expect season.phase is :curtain_call
   season.start_next_show(lesson)
   expect season.phase is :composing and season.sleeve == [:hop, :somersault, lesson]
+}
 
+test "a full sleeve has two lessons too, and must give up a card that it holds for one" {
+  shows: List<Show> = [show_of([red_six], [6, 1, 1, 1, 1])]
   full = staged(sleeve: [:hop, :duck, :trade], shows: shows, phase: :curtain_call)
-  expect full.lessons().is_empty()
+  [lesson, other] = full.lessons() else panic("there aren't two lessons")
+  var season = copy full
+  season.start_next_show(lesson)
+  season.start_next_show(lesson, given_up: other)
+  expect season == full
+  season.start_next_show(lesson, given_up: :duck)
+  expect season.phase is :composing and season.sleeve == [:hop, :trade, lesson]
 }
 
 test "there's no next show after the season has ended" {

@@ -1,4 +1,4 @@
-// What the claims in season.stet mean by chance.
+// What the claims in season.stet mean by chance, and by gaining a card.
 part of season
 
 // A throw is the first draw from a generator of its own. It's told nothing of the bill, the cards
@@ -26,5 +26,22 @@ pub proof fn no_stream_is_shared(
 ) {
   claim if stream_number(show, chance) == stream_number(other_show, other) {
     show == other_show and chance == other
+  }
+}
+
+// A full sleeve gives up a card that it holds, and any other gives up nothing.
+spec fn is_fair_trade(sleeve: [Trick], room: Int, given_up: Trick?) -> Bool {
+  if sleeve.size < room {
+    given_up is none
+  } else {
+    any held in sleeve { held == given_up }
+  }
+}
+
+spec fn has_gained(before: [Trick], after: [Trick], card: Trick, given_up: Trick?) -> Bool {
+  if given_up is some(gone) {
+    after == before.filter(held => held != gone) + [card]
+  } else {
+    after == before + [card]
   }
 }
