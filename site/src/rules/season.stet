@@ -5,6 +5,7 @@ import random { Rng }
 import ./act { Act, Show }
 import ./dice { Roll, roll_at, roll_count }
 import ./hand { Hand }
+import ./pedlar { Ware, draw_wares }
 import ./quote { quote }
 import ./scraps { Scrap, compose }
 import ./tour { Ending, Town, shows_per_season }
@@ -23,6 +24,9 @@ pub type Season {
   pub readonly sleeve: List<Trick>,
   pub readonly shows: List<Show>,
   pub readonly phase: Phase,
+  // The pedlar's wares depend on what was held as the show began, so they're written down here
+  // before a move changes that. Until then this is none, as it is in a save from before her time.
+  stock: List<Ware>? = none,
 }
   claim @sleeve.size <= sleeve_size
   claim if @phase is :curtain_call {
@@ -47,6 +51,8 @@ pub type Season {
   claim every method except [redraw, start_next_show] {
     @may_redraw == old @may_redraw and @hand.scraps == old @hand.scraps
   }
+  // Nothing that's done while composing changes what the pedlar has.
+  claim every method except [present, start_next_show] { @wares() == old @wares() }
   // Nobody can get out of a stunt once it's announced, or reword it.
   claim every method except [play, take_back, present] {
     if old @phase is :performing(_) { identical(self, old self) }
@@ -63,12 +69,18 @@ pub Phase is Json
 
 // Each use of chance in each show has a generator of its own. So a reload changes nothing, and
 // nothing that's announced can change how the fleas land.
-type Chance = dealing | redrawing | first_throw | second_throw | lessons
+type Chance = dealing | redrawing | first_throw | second_throw | lessons | stocking
 
 type ShowCount = Int where 0 <= it <= shows_per_season
 
-fn stream_number(show_number: ShowCount, chance: Chance) -> Int {
-  show_number * Chance.all.size + Int(chance)
+// A saved season's throws depend on these numbers, so a new use of chance takes fresh ones.
+table stream_number(show_number: ShowCount, chance: Chance) -> Int {
+  _ | :dealing      => 5 * show_number
+  _ | :redrawing    => 5 * show_number + 1
+  _ | :first_throw  => 5 * show_number + 2
+  _ | :second_throw => 5 * show_number + 3
+  _ | :lessons      => 5 * show_number + 4
+  _ | :stocking     => 100 + show_number
 }
 
 fn generator(seed: Int, show_number: ShowCount, chance: Chance) -> Rng {
@@ -134,12 +146,22 @@ pub fn Season.redraw(edit self) {
     identical(self, old self)
   }
 
-  claim draws_only_for(@seed, @shows.size, [:redrawing])
+  claim draws_only_for(@seed, @shows.size, [:redrawing, :stocking])
 
   if @phase is not :composing or not @may_redraw { return }
+  @stock = @wares()
   var rng = generator(@seed, @shows.size, :redrawing)
   @hand.replace_unused(edit rng)
   @may_redraw = false
+}
+
+// What's on the pedlar's cart in the show that's being composed, whether or not it's been sold.
+pub fn Season.wares(self) -> List<Ware> {
+  claim draws_only_for(@seed, @shows.size, [:stocking])
+
+  if @stock is some(stock) { return stock }
+  var rng = generator(@seed, @shows.size, :stocking)
+  draw_wares(edit rng, @sleeve, @hand.scraps)
 }
 
 // Announces what's on the bill and throws the fleas, unless the ringmaster refuses it.
@@ -311,5 +333,6 @@ pub fn Season.start_next_show(edit self, lesson: Trick?, given_up: Trick? = none
   var rng = generator(@seed, @shows.size, :dealing)
   @hand.replace_used(edit rng)
   @may_redraw = true
+  @stock = none
   @phase = :composing
 }

@@ -1,0 +1,43 @@
+// What the pedlar sells, and for how much.
+import json { Json }
+import random { Rng }
+import ./boasts { Boast }
+import ./deck
+import ./scraps { Scrap }
+import ./tour { Town }
+import ./training { Trick }
+
+const cards_stocked = 3
+const boasts_stocked = 2
+
+pub type Ware = card(Trick) | boast(Boast) | swap | pocket
+
+pub Ware is Json
+
+pub table price(ware: Ware, town: Town) -> Int {
+  :card(_)           | :itchfield => 30
+  :card(_)           | :nippenham => 120
+  :card(_)           | :scratchby => 360
+  :card(_)           | :palace    => 900
+  :boast(_) or :swap | :itchfield => 10
+  :boast(_) or :swap | :nippenham => 40
+  :boast(_) or :swap | :scratchby => 120
+  :boast(_) or :swap | :palace    => 300
+  :pocket            | :itchfield => 100
+  :pocket            | :nippenham => 400
+  :pocket            | :scratchby => 1200
+  :pocket            | :palace    => 3000
+}
+
+// Her wares for one show, given what's held as it begins.
+pub fn draw_wares(edit rng: Rng, sleeve: [Trick], scraps: [Scrap]) -> List<Ware> {
+  cards = rng.sample(Trick.all.filter(trick => not sleeve.has(trick)), cards_stocked)
+  var wares = cards.map(card => Ware.card(card)), taken: List<Scrap> = scraps
+  for _ in 0..boasts_stocked {
+    :boast(boast) = deck.draw_boast(edit rng, taken) else panic("a twist was drawn for a boast")
+    taken.push(:boast(boast))
+    wares.push(:boast(boast))
+  }
+
+  wares + [:swap, :pocket]
+}
