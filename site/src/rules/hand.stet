@@ -1,6 +1,7 @@
 // The scraps that the player holds, and the bill on which some of them are pasted.
 import json { Json }
 import random { Rng }
+import ./boasts { Boast }
 import ./deck
 import ./scraps { Scrap }
 
@@ -57,6 +58,14 @@ pub fn Hand.move(edit self, scrap: Scrap, before: Scrap?) {
 }
 
 pub fn Hand.clear_bill(edit self) { @bill.clear() }
+
+// The old boast comes off the bill, and the new one takes its place in the hand.
+pub fn Hand.replace_boast(edit self, gone: Boast, fresh: Boast) {
+  self = Hand {
+    scraps: @scraps.map(scrap => if scrap == :boast(gone) { Scrap.boast(fresh) } else { scrap }),
+    bill: @bill.filter(scrap => scrap != :boast(gone)),
+  }
+}
 
 // Draws a new scrap for each one that's on the bill.
 pub fn Hand.replace_used(edit self, edit rng: Rng) {

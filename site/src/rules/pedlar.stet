@@ -14,6 +14,27 @@ pub type Ware = card(Trick) | boast(Boast) | swap | pocket
 
 pub Ware is Json
 
+// A ware, with whatever makes way for it.
+pub type Purchase = card(Trick, given_up: Trick?) | boast(Boast, in_place_of: Boast) | swap | pocket
+
+pub fn Purchase.ware(self) -> Ware {
+  match self {
+    :card(card, _) => :card(card)
+    :boast(boast, _) => :boast(boast)
+    :swap => :swap
+    :pocket => :pocket
+  }
+}
+
+// Why she won't sell a ware.
+pub type Refusal =
+  | not_on_sale
+  | sold
+  | held
+  | free_swap_unused
+  | nothing_to_swap
+  | short(crowns: Int)
+
 pub table price(ware: Ware, town: Town) -> Int {
   :card(_)           | :itchfield => 30
   :card(_)           | :nippenham => 120

@@ -5,7 +5,7 @@ import random { Rng }
 import ./act { Act, Show }
 import ./dice { Roll, roll_at, roll_count }
 import ./hand { Hand }
-import ./pedlar { Ware, draw_wares }
+import ./pedlar { Purchase, Refusal, Ware, draw_wares, price }
 import ./quote { quote }
 import ./scraps { Scrap, compose }
 import ./tour { Ending, Town, shows_per_season }
@@ -13,7 +13,9 @@ import ./training { Nudge, Trick }
 
 part season_proofs
 
-pub const sleeve_size = 3
+fn sleeve_size(has_pocket: Bool) -> Int {
+  if has_pocket { 4 } else { 3 }
+}
 
 pub type Phase = composing | performing(Act) | curtain_call
 
@@ -27,15 +29,21 @@ pub type Season {
   // The pedlar's wares depend on what was held as the show began, so they're written down here
   // before a move changes that. Until then this is none, as it is in a save from before her time.
   stock: List<Ware>? = none,
+  // What she has sold in this show, and what she has been paid in the whole season.
+  sold: List<Ware> = [],
+  spent: Int = 0,
+  has_pocket: Bool = false,
 }
-  claim @sleeve.size <= sleeve_size
+  claim @sleeve.size <= sleeve_size(@has_pocket)
+  // The purse is never overdrawn.
+  claim @spent == 0 or 0 < @spent <= tour.surplus(@shows)
   claim if @phase is :curtain_call {
     1 <= @shows.size <= shows_per_season
   } else {
     @shows.size < shows_per_season
   }
   // Only cards that are up the sleeve get played.
-  // allow(slow-guard): The inner loop is over three cards at most.
+  // allow(slow-guard): The inner loop is over four cards at most.
   claim if @phase is :performing(act) {
     every nudge in act.nudges { @sleeve.has(nudge.trick) }
   }
@@ -43,14 +51,16 @@ pub type Season {
   claim every method { @seed == old @seed }
   // Only these moves change the record, the sleeve and the bill.
   claim every method except [present] { @shows == old @shows }
-  claim every method except [present, start_next_show] { @sleeve == old @sleeve }
-  claim every method except [toggle, move, clear_bill, start_next_show] {
+  claim every method except [buy, present, start_next_show] { @sleeve == old @sleeve }
+  claim every method except [toggle, move, clear_bill, buy, start_next_show] {
     @hand.bill == old @hand.bill
   }
   // The swap isn't given back, or lost, in the middle of a show.
-  claim every method except [redraw, start_next_show] {
-    @may_redraw == old @may_redraw and @hand.scraps == old @hand.scraps
-  }
+  claim every method except [redraw, start_next_show] { @may_redraw == old @may_redraw }
+  claim every method except [redraw, buy, start_next_show] { @hand.scraps == old @hand.scraps }
+  // Only a purchase costs anything or brings the pocket, and nothing is refunded or taken back.
+  claim every method except [buy] { @spent == old @spent and @has_pocket == old @has_pocket }
+  claim every method except [buy, start_next_show] { @sold == old @sold }
   // Nothing that's done while composing changes what the pedlar has.
   claim every method except [present, start_next_show] { @wares() == old @wares() }
   // Nobody can get out of a stunt once it's announced, or reword it.
@@ -69,7 +79,7 @@ pub Phase is Json
 
 // Each use of chance in each show has a generator of its own. So a reload changes nothing, and
 // nothing that's announced can change how the fleas land.
-type Chance = dealing | redrawing | first_throw | second_throw | lessons | stocking
+type Chance = dealing | redrawing | first_throw | second_throw | lessons | stocking | second_swap
 
 type ShowCount = Int where 0 <= it <= shows_per_season
 
@@ -81,6 +91,7 @@ table stream_number(show_number: ShowCount, chance: Chance) -> Int {
   _ | :second_throw => 5 * show_number + 3
   _ | :lessons      => 5 * show_number + 4
   _ | :stocking     => 100 + show_number
+  _ | :second_swap  => 200 + show_number
 }
 
 fn generator(seed: Int, show_number: ShowCount, chance: Chance) -> Rng {
@@ -90,6 +101,7 @@ fn generator(seed: Int, show_number: ShowCount, chance: Chance) -> Rng {
 pub fn Season.new(seed: Int) -> Season {
   claim result.seed == seed and result.shows.is_empty()
   claim result.phase is :composing and result.may_redraw and result.hand.bill.is_empty()
+  claim result.purse() == 0 and result.room() == 3 and result.sold.is_empty()
   claim draws_only_for(seed, 0, [:dealing])
 
   var rng = generator(seed, 0, :dealing)
@@ -119,7 +131,14 @@ pub fn Season.town(self) -> Town { tour.town_of(@show_number()) }
 
 pub fn Season.ending(self) -> Ending? { tour.ending(@shows) }
 
-pub fn Season.purse(self) -> Int { tour.surplus(@shows) }
+pub fn Season.purse(self) -> Int {
+  claim result == tour.surplus(@shows) - @spent and result >= 0
+
+  tour.surplus(@shows) - @spent
+}
+
+// How many cards the sleeve can hold.
+pub fn Season.room(self) -> Int { sleeve_size(@has_pocket) }
 
 pub fn Season.toggle(edit self, scrap: Scrap) {
   // Until the stunt is announced, any scrap in the hand can go on the bill or come off it.
@@ -162,6 +181,49 @@ pub fn Season.wares(self) -> List<Ware> {
   if @stock is some(stock) { return stock }
   var rng = generator(@seed, @shows.size, :stocking)
   draw_wares(edit rng, @sleeve, @hand.scraps)
+}
+
+// This is none if the pedlar will sell the ware.
+pub fn Season.refusal(self, ware: Ware) -> Refusal? {
+  if @phase is not :composing or not @wares().has(ware) { return :not_on_sale }
+  if @sold.has(ware) { return :sold }
+  match ware {
+    :card(card) if @sleeve.has(card) => return :held
+    :boast(boast) if @hand.scraps.has(:boast(boast)) => return :held
+    :pocket if @has_pocket => return :held
+    :swap if @may_redraw => return :free_swap_unused
+    :swap if @hand.scraps.all(scrap => @hand.bill.has(scrap)) => return :nothing_to_swap
+    else => {}
+  }
+
+  shortfall = price(ware, @town()) - @purse()
+  if shortfall > 0 { :short(shortfall) } else { none }
+}
+
+pub fn Season.buy(edit self, purchase: Purchase) {
+  ware = purchase.ware()
+  if @refusal(ware) is not none { return }
+  wares = @wares()
+  cost = price(ware, @town())
+  match purchase {
+    :card(card, given_up) => {
+      if not @makes_room(given_up) { return }
+      @sleeve = @sleeve_with(card, given_up)
+    }
+    :boast(boast, in_place_of) => {
+      if not @hand.scraps.has(:boast(in_place_of)) { return }
+      @hand.replace_boast(in_place_of, boast)
+    }
+    :swap => {
+      var rng = generator(@seed, @shows.size, :second_swap)
+      @hand.replace_unused(edit rng)
+    }
+    :pocket => @has_pocket = true
+  }
+
+  @stock = wares
+  @sold.push(ware)
+  @spent += cost
 }
 
 // Announces what's on the bill and throws the fleas, unless the ringmaster refuses it.
@@ -274,7 +336,7 @@ pub fn Season.present(edit self) {
   }
 }
 
-pub fn Season.is_sleeve_full(self) -> Bool { @sleeve.size == sleeve_size }
+pub fn Season.is_sleeve_full(self) -> Bool { @sleeve.size == @room() }
 
 // A card is given up for a new one if the sleeve is full, and only then.
 fn Season.makes_room(self, given_up: Trick?) -> Bool {
@@ -303,7 +365,7 @@ pub fn Season.lessons(self) -> List<Trick> {
 pub fn Season.start_next_show(edit self, lesson: Trick?, given_up: Trick? = none) {
   spec may_go_on = old @phase is :curtain_call and tour.ending(old @shows) is none
   spec is_on_offer = if lesson is some(trick) {
-    (old self).lessons().has(trick) and is_fair_trade(old @sleeve, sleeve_size, given_up)
+    (old self).lessons().has(trick) and is_fair_trade(old @sleeve, old @room(), given_up)
   } else {
     true
   }
@@ -312,6 +374,7 @@ pub fn Season.start_next_show(edit self, lesson: Trick?, given_up: Trick? = none
   claim if may_go_on and is_on_offer {
     @phase is :composing
       and @may_redraw
+      and @sold.is_empty()
       and @hand.bill.is_empty()
       and if lesson is some(trick) {
         has_gained(old @sleeve, @sleeve, trick, given_up)
@@ -334,5 +397,6 @@ pub fn Season.start_next_show(edit self, lesson: Trick?, given_up: Trick? = none
   @hand.replace_used(edit rng)
   @may_redraw = true
   @stock = none
+  @sold = []
   @phase = :composing
 }

@@ -3,6 +3,7 @@ import json
 import ./act { Act, Show }
 import ./dice { Face, Roll }
 import ./odds { make_offer }
+import ./pedlar { Ware }
 import ./scraps { Scrap, compose }
 import ./season { Phase, Season }
 import ./training { Trick }
@@ -13,6 +14,17 @@ pub const red_matches_blue = Scrap.boast(:matches(:red, :blue))
 pub const different = Scrap.boast(:all_different)
 pub const four_alike = Scrap.boast(:alike(4))
 pub const all_odd = Scrap.boast(:all_odd)
+
+// Some wares that the pedlar could have, for the hand that's staged below.
+pub const usual_stock: List<Ware> = [
+  :card(:copycat),
+  :card(:play_dead),
+  :card(:seesaw),
+  :boast(:two_pairs),
+  :boast(:run(4)),
+  :swap,
+  :pocket,
+]
 
 // A show in which every roll comes up with these faces.
 pub fn show_of(scraps: [Scrap], faces: [Face; 5]) -> Show {
@@ -32,6 +44,7 @@ pub fn staged(
   sleeve: List<Trick> = [:hop, :somersault],
   shows: List<Show> = [],
   phase: Phase = :composing,
+  stock: List<Ware>? = none,
 ) -> Season {
   scraps = [
     red_six,
@@ -45,12 +58,13 @@ pub fn staged(
   ]
   json.decode<Season>(
     json.fill(
-      `{"seed": ?, "hand": {"scraps": ?, "bill": []}, "may_redraw": true, "sleeve": ?, "shows": ?, "phase": ?}`,
+      `{"seed": ?, "hand": {"scraps": ?, "bill": []}, "may_redraw": true, "sleeve": ?, "shows": ?, "phase": ?, "stock": ?}`,
       seed,
       scraps.map(scrap => scrap),
       sleeve,
       shows,
       phase,
+      stock,
     )
   )
 }

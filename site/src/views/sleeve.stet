@@ -2,7 +2,6 @@
 import icons { Icon }
 import ../aiming
 import ../game
-import ../rules/season { sleeve_size }
 import ../rules/training { Trick }
 import ./trick_card { TrickCard }
 import ./whisper { Whisper }
@@ -15,7 +14,7 @@ pub view Sleeve() {
     class.in-play={game.act is not none}
   >
     <div class="heading-row">
-      <h2 class="caption">"Up your sleeve: {game.season.sleeve.size} of {sleeve_size}"</h2>
+      <h2 class="caption">"Up your sleeve: {game.season.sleeve.size} of {game.season.room()}"</h2>
       if game.act is some(act) {
         <button class="quiet" disabled={act.nudges.is_empty()} on.click={game.take_back()}>
           <Icon name={icons.undo_2}/>"Take back"
