@@ -3,6 +3,7 @@ import storage
 import ./band
 import ./rules/act { Act, Show }
 import ./rules/dice { Roll, roll_at, roll_count }
+import ./rules/pedlar { Purchase }
 import ./rules/playbook { Drills, Playbook }
 import ./rules/quote { Quote, quote }
 import ./rules/scraps { Scrap }
@@ -57,6 +58,12 @@ live drills = Drills(@sleeve)
 pub live stunt = @current_quote.stunt()
 pub live playbook: Playbook? = @stunt.map(it => Playbook(it, @drills))
 
+// What "with your cards" would become for the current offer, if the sleeve gained this card.
+pub fn ways_with(card: Trick, given_up: Trick?) -> Int? {
+  :offered(offer) = @current_quote else return none
+  Playbook(offer.stunt, Drills(@season.sleeve_with(card, given_up))).ways()
+}
+
 // The faces that flash by while the fleas are in the air. They have no bearing on the game.
 var tumbling: Roll? = none
 
@@ -84,6 +91,9 @@ pub fn move(scrap: Scrap, before: Scrap?) { make_move(it => it.move(scrap, befor
 pub fn clear_bill() { make_move(it => it.clear_bill()) }
 
 pub fn redraw() { make_move(it => it.redraw()) }
+
+// Returns false if this tab had missed another's save, and so bought nothing.
+pub fn buy(purchase: Purchase) -> Bool { make_move(it => it.buy(purchase)) }
 
 pub fn announce() {
   if make_move(it => it.announce()) and @act is not none { leap() }

@@ -1,3 +1,6 @@
+h2 { flex: 1 }
+.heading-row { gap: 6px }
+
 .scraps {
   display: grid;
   grid-template-columns: repeat(4, 1fr);

@@ -2,6 +2,7 @@ import icons { Icon }
 import ../game
 import ../rules/scraps { Scrap }
 import ../rules/wording { scrap_words }
+import ./cart { CartButton }
 import ./words { Words }
 
 pub view Hand() {
@@ -12,6 +13,7 @@ pub view Hand() {
         <Icon name={icons.shuffle}/>
         if game.season.may_redraw { "Swap unused scraps" } else { "One swap per show" }
       </button>
+      <CartButton/>
     </div>
     <div class="scraps">
       for place, scrap in game.season.hand.scraps key place {

@@ -8,7 +8,7 @@ pub view TrickCard(trick: Trick, ...button) {
   </button>
 }
 
-view Emblem(trick: Trick) {
+pub view Emblem(trick: Trick) {
   match trick {
     :hop => <Icon name={icons.arrow_up}/>
     :duck => <Icon name={icons.arrow_down}/>
