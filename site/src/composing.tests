@@ -82,7 +82,7 @@ test "a swap keeps the bill, and a reload neither undoes it nor allows another" 
   scraps = tab.texts(css(".scrap .phrase"))
   expect scraps[0] == "Red shows a 6" and not scraps.has("Red beats Blue")
   tab.reload()
-  expect tab.texts(css(".scrap .phrase")) == scraps and tab.is_disabled("One swap per show")
+  expect tab.texts(css(".scrap .phrase")) == scraps and tab.is_disabled("Free swap used")
   expect read_out(tab, ".sentence") == "Red shows a 6!"
 }
 

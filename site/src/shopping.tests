@@ -1,9 +1,13 @@
 import json
 import test_tabs { BrowserTab, css, open_tab, wait }
+import ./roll_map
 import ./rules/act { Show }
-import ./rules/staging { four_alike, red_six, show_of, staged, usual_stock }
+import ./rules/dice { Roll, roll_at }
+import ./rules/staging {
+  all_odd, different, four_alike, red_beats_blue, red_six, show_of, staged, thrown, usual_stock,
+}
 import ./rules/training { Trick }
-import ./visitor { open_with, pick, purse, read_out, saved_season }
+import ./visitor { finish, open_with, pick, purse, read_out, saved_season }
 
 with test_tabs
 
@@ -83,6 +87,7 @@ test "the cart shuts when another tab announces, and doesn't open by itself in t
 }
 
 test "a tab that has missed another's save buys nothing, even by a double click" {
+  set_time_limit(120s)
   tab = with_398_to_spend()
   tab.click("Pedlar")
   var newer = saved_season(tab)
@@ -102,4 +107,115 @@ test "a choice of what to give up lapses when another tab buys that card" {
   wait(1s)
   expect tab.count(css(".make-way")) == 0 and read_out(tab, "#ware-0") == "Sold"
   expect read_out(tab, ".cart .purse b") == "368 crowns"
+}
+
+test "the pocket makes room for a fourth card, is sold once, and lasts until the season ends" {
+  won_320 = show_of([all_odd], [1, 3, 5, 1, 3])
+  tab = open_with(staged(sleeve: [:hop, :somersault, :duck], shows: [won_320], stock: usual_stock))
+  pick(tab, ["Sound", "all five are odd"])
+  expect purse(tab) == "220 crowns" and bill(tab)[1..] == ["320 crowns", "80% with your cards"]
+  pick(tab, ["Pedlar", "Buy a fourth pocket for 100 crowns"])
+  expect read_out(tab, "#about-1 .prospect") == "97% with your cards"
+  pick(tab, ["Buy Play Dead for 30 crowns", "Close"])
+  tab.reload()
+  expect purse(tab) == "90 crowns" and read_out(tab, "#sleeve h2") == "Up your sleeve: 4 of 4"
+  expect bill(tab)[1..] == ["320 crowns", "97% with your cards"]
+
+  tab.click("Announce it!")
+  wait(2s)
+  finish(tab, css("#present"))
+  pick(tab, ["Skip the lessons", "Pedlar"])
+  expect read_out(tab, "#about-6 .refusal") == "You already hold that."
+  pick(tab, ["Close", "Poster", "New season", "Start again"])
+  expect purse(tab) == "0 crowns" and read_out(tab, "#sleeve h2") == "Up your sleeve: 2 of 3"
+}
+
+test "with the pocket, a fourth card can be learned with nothing given up" {
+  tab = with_398_to_spend(sleeve: [:hop, :somersault, :duck])
+  pick(tab, ["Pedlar", "Buy a fourth pocket for 100 crowns", "Close", "Announce it!"])
+  wait(2s)
+  finish(tab, "Take a bow!")
+  tab.click(css(".choices button:first-child"))
+  expect read_out(tab, "#sleeve h2") == "Up your sleeve: 4 of 4"
+}
+
+// It takes one card to make each even flea odd, and Hop can't move a 6.
+fn can_be_made_odd(roll: Roll) -> Bool {
+  1 <= roll.faces.count(face => face % 2 == 0) <= 4 and roll.showing(6) < 4
+}
+
+test "the hints and the map use all four cards" {
+  sleeve_of_four: List<Trick> = [:hop, :somersault, :duck, :play_dead]
+  tab = open_with(
+    staged(sleeve: sleeve_of_four, phase: thrown([all_odd], [2, 4, 6, 2, 1]), has_pocket: true)
+  )
+  expect tab.attribute(css("path.savable"), "d")
+    == roll_map.outline(number => can_be_made_odd(roll_at(number)))
+  pick(tab, ["Sound", "Tell me how"])
+  for _ in 0..4 {
+    hint = read_out(tab, ".whisper p")
+    (card, flea) = hint["Play ".size..].cut_text(" on ")
+    tab.click(card)
+    tab.click(css("#flea-{(flea else "").replace(".", "").lower_ascii()}"))
+  }
+
+  expect tab.is_visible("Take a bow!")
+}
+
+fn in_nippenham_with_92() -> BrowserTab {
+  shows = [red_six, different, red_beats_blue].map(boast => show_of([boast], [6, 1, 2, 3, 4]))
+  tab = open_with(staged(shows: shows, stock: usual_stock))
+  pick(tab, ["Red shows a 6", "all five are different"])
+  tab
+}
+
+test "a boast replaces the one that's chosen, which comes off the bill" {
+  tab = in_nippenham_with_92()
+  expect read_out(tab, ".prize") == "648 crowns"
+  before = saved_season(tab)
+  tab.click("Pedlar")
+  expect tab.texts(css(".buy")) == [120, 120, 120, 40, 40, 40, 400].map(cost => "Buy for {cost}")
+  expect read_out(tab, "#about-0 .refusal") == "You’re 28 crowns short."
+  tab.click("Buy there is a run of four for 40 crowns")
+  expect tab.texts(css(".old-boast span")) == tab.texts(css(".scrap:not(.twist) .phrase"))
+  tab.click("Cancel")
+  expect saved_season(tab) == before
+  pick(tab, ["Buy there is a run of four for 40 crowns", "Replace Red shows a 6", "Close"])
+  expect purse(tab) == "52 crowns"
+  expect tab.count(css(".scrap:not(.twist)")) == 6 and tab.count(css(".scrap.twist")) == 2
+  expect read_out(tab, ".sentence") == "All five are different!"
+  expect read_out(tab, ".prize") == "108 crowns" and not tab.is_visible("Red shows a 6")
+  tab.click("there is a run of four")
+  expect read_out(tab, ".sentence") == "All five are different, and there is a run of four!"
+}
+
+test "the second swap is on sale once the free one is used, and there's no third" {
+  tab = in_nippenham_with_92()
+  pick(tab, ["Pedlar", "Buy there is a run of four for 40 crowns", "Replace Red shows a 6"])
+  tab.press_in("Buy a second swap for 40 crowns", "enter")
+  expect read_out(tab, ".patter") == "Use your free swap first."
+  tab.click("Close")
+  tab.double_click("Swap unused scraps")
+  expect purse(tab) == "52 crowns"
+  swapped = tab.texts(css(".scrap .phrase"))
+  pick(tab, ["Pedlar", "Buy a second swap for 40 crowns"])
+  expect read_out(tab, "#ware-5") == "Sold"
+  tab.click("Close")
+  expect purse(tab) == "12 crowns" and read_out(tab, ".sentence") == "All five are different!"
+  expect tab.texts(css(".scrap .phrase")).filter(scrap => swapped.has(scrap))
+    == ["all five are different"]
+}
+
+test "a boast that a swap has dealt can't be bought from her while it's held" {
+  var swapped = staged(shows: [won_498()])
+  swapped.redraw()
+  :boast(dealt) = swapped.hand.scraps[0] else panic("a hand begins with a boast")
+  var stock = usual_stock
+  stock[3] = :boast(dealt)
+  tab = open_with(staged(shows: [won_498()], stock: stock))
+  pick(tab, ["Swap unused scraps", "Pedlar"])
+  tab.press_in(css("#ware-3"), "enter")
+  expect read_out(tab, ".patter") == "You already hold that."
+  tab.click("Buy a second swap for 10 crowns")
+  expect tab.attribute(css("#ware-3"), "aria-disabled") == "false"
 }

@@ -45,6 +45,7 @@ pub fn staged(
   shows: List<Show> = [],
   phase: Phase = :composing,
   stock: List<Ware>? = none,
+  has_pocket: Bool = false,
 ) -> Season {
   scraps = [
     red_six,
@@ -58,13 +59,14 @@ pub fn staged(
   ]
   json.decode<Season>(
     json.fill(
-      `{"seed": ?, "hand": {"scraps": ?, "bill": []}, "may_redraw": true, "sleeve": ?, "shows": ?, "phase": ?, "stock": ?}`,
+      `{"seed": ?, "hand": {"scraps": ?, "bill": []}, "may_redraw": true, "sleeve": ?, "shows": ?, "phase": ?, "stock": ?, "has_pocket": ?}`,
       seed,
       scraps.map(scrap => scrap),
       sleeve,
       shows,
       phase,
       stock,
+      has_pocket,
     )
   )
 }

@@ -11,7 +11,7 @@ pub view Hand() {
       <h2 class="caption">"Your scraps"</h2>
       <button class="quiet" disabled={not game.season.may_redraw} on.click={game.redraw()}>
         <Icon name={icons.shuffle}/>
-        if game.season.may_redraw { "Swap unused scraps" } else { "One swap per show" }
+        if game.season.may_redraw { "Swap unused scraps" } else { "Free swap used" }
       </button>
       <CartButton/>
     </div>
@@ -38,7 +38,7 @@ view HeldScrap(scrap: Scrap) {
 }
 
 // This settles whatever a scrap's own words might leave in doubt.
-table fine_print(scrap: Scrap) -> Str? {
+pub table fine_print(scrap: Scrap) -> Str? {
   :boast(:two_pairs)                            => "two pairs, or a full house"
   :boast(:run(3))                               => "like 2 3 4, in any order"
   :boast(:run(4))                               => "like 2 3 4 5, in any order"

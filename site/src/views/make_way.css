@@ -5,7 +5,26 @@ li { display: grid; grid-template-rows: 1fr; margin: 0 }
 .prospect { color: #17504c; font-weight: 700; text-align: center }
 button.quiet { min-height: 40px; padding-inline: 24px }
 
+.old-boast {
+  display: flex;
+  flex-direction: column;
+  align-items: center;
+  justify-content: center;
+  gap: 0;
+  min-height: 56px;
+  padding: 4px 10px;
+  border: 1.5px solid #c9ab72;
+  border-radius: 4px;
+  background: #fffaf0;
+  font-size: 18px;
+  line-height: 1.1;
+  text-align: center;
+}
+
+.old-boast:hover { border-color: var(--crimson) }
+.old-boast small { color: var(--crimson); font-size: 14px; font-style: italic }
+
 @media (max-width: 640px) {
   h3 { font-size: 16px }
-  ul { grid-template-columns: 1fr; gap: 8px }
+  ul:not(.boasts) { grid-template-columns: 1fr; gap: 8px }
 }

@@ -1,10 +1,13 @@
 // Choosing what makes way for a ware. Nothing is paid until the choice is made.
 import ../game
+import ../rules/boasts { Boast }
 import ../rules/figures { crowns, percent }
 import ../rules/pedlar { Ware, price }
 import ../rules/training { Trick }
+import ../rules/wording { scrap_words }
 import ../shopping
 import ./trick_card { TrickCard }
+import ./words { Words }
 
 pub view MakeWay(ware: Ware) {
   live cost = crowns(price(ware, game.season.town()))
@@ -17,7 +20,17 @@ pub view MakeWay(ware: Ware) {
           for held in game.season.sleeve { <CardToGiveUp card={card} held={held}/> }
         </ul>
       }
-      else => {}
+      :boast(boast) => {
+        <h3 id="make-way" tabindex="-1">
+          "“{scrap_words(:boast(boast))}” is {@cost}. Which boast will it replace?"
+        </h3>
+        <ul class="boasts">
+          for place, scrap in game.season.hand.scraps key place {
+            if scrap is :boast(held) { <BoastToReplace boast={boast} held={held}/> }
+          }
+        </ul>
+      }
+      :swap | :pocket => {}
     }
     <button class="quiet" on.click={shopping.cancel()}>"Cancel"</button>
   </div>
@@ -34,5 +47,22 @@ view CardToGiveUp(card: Trick, held: Trick) {
       on.click={shopping.pay(:card(card, held))}
     />
     if @prospect is some(prospect) { <p class="prospect">"Without it: {prospect}"</p> }
+  </li>
+}
+
+view BoastToReplace(boast: Boast, held: Boast) {
+  live words = scrap_words(:boast(held))
+  live note: Str? = if game.season.hand.bill.has(:boast(held)) { "comes off the bill" } else { none }
+
+  <li>
+    <button
+      class="plain old-boast"
+      aria-label="Replace {@words}"
+      aria-description={@note}
+      on.click={shopping.pay(:boast(boast, held))}
+    >
+      <span><Words text={@words}/></span>
+      if @note is some(note) { <small>{note}</small> }
+    </button>
   </li>
 }

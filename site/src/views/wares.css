@@ -14,6 +14,10 @@
 
 .trick-ware { grid-column: span 4; border-color: #3f9c8c; background: linear-gradient(150deg, #17504c, #103536); color: #e9fbf5 }
 
+.boast-ware { background: #fffaf0 }
+.phrase { font-size: 18px; line-height: 1.1 }
+.boast-ware small { color: var(--faded-ink); font-style: italic }
+
 /* There's room for a refusal, so that the buttons don't move when something is bought. */
 .about { display: flex; flex: 1; flex-direction: column; gap: 2px; min-height: 88px; line-height: 1.2 }
 .about > b { display: flex; align-items: center; gap: 6px; font: 700 15px/1.25 var(--font-heading) }

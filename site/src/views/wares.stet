@@ -1,11 +1,15 @@
 // The shelves of the pedlar's cart.
+import icons { Icon }
 import ../game
 import ../rules/figures { crowns, percent }
 import ../rules/pedlar { Ware, price }
 import ../rules/training { Trick }
+import ../rules/wording { scrap_words }
 import ../sales_patter
 import ../shopping
+import ./hand { fine_print }
 import ./trick_card { Emblem }
+import ./words { Words }
 
 pub view Wares() {
   <ul class="wares" aria-label="Her wares">
@@ -16,7 +20,18 @@ pub view Wares() {
           <small>{card.effect}</small>
           if game.season.refusal(ware) is none | some(:short(_)) { <Prospect card={card}/> }
         </Stall>
-        else => {}
+        :boast(boast) => <Stall place={place} ware={ware} name={scrap_words(:boast(boast))} kind="boast">
+          <span class="phrase"><Words text={scrap_words(:boast(boast))}/></span>
+          <small>{fine_print(:boast(boast)) else "in place of one of your boasts"}</small>
+        </Stall>
+        :swap => <Stall place={place} ware={ware} name="a second swap" kind="sundry">
+          <b><Icon name={icons.shuffle}/>"A second swap"</b>
+          <small>"Swaps your unused scraps at once."</small>
+        </Stall>
+        :pocket => <Stall place={place} ware={ware} name="a fourth pocket" kind="sundry">
+          <b><Icon name={icons.shirt}/>"A fourth pocket"</b>
+          <small>"Room for four cards, all season."</small>
+        </Stall>
       }
     }
   </ul>
