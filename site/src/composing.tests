@@ -98,7 +98,7 @@ test "the ringmaster names the prize that's on the bill, or says why he won't" {
 test "the rules can be read without losing the bill" {
   tab = open_with(staged())
   pick(tab, ["Red shows a 6", "How to play"])
-  expect tab.count(css("dialog li")) == 4
+  expect tab.count(css("dialog li")) == 5 and tab.has_text(css("dialog"), "visit the pedlar")
   tab.click("On with the show")
   expect tab.count(css("dialog")) == 0 and read_out(tab, ".prize") == "60 crowns"
 }

@@ -1,5 +1,5 @@
 import json
-import test_tabs { BrowserTab, css, open_tab, wait }
+import test_tabs { BrowserTab, css, open_tab, role, wait }
 import ./roll_map
 import ./rules/act { Show }
 import ./rules/dice { Roll, roll_at }
@@ -52,7 +52,7 @@ test "a full sleeve is shown the chance for each card that it could give up, and
   pick(tab, ["Pedlar", "Buy Copycat for 30 crowns"])
   expect tab.texts(css(".make-way b")) == ["Hop", "Somersault", "Duck"]
   expect tab.texts(css(".make-way .prospect"))
-    == [100, 91, 100].map(chance => "Without it: {chance}% with your cards")
+    == [100, 91, 100].map(chance => "Give it up: {chance}% with your cards")
   tab.click("Cancel")
   expect saved_season(tab) == before and read_out(tab, ".cart .purse b") == "398 crowns"
   pick(tab, ["Buy Copycat for 30 crowns", "Give up Somersault", "Close"])
@@ -218,4 +218,48 @@ test "a boast that a swap has dealt can't be bought from her while it's held" {
   expect read_out(tab, ".patter") == "You already hold that."
   tab.click("Buy a second swap for 10 crowns")
   expect tab.attribute(css("#ware-3"), "aria-disabled") == "false"
+}
+
+test "the cart works by keyboard alone, and Escape backs out one step at a time" {
+  tab = with_398_to_spend(sleeve: [:hop, :somersault, :duck])
+  tab.press_in("Pedlar", "enter")
+  expect tab.is_focused("Close") and tab.is_visible(role(:img, "The pedlar and her cart"))
+  for key in ["tab", "enter", "enter"] { tab.press(key) }
+
+  // The second Enter paid for nothing.
+  expect tab.is_focused(css("#make-way")) and read_out(tab, ".cart .purse b") == "398 crowns"
+  tab.press("escape")
+  expect tab.is_focused("Buy Copycat for 30 crowns")
+  for key in ["enter", "tab", "tab", "space"] { tab.press(key) }
+
+  expect tab.is_focused("Buy Copycat for 30 crowns") and read_out(tab, "#ware-0") == "Sold"
+  tab.press("escape")
+  expect tab.is_focused("Pedlar") and sleeve(tab) == ["Hop", "Duck", "Copycat"]
+}
+
+test "the cart fits a phone, and no double click goes on to press what appears under it" {
+  set_time_limit(120s)
+  (width, height) = each((340, 700), (390, 844), (1280, 800))
+  tab = with_398_to_spend(sleeve: [:hop, :somersault, :duck])
+  tab.resize(width, height)
+  for button in [
+    "Pedlar",
+    "Buy Seesaw for 30 crowns",
+    "Give up Duck",
+    "Buy there is a run of four for 10 crowns",
+    "Cancel",
+    "Buy two different numbers repeat for 10 crowns",
+    "Replace all five are odd",
+  ] {
+    tab.double_click(button)
+    wait(1s)
+    cart = tab.bounding_box(css(".cart"))
+    expect cart.x >= 0.0 and cart.x + cart.width <= F64(width)
+    expect cart.y >= 0.0 and cart.y + cart.height <= F64(height)
+    expect not tab.overflows_horizontally(css(".cart, .cart li"))
+  }
+
+  tab.tap("Close")
+  expect purse(tab) == "358 crowns" and sleeve(tab) == ["Hop", "Somersault", "Seesaw"]
+  expect not tab.overflows_horizontally(css("html"))
 }

@@ -6,6 +6,7 @@ import ../rules/figures { crowns, percent }
 import ../rules/wording { sentence }
 import ../shopping
 import ./make_way { MakeWay }
+import ./pedlar { Pedlar }
 import ./purse { Purse }
 import ./wares { Wares }
 import ./words { Words }
@@ -31,6 +32,7 @@ view Cart(on.close) {
     on.close={if shopping.wanted is none { on.close() } else { shopping.cancel() }}
   >
     <div class="counter">
+      <div class="portrait"><Pedlar/></div>
       <div class="heading-row">
         <Purse/>
         <button class="quiet" autofocus on.click={on.close()}><Icon name={icons.x}/>"Close"</button>

@@ -55,6 +55,8 @@ small { margin-top: 2px; color: #59402e; font-size: 13.5px; font-style: italic; 
 }
 
 @media (max-width: 640px) {
+  h2 { letter-spacing: 0.02em }
+  .heading-row :global(button.quiet) { padding-inline: 9px }
   .scraps { grid-template: none / 1fr 1fr; grid-auto-flow: row; gap: 8px }
   .scrap { min-height: 56px; padding: 4px 10px }
   .phrase { font-size: 17px }

@@ -14,11 +14,15 @@ pub view Help(on.close) {
       </li>
       <li>
         <b>"Roll, and cheat a little. "</b>
-        "He doesn’t know about the training cards up your sleeve. After the throw, pick a card and then a flea. Cards are used up only on a roll that comes true, and you can learn one after each show."
+        "He doesn’t know about the training cards up your sleeve. After the throw, pick a card and then a flea. Cards are used up only on a roll that comes true, and you can learn one after each show, giving one up if your sleeve is full."
       </li>
       <li>
         <b>"Pay the rent. "</b>
         "You get three shows in each of four towns. Win a town’s rent while you’re there, or the season is over. Your five rarest feats go on the poster."
+      </li>
+      <li>
+        <b>"Spend the rest. "</b>
+        "What you win beyond a town’s rent goes into your purse, which travels with you but can’t pay rent. Before you announce, visit the pedlar. She sells training cards, boasts, a second swap, and a pocket for a fourth card. Her wares change with each show, her prices rise with each town, and she gives no refunds."
       </li>
     </ol>
     <p>"The art is to find a boast that’s rare by his count, and easy with your cards."</p>

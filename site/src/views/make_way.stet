@@ -46,7 +46,7 @@ view CardToGiveUp(card: Trick, held: Trick) {
       aria-description={@prospect}
       on.click={shopping.pay(:card(card, held))}
     />
-    if @prospect is some(prospect) { <p class="prospect">"Without it: {prospect}"</p> }
+    if @prospect is some(prospect) { <p class="prospect">"Give it up: {prospect}"</p> }
   </li>
 }
 
