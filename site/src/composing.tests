@@ -126,3 +126,9 @@ test "a scrap can be dragged along the bill" {
   expect read_out(tab, ".sentence") == "Either Red shows a 6 or Red matches Blue (or both)!"
   expect read_out(tab, ".prize") == "32 crowns"
 }
+
+test "a scrap has a seal for just as long as it's on the bill" {
+  tab = open_with(staged())
+  pick(tab, ["Red shows a 6", "all five are odd", "not", "all five are odd"])
+  expect tab.texts(css(".scrap:has(.seal) .phrase")) == ["Red shows a 6", "not"]
+}

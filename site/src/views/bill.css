@@ -56,7 +56,7 @@
 }
 
 @media (max-width: 640px) {
-  .bill { grid-template-columns: minmax(0, 1fr); gap: 10px; padding: 16px }
+  .bill { display: flex; flex-direction: column; gap: 10px; padding: 16px }
   .sentence, .prompt { font-size: 18px }
   .prize { font-size: 18px }
   .big { flex: 0 1 auto; min-width: 110px; padding: 12px 8px; font-size: 15px; white-space: normal }
@@ -66,4 +66,8 @@
   .heading-row .caption { letter-spacing: 0.02em }
   .true-chance { padding: 0 7px; font-size: 13.5px }
   .stub { flex-direction: row; align-items: center; justify-content: space-between; padding: 10px 0 0; border-left: 0; border-top: 2px dashed #c9ab72; text-align: left }
+
+  /* However long the sentence is, the button that presents the roll stays on the screen. */
+  .presenting { position: sticky; bottom: 0; margin: 0 -6px -6px; padding: 8px 6px; background: var(--paper) }
+  .presenting .big { max-width: 124px }
 }

@@ -22,7 +22,7 @@ pub view Bill() {
       <Sentence/>
       if game.season.phase is :composing { <PastedScraps/> } else { <Checklist/> }
     </div>
-    <div class="stub">
+    <div class="stub" class.presenting={game.act is not none}>
       if game.finished_show is some(show) { <Payout show={show}/> } else { <Prize/> }
       if game.season.phase is :composing {
         <button class="big" disabled={game.current_quote is not :offered(_)} on.click={announce()}>

@@ -25,7 +25,7 @@ h2 { flex: 1 }
   color: var(--ink);
   text-align: center;
   rotate: -0.8deg;
-  transition: translate 120ms, opacity 120ms;
+  transition: translate 120ms;
   animation: deal 350ms ease-out;
 }
 
@@ -43,8 +43,26 @@ h2 { flex: 1 }
 .scrap:nth-child(3n + 2) { rotate: 0.3deg }
 .scrap:nth-child(odd)::before { scale: -1 1 }
 .scrap:hover { translate: 0 -2px }
-.scrap[aria-pressed="true"] { opacity: 0.4 }
 .twist::before { background: linear-gradient(160deg, #f8d477, #e9ae3f) }
+
+/* A scrap that's on the bill has a red edge and a seal, and is as easy to read as any other. */
+.scrap[aria-pressed="true"] {
+  filter: drop-shadow(3px 0 #e0424a) drop-shadow(-3px 0 #e0424a) drop-shadow(0 3px #e0424a) drop-shadow(0 -3px #e0424a);
+}
+
+.seal {
+  position: absolute;
+  top: -3px;
+  right: -2px;
+  display: grid;
+  place-items: center;
+  width: 20px;
+  height: 20px;
+  border-radius: 50%;
+  background: var(--crimson);
+  color: #fff8e7;
+  font-size: 13px;
+}
 
 .phrase { font-size: 19px; line-height: 1.1 }
 .twist .phrase { font: 700 16px/1.2 var(--font-heading) }
@@ -55,8 +73,6 @@ small { margin-top: 2px; color: #59402e; font-size: 13.5px; font-style: italic; 
 }
 
 @media (max-width: 640px) {
-  h2 { letter-spacing: 0.02em }
-  .heading-row :global(button.quiet) { padding-inline: 9px }
   .scraps { grid-template: none / 1fr 1fr; grid-auto-flow: row; gap: 8px }
   .scrap { min-height: 56px; padding: 4px 10px }
   .phrase { font-size: 17px }

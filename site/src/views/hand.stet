@@ -34,6 +34,7 @@ view HeldScrap(scrap: Scrap) {
   >
     <span class="phrase"><Words text={scrap_words(scrap)}/></span>
     if fine_print(scrap) is some(note) { <small>{note}</small> }
+    if game.season.hand.bill.has(scrap) { <span class="seal"><Icon name={icons.check}/></span> }
   </button>
 }
 
