@@ -61,7 +61,7 @@ pub live playbook: Playbook? = @stunt.map(it => Playbook(it, @drills))
 // What "with your cards" would become for the current offer, if the sleeve gained this card.
 pub fn ways_with(card: Trick, given_up: Trick?) -> Int? {
   :offered(offer) = @current_quote else return none
-  Playbook(offer.stunt, Drills(@season.sleeve_with(card, given_up))).ways()
+  Playbook(offer.stunt, @drills.adapted_to(@season.sleeve_with(card, given_up))).ways()
 }
 
 // The faces that flash by while the fleas are in the air. They have no bearing on the game.

@@ -10,6 +10,13 @@ pub type Drills { cards: List<Trick>, outcomes: List<List<List<RollNumber>>> }
 
 pub fn Drills.new(cards: [Trick]) -> Drills { Drills { cards, outcomes: cards.map(outcomes_of) } }
 
+// The drills for another sleeve. Only the cards that this one lacks have to be worked out.
+pub fn Drills.adapted_to(self, cards: [Trick]) -> Drills {
+  outcomes =
+    cards.map(card => if @cards.find(card) is some(at) { @outcomes[at] } else { outcomes_of(card) })
+  Drills { cards, outcomes }
+}
+
 fn outcomes_of(card: Trick) -> List<List<RollNumber>> {
   nudges = card.nudges()
   List.filled_by(roll_count, number => {

@@ -155,3 +155,16 @@ test "a player who follows the advice lands just as often as the chance with car
   sleeve = rng.sample(Trick.all, 3)
   expect landings_by_advice(stunt, sleeve) == Playbook(stunt, Drills(sleeve)).ways()
 }
+
+test "drills that are adapted to another sleeve are the same as fresh ones" {
+  sleeve: List<Trick> = [:hop, :copycat, :seesaw, :duck]
+  expect Drills([:duck, :trade, :hop, :copycat]).adapted_to(sleeve) == Drills(sleeve)
+}
+
+test "with four cards too, the advice lands just as often as the chance with cards says" {
+  set_time_limit(120s)
+  count = each(List<Scrap>(), [:twice_in_a_row], [:within_two_tries])
+  stunt = compose([four_alike, red_beats_blue] + count)
+  sleeve: List<Trick> = [:seesaw, :hop, :play_dead, :somersault]
+  expect landings_by_advice(stunt, sleeve) == Playbook(stunt, Drills(sleeve)).ways()
+}
