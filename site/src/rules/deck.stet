@@ -38,6 +38,8 @@ pub fn families() -> List<List<Boast>> {
 }
 
 pub fn draw_boast(edit rng: Rng, held: [Scrap]) -> Scrap {
+  claim result is :boast(_) and not held.has(result)
+
   unheld = families().map(family => family.filter(boast => not held.has(:boast(boast))))
   family = rng.choice(unheld.filter(boasts => not boasts.is_empty()))
     else panic("a hand can't hold every boast")

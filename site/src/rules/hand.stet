@@ -61,6 +61,12 @@ pub fn Hand.clear_bill(edit self) { @bill.clear() }
 
 // The old boast comes off the bill, and the new one takes its place in the hand.
 pub fn Hand.replace_boast(edit self, gone: Boast, fresh: Boast) {
+  claim every place, scrap in old @scraps {
+    @scraps[place] == if scrap == :boast(gone) { Scrap.boast(fresh) } else { scrap }
+  }
+
+  claim @bill == old @bill.filter(scrap => scrap != :boast(gone))
+
   self = Hand {
     scraps: @scraps.map(scrap => if scrap == :boast(gone) { Scrap.boast(fresh) } else { scrap }),
     bill: @bill.filter(scrap => scrap != :boast(gone)),

@@ -52,9 +52,24 @@ pub table price(ware: Ware, town: Town) -> Int {
 
 // Her wares for one show, given what's held as it begins.
 pub fn draw_wares(edit rng: Rng, sleeve: [Trick], scraps: [Scrap]) -> List<Ware> {
+  claim every card: Trick {
+    if result.has(:card(card)) { not sleeve.has(card) }
+  }
+
+  claim every boast: Boast {
+    if result.has(:boast(boast)) { not scraps.has(:boast(boast)) }
+  }
+
+  claim result.has(:swap) and result.has(:pocket)
+
   cards = rng.sample(Trick.all.filter(trick => not sleeve.has(trick)), cards_stocked)
   var wares = cards.map(card => Ware.card(card)), taken: List<Scrap> = scraps
   for _ in 0..boasts_stocked {
+    invariant every scrap in scraps { taken.has(scrap) }
+    invariant every ware in wares {
+      if ware is :boast(stocked) { not scraps.has(:boast(stocked)) }
+    }
+
     :boast(boast) = deck.draw_boast(edit rng, taken) else panic("a twist was drawn for a boast")
     taken.push(:boast(boast))
     wares.push(:boast(boast))

@@ -101,7 +101,8 @@ fn generator(seed: Int, show_number: ShowCount, chance: Chance) -> Rng {
 pub fn Season.new(seed: Int) -> Season {
   claim result.seed == seed and result.shows.is_empty()
   claim result.phase is :composing and result.may_redraw and result.hand.bill.is_empty()
-  claim result.purse() == 0 and result.room() == 3 and result.sold.is_empty()
+  claim result.purse() == 0 and result.room() == 3
+  claim result.stock is none and result.sold.is_empty()
   claim draws_only_for(seed, 0, [:dealing])
 
   var rng = generator(seed, 0, :dealing)
@@ -176,6 +177,10 @@ pub fn Season.redraw(edit self) {
 
 // What's on the pedlar's cart in the show that's being composed, whether or not it's been sold.
 pub fn Season.wares(self) -> List<Ware> {
+  claim if @stock is none {
+    every ware in result { ware == :pocket or not holds(self, ware) }
+  }
+
   claim draws_only_for(@seed, @shows.size, [:stocking])
 
   if @stock is some(stock) { return stock }
@@ -185,6 +190,16 @@ pub fn Season.wares(self) -> List<Ware> {
 
 // This is none if the pedlar will sell the ware.
 pub fn Season.refusal(self, ware: Ware) -> Refusal? {
+  claim (result is none) == (is_on_sale(self, ware) and price(ware, @town()) <= @purse())
+
+  // What she says is true.
+  claim if result is some(:short(crowns)) {
+    @purse() + crowns == price(ware, @town()) and crowns > 0
+  }
+
+  claim if result is some(:held) { holds(self, ware) }
+  claim if result is some(:sold) { @sold.has(ware) }
+
   if @phase is not :composing or not @wares().has(ware) { return :not_on_sale }
   if @sold.has(ware) { return :sold }
   match ware {
@@ -201,10 +216,31 @@ pub fn Season.refusal(self, ware: Ware) -> Refusal? {
 }
 
 pub fn Season.buy(edit self, purchase: Purchase) {
+  spec cost = price(purchase.ware(), old @town())
+  spec is_sale =
+    is_on_sale(old self, purchase.ware()) and cost <= old @purse() and makes_way(old self, purchase)
+
+  // Whatever is on sale and affordable is sold, once, at this town's price. Anything else is free,
+  // and changes nothing.
+  claim if is_sale {
+    @purse() == old @purse() - cost
+      and @sold == old @sold + [purchase.ware()]
+      and is_delivered(old self, self, purchase)
+  } else {
+    identical(self, old self)
+  }
+
+  // Nobody pays for what they have already, or comes away without what they paid for.
+  claim if @spent != old @spent {
+    not holds(old self, purchase.ware()) and (purchase is :swap or holds(self, purchase.ware()))
+  }
+
+  claim @phase == old @phase
+  claim draws_only_for(@seed, @shows.size, [:stocking, :second_swap])
+
   ware = purchase.ware()
   if @refusal(ware) is not none { return }
   wares = @wares()
-  cost = price(ware, @town())
   match purchase {
     :card(card, given_up) => {
       if not @makes_room(given_up) { return }
@@ -223,7 +259,7 @@ pub fn Season.buy(edit self, purchase: Purchase) {
 
   @stock = wares
   @sold.push(ware)
-  @spent += cost
+  @spent += price(ware, @town())
 }
 
 // Announces what's on the bill and throws the fleas, unless the ringmaster refuses it.
@@ -374,6 +410,7 @@ pub fn Season.start_next_show(edit self, lesson: Trick?, given_up: Trick? = none
   claim if may_go_on and is_on_offer {
     @phase is :composing
       and @may_redraw
+      and @stock is none
       and @sold.is_empty()
       and @hand.bill.is_empty()
       and if lesson is some(trick) {

@@ -1,4 +1,4 @@
-// What the claims in season.stet mean by chance, and by gaining a card.
+// What the claims in season.stet mean by chance, by gaining a card, and by a sale.
 part of season
 
 // A throw is the first draw from a generator of its own. It's told nothing of the bill, the cards
@@ -44,4 +44,64 @@ spec fn has_gained(before: [Trick], after: [Trick], card: Trick, given_up: Trick
   } else {
     after == before + [card]
   }
+}
+
+spec fn holds(season: Season, ware: Ware) -> Bool {
+  match ware {
+    :card(card) => season.sleeve.has(card)
+    :boast(boast) => season.hand.scraps.has(:boast(boast))
+    :swap => false
+    :pocket => season.has_pocket
+  }
+}
+
+spec fn is_on_sale(season: Season, ware: Ware) -> Bool {
+  has_unused_scrap = any scrap in season.hand.scraps { not season.hand.bill.has(scrap) }
+  season.phase is :composing
+    and season.wares().has(ware)
+    and not season.sold.has(ware)
+    and not holds(season, ware)
+    and if ware == :swap { not season.may_redraw and has_unused_scrap }
+}
+
+spec fn makes_way(season: Season, purchase: Purchase) -> Bool {
+  match purchase {
+    :card(_, given_up) => is_fair_trade(season.sleeve, season.room(), given_up)
+    :boast(_, gone) => season.hand.scraps.has(:boast(gone))
+    :swap | :pocket => true
+  }
+}
+
+// The buyer has gained just what was bought, and has lost just what made way for it.
+spec fn is_delivered(before: Season, after: Season, purchase: Purchase) -> Bool {
+  is_sleeve_right = match purchase {
+    :card(card, given_up) => has_gained(before.sleeve, after.sleeve, card, given_up)
+    else => after.sleeve == before.sleeve
+  }
+
+  is_hand_right = match purchase {
+    :boast(fresh, gone) => is_replaced(before.hand, after.hand, :boast(gone), :boast(fresh))
+    :swap => after.hand == swapped(before.hand, before.seed, before.shows.size)
+      and after.hand.bill == before.hand.bill
+    else => after.hand == before.hand
+  }
+
+  is_sleeve_right
+    and is_hand_right
+    and after.room() == if purchase is :pocket { 4 } else { before.room() }
+}
+
+spec fn is_replaced(before: Hand, after: Hand, gone: Scrap, fresh: Scrap) -> Bool {
+  after.bill == before.bill.filter(scrap => scrap != gone)
+    and not after.bill.has(fresh)
+    and every place, scrap in before.scraps {
+      after.scraps[place] == if scrap == gone { fresh } else { scrap }
+    }
+}
+
+spec fn swapped(hand: Hand, seed: Int, show_number: ShowCount) -> Hand {
+  var rng = random.stream(seed, stream_number(show_number, :second_swap))
+  var after = hand
+  after.replace_unused(edit rng)
+  after
 }

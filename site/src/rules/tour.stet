@@ -1,5 +1,6 @@
 // The towns of a season, and what each one charges for its hall.
 import ./act { Show }
+import ./odds { base_prize, pair_count }
 
 pub table Town | title: Str   | rent: Int {
   itchfield    | "Itchfield"  | 100
@@ -36,7 +37,14 @@ pub fn surplus(season: [Show]) -> Int {
       + won_beyond_rent(:scratchby, season)
       + won_beyond_rent(:palace, season)
 
-  Town.all.sum(town => max(0, takings(town.shows(season)) - town.rent))
+  Town.all.sum(town => town.surplus(season))
+}
+
+fn Town.surplus(self, season: [Show]) -> Int {
+  claim result == won_beyond_rent(self, season)
+  claim 0 <= result <= shows_per_town * base_prize * pair_count
+
+  max(0, takings(@shows(season)) - @rent)
 }
 
 // How much of a prize that's won in the next show would go into the purse.

@@ -52,7 +52,11 @@ view CardToGiveUp(card: Trick, held: Trick) {
 
 view BoastToReplace(boast: Boast, held: Boast) {
   live words = scrap_words(:boast(held))
-  live note: Str? = if game.season.hand.bill.has(:boast(held)) { "comes off the bill" } else { none }
+  live note: Str? = if game.season.hand.bill.has(:boast(held)) {
+    "comes off the bill"
+  } else {
+    none
+  }
 
   <li>
     <button

@@ -38,13 +38,18 @@ view Barrow() {
   <g transform="translate(78 218)">
     <circle class="brass" r="40"/>
     <circle class="linen" r="31"/>
-    for spoke in 0..4 { <path class="line" d="M -31 0 H 31" transform="rotate({spoke * 45})"/> }
+    for spoke in 0..4 {
+      <path class="line" d="M -31 0 H 31" transform="rotate({spoke * 45})"/>
+    }
     <circle class="red" r="8"/>
   </g>
 }
 
 view Body() {
-  <path class="black" d="M 64 238 h 17 v 21 h -29 q 0 -9 12 -11 Z M 106 238 h -17 v 21 h 29 q 0 -9 -12 -11 Z"/>
+  <path
+    class="black"
+    d="M 64 238 h 17 v 21 h -29 q 0 -9 12 -11 Z M 106 238 h -17 v 21 h 29 q 0 -9 -12 -11 Z"
+  />
   <path class="teal" d="M 58 172 Q 36 210 34 240 Q 85 252 136 240 Q 134 210 112 172 Z"/>
   <path class="linen" d="M 66 178 Q 54 205 56 230 Q 85 238 114 230 Q 116 205 104 178 Z"/>
   <path class="red" d="M 76 200 h 20 v 12 q -10 10 -20 0 Z"/>
@@ -54,7 +59,10 @@ view Body() {
   <circle class="brass" cx="153" cy="108" r="9"/>
   <circle class="skin" cx="151" cy="124" r="9"/>
   <path class="black" d="M 60 126 Q 50 155 59 180 Q 85 186 111 180 Q 120 155 110 126 Z"/>
-  <path class="violet" d="M 62 116 Q 46 126 44 144 Q 66 146 85 164 Q 104 146 126 144 Q 124 126 108 116 Z"/>
+  <path
+    class="violet"
+    d="M 62 116 Q 46 126 44 144 Q 66 146 85 164 Q 104 146 126 144 Q 124 126 108 116 Z"
+  />
   <circle class="brass" cx="85" cy="150" r="5"/>
 }
 

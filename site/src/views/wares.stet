@@ -20,7 +20,12 @@ pub view Wares() {
           <small>{card.effect}</small>
           if game.season.refusal(ware) is none | some(:short(_)) { <Prospect card={card}/> }
         </Stall>
-        :boast(boast) => <Stall place={place} ware={ware} name={scrap_words(:boast(boast))} kind="boast">
+        :boast(boast) => <Stall
+          place={place}
+          ware={ware}
+          name={scrap_words(:boast(boast))}
+          kind="boast"
+        >
           <span class="phrase"><Words text={scrap_words(:boast(boast))}/></span>
           <small>{fine_print(:boast(boast)) else "in place of one of your boasts"}</small>
         </Stall>
