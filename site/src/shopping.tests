@@ -263,3 +263,25 @@ test "the cart fits a phone, and no double click goes on to press what appears u
   expect purse(tab) == "358 crowns" and sleeve(tab) == ["Hop", "Somersault", "Seesaw"]
   expect not tab.overflows_horizontally(css("html"))
 }
+
+test "the largest purse, the cart and the button that opens it fit any screen" {
+  set_time_limit(120s)
+  jackpot = show_of([:boast(:alike(5)), red_six, :twice_in_a_row], [6, 6, 6, 6, 6])
+  tab = open_with(staged(shows: List.filled(11, jackpot)))
+  expect purse(tab) == "6,651,274,660 crowns"
+  for width in [340, 390, 700] {
+    tab.resize(width, 700)
+    expect not tab.overflows_horizontally(css("#stage, .heading-row"))
+    tab.click("Pedlar")
+    expect not tab.overflows_horizontally(css(".cart, .cart li"))
+    tab.click("Close")
+  }
+}
+
+test "random clicks and reloads with a full purse never break the page" {
+  set_time_limit(5m)
+  tab = with_398_to_spend(sleeve: [:hop, :somersault, :duck])
+  tab.click("Pedlar")
+  tab.run_random_steps(60)
+  expect tab.count(css(".performer")) == 5
+}

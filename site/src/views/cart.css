@@ -12,6 +12,7 @@ button.quiet.opener { border-color: var(--brass); color: var(--brass); font-weig
 }
 
 .counter { display: grid; grid-template: auto 1fr / 280px minmax(0, 1fr); gap: 8px 12px }
+.counter .heading-row { flex-wrap: wrap; gap: 6px }
 .portrait { grid-row: span 2; align-self: end }
 
 .patter {
@@ -37,7 +38,7 @@ button.quiet.opener { border-color: var(--brass); color: var(--brass); font-weig
 @media (max-width: 640px) {
   .cart { padding: 16px }
   .counter { grid-template-columns: 150px minmax(0, 1fr); gap: 6px }
-  .counter .heading-row { grid-area: 1 / 1 / 2 / 3; flex-wrap: wrap; gap: 6px }
+  .counter .heading-row { grid-area: 1 / 1 / 2 / 3 }
   .portrait { grid-row: 2 }
   .patter { padding: 6px 10px; font-size: 15px }
   .current-offer { font-size: 15px }

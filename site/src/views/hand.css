@@ -77,3 +77,8 @@ small { margin-top: 2px; color: #59402e; font-size: 13.5px; font-style: italic; 
   .scrap { min-height: 56px; padding: 4px 10px }
   .phrase { font-size: 17px }
 }
+
+@media (max-width: 380px) {
+  .heading-row { flex-wrap: wrap }
+  h2 { flex-basis: 100% }
+}
