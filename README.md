@@ -72,21 +72,32 @@ The verdict:
 - **The stunt is just what the bill spells,** with no boast, *not* or *or* added, dropped or moved, and with the bill's count of tries. A bill is turned away as gibberish only if it breaks the grammar.
 - **The stunt that's announced is the one that's judged,** by the same function that priced it, on the dice as they lie after any nudges. It can't be reworded or withdrawn. That this function agrees with the English is only tested.
 - **Presenting always moves the show on.** A second roll is for the same sentence and prize, and is skipped only when it couldn't change the verdict. The record keeps the rolls that were shown, and earlier shows never change.
-- **Each roll is a throw of its own.** It depends only on the season's seed, the show's number and whether it's the first roll or the second, so nothing that's announced, swapped or played can change it. No two throws of a season use the same stream of random numbers, and no deal or lesson uses a throw's. That the streams behave like fair, independent dice is only tested.
+- **Each roll is a throw of its own.** It depends only on the season's seed, the show's number and whether it's the first roll or the second, so nothing that's announced, swapped, bought or played can change it. No two throws of a season use the same stream of random numbers, and no deal, swap, lesson or cart uses a throw's. That the streams behave like fair, independent dice is only tested.
 
 The cards:
 
 - **A card can be played if it's up your sleeve,** hasn't been played on this roll, and would move a flea without taking any off the die. Otherwise nothing happens.
 - **Each trick moves the fleas by its own rule,** from where the earlier nudges left them, and moves no others. That the words on the card give that rule is only tested.
 - **Take back undoes the last nudge,** and no other.
-- **A card is used up only by a roll that it was played on and that came true.** Every other card stays. The only way to gain one is a lesson that was on offer, and the sleeve never holds more than it has room for. That it has room for three is only tested.
+- **A card is used up only by a roll that it was played on and that came true.** Every other card stays, unless you give it up for a new one.
+- **The only ways to gain a card** are a lesson that was on offer and a purchase. A full sleeve gives up the card that you chose, and any other gives up nothing. It never holds more than three, or four with the pocket.
 
 The season:
 
-- **There's one swap in each show,** before the stunt is announced, and it leaves the bill alone. Each show starts with an empty bill. That a swap brings new scraps is only tested.
+- **There's one free swap in each show,** before the stunt is announced, and it leaves the bill alone. Each show starts with an empty bill. That a swap brings new scraps is only tested.
 - **A landing wins the prize that was offered,** and a flop wins nothing.
 - **You're run out of a town just when its three shows are over and haven't won its rent,** and paying the last town's is a triumph. A season that has ended takes no more moves, and any other can go on to its next show. That the page is told the right town and ending is only tested.
 - **The poster's feats are the rarest that were landed,** as many as it has room for, and rarest first. That it has room for five is only tested.
+
+The purse and the pedlar:
+
+- **The purse is always what was won beyond the rents, less what was spent,** and is never negative. A season starts with it empty, and a prize adds just the share that's worked out for its offer. That the page prints that share is only tested.
+- **Only a purchase costs anything, and nothing is refunded.** It changes none of the season's shows, from which the rents, the takings, the record and the poster are worked out.
+- **She sells just what's on her cart, unsold in this show, not held and affordable,** provided that a card or a boast makes way where one has to. The second swap also needs the free one to be used, and a scrap that's off the bill. Any other attempt changes nothing, and when she says that you're short, it's by just that much.
+- **Each payment brings just what was bought,** for the listed price. The rest of the sleeve, the hand and the bill stay as they were. That the list has the prices above, that the right town's is used, and that her swap brings new scraps are only tested.
+- **Nothing can be bought except while composing,** so never between announcing a stunt and its verdict.
+- **No purchase changes a throw or a prize,** since those depend only on what's listed under the price and the verdict.
+- **Her cards and boasts weren't held when the show began,** and no pick, swap or purchase changes them. That there are three and two, all different, and that a reload keeps them are only tested.
 
 Two proofs are about the page, in game.stet and app.stet, and rest on Stet's experimental model of pages:
 
@@ -97,16 +108,18 @@ Two proofs are about the page, in game.stet and app.stet, and rest on Stet's exp
 
 - **That the English means what's judged.** The tests have a heckler, who reads only the printed sentence and shares no code with the rules. He agrees with them about every boast in the deck, and its denial, on all 7,776 rolls, and about generated sentences. Through the page, he checks every price and verdict of one season, and the verdicts of two dozen stunts of two rolls.
 - **That the dice are fair,** by a rough count of 3,000 throws, and of how often stunts of two rolls land.
-- **The deal and the lessons:** that a hand has six boasts and two twists with no repeats, that the whole deck gets dealt, and that there are two lessons to choose from.
+- **The deal and the lessons:** that a hand has six boasts and two twists with no repeats, that the whole deck gets dealt, and that there are two lessons to choose from, even for a full sleeve.
+- **That old saves open as they did.** The tests have a save, and all 24 throws of its season, from the page as it was before the purse.
+- **The purse against a plain model,** through generated shopping in three towns.
 - **The size of each rent, a season's total takings, and the record.**
-- **The chance "with your cards", and the hints.** The chance assumes the best play. It's compared with a plain search for two cards, and with cases worked out by hand for up to three. A player who follows the hints lands just that often, which is counted over every roll for two dozen stunts. The hints use the fewest cards, unless others would leave more hope for the second roll of *twice in a row*.
+- **The chance "with your cards", and the hints.** The chance assumes the best play. It's compared with a plain search for two cards, and with cases worked out by hand for up to four. A player who follows the hints lands just that often, which is counted over every roll for two dozen stunts with three cards, and three stunts with four. The hints use the fewest cards, unless others would leave more hope for the second roll of *twice in a row*.
 - **That ten times the printed odds is the prize,** for every price that can be offered. Odds of 1 in 100 and longer leave out the prize's last digit.
-- **That a tab which has missed another's save makes no move.** Its click only brings it up to date, so nobody announces or presents what they haven't seen.
-- **All that the page shows and does,** including reloads, two tabs, double clicks and a phone's screen. No test listens to the sound or watches the animation.
+- **That a tab which has missed another's save makes no move and buys nothing.** Its click only brings it up to date, so nobody announces or presents what they haven't seen.
+- **All that the page shows and does,** including the pedlar's figures for each card, reloads, two tabs, double clicks, the keyboard and a phone's screen. No test listens to the sound or watches the animation.
 
 ### Checked as it runs
 
-A saved season is checked when it's read: each price is counted again, and each card that's in play has to be up the sleeve. One that fails gives way to a new season. That doesn't stop a cheat, since the dice and the seed are in the browser's storage, where someone could change them or foresee the throws.
+A saved season is checked when it's read: each price is counted again, each card that's in play has to be up the sleeve, and the purse can't be overdrawn. One that fails gives way to a new season. That doesn't stop a cheat, since the dice and the seed are in the browser's storage, where someone could change them or foresee the throws.
 
 ## The code
 
@@ -116,9 +129,10 @@ A saved season is checked when it's read: each price is counted again, and each 
 | rules/scraps, wording, figures | The grammar, the English, and how numbers are written. scraps_proofs has the grammar as the claims state it |
 | rules/odds, quote | The ringmaster's count and his offer, with lemmas in odds_proofs |
 | rules/training, playbook | The cards, and which rolls they can save |
-| rules/deck, hand, act, tour, season, feats | A season, from the deal to the poster. season_proofs has what the claims mean by chance |
-| game, aiming, starting_over | The page's state, and the question before a new season |
-| patter, band, roll_map, typesetting | The ringmaster's lines, the sound, and the layout of the map and the poster |
+| rules/deck, hand, act, tour, season, feats | A season, from the deal to the poster. season_proofs has what the claims mean by chance, and by a sale |
+| rules/pedlar | Her wares, and their prices. The purse's earnings are in tour, and buying is in season |
+| game, aiming, shopping, starting_over | The page's state, a visit to the cart, and the question before a new season |
+| patter, sales_patter, band, roll_map, typesetting | The ringmaster's lines and the pedlar's, the sound, and the layout of the map and the poster |
 | app, views/ | What's drawn, with each view's styles beside it |
 
-Of Stet's parts, it uses the look, icons, dialogs, and extra/sortable for the bill. It leaves tooltips, since a scrap's fine print has to show on a touch screen too, and toasts, since the ringmaster gives the news. It leaves shortcuts, since Escape is the only key of its own, and extra/data_table, since the poster is a picture and not a table.
+Of Stet's parts, it uses the look, icons, dialogs, and extra/sortable for the bill. It leaves tooltips, since a scrap's fine print has to show on a touch screen too, and toasts, since the ringmaster gives the news. It leaves shortcuts, since Escape is the only key of its own, and extra/data_table, since the poster is a picture and the cart is seven buttons, with nothing to sort or filter.
