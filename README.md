@@ -96,7 +96,7 @@ The purse and the pedlar:
 - **She sells just what's on her cart, unsold in this show, not held and affordable,** provided that a card or a boast makes way where one has to. The second swap also needs the free one to be used, and a scrap that's off the bill. Any other attempt changes nothing, and when she says that you're short, it's by just that much.
 - **Each payment brings just what was bought,** for the listed price. The rest of the sleeve, the hand and the bill stay as they were. That the list has the prices above, that the right town's is used, and that her swap brings new scraps are only tested.
 - **Nothing can be bought except while composing,** so never between announcing a stunt and its verdict.
-- **No purchase changes a throw or a prize,** since those depend only on what's listed under the price and the verdict.
+- **No purchase changes a throw or a prize,** since a throw depends only on the seed and the show, and a prize only on the stunt.
 - **Her cards and boasts weren't held when the show began,** and no pick, swap or purchase changes them. That there are three and two, all different, and that a reload keeps them are only tested.
 
 Two proofs are about the page, in game.stet and app.stet, and rest on Stet's experimental model of pages:
