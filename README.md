@@ -9,20 +9,26 @@ It's a page of HTML and SVG with no server, written in Stet. Stet's pages are ex
 
 ## Open questions
 
-The spec and the ticket are silent on these.
-
-- **Should she sell a second swap when all eight scraps are on the bill?** She doesn't, since it would take the crowns and change nothing. She says to take a scrap off first.
-- **Should a sleeve that has room be able to skip its lessons?** It still can't. Only a full one can.
+- **Should a part be left out if it changes the verdict, but not the rounded prize?** It isn't, though the ticket calls any part padding if the prize would be the same without it. "Red beats Blue, and no four are alike!" pays 24 crowns, and so does "Red beats Blue!" But 6, 1, 1, 1, 1 flops the first and lands the second, so a player who was shown the second would lose on a roll that bears it out. The spec has success judged by exactly the sentence that was announced, so such a part is shown, and has no mark.
 
 ## How to play
 
 1. **Boast.** Pick scraps to make a sentence. Boasts side by side must all come true. *Not* reverses the next boast, *or* joins its two neighbors, and *twice in a row* or *within two tries* covers the whole sentence. Once in each show, you can swap the scraps that you aren't using, for free.
 2. **Get a price.** He pays ten crowns times the odds, rounded down, so 1 in 6 pays 60. The printed odds are rounded down too. A map of all 7,776 rolls shows in gold the ones that he counts, and in green the ones that your unplayed cards could save.
-3. **Roll, and cheat a little.** Pick a card and then a flea. You can take a nudge back, or ask the trainer for a hint. Cards are used up only on a roll that comes true. You hold up to three, and are offered two lessons after each show. With a full sleeve, you give up a card for one, free, or skip them.
+3. **Roll, and cheat a little.** Pick a card and then a flea. You can take a nudge back, or ask the trainer for a hint. Cards are used up only on a roll that comes true. You hold up to three, and are offered two lessons after each show. With a full sleeve, you give up a card for one, free, or skip them. Only a full sleeve can skip.
 4. **Pay the rent.** There are three shows in each of four towns. Each town's rent has to be won in that town, or the season ends.
 5. **Spend the rest.** Every crown won in a town beyond its rent goes into your purse, and an offer says how much of its prize would. The purse starts each season empty, travels from town to town, and can't pay rent. Spending never reduces what a town has won, the takings, the record or the poster.
 
 Your five rarest feats go on the season poster, which you can save as an SVG file. The season is kept in the browser from your first move, and a reload doesn't give a new throw. A sure thing isn't refused, but pays only ten crowns.
+
+### Padding
+
+A *part* is what stands between the sentence's "and"s: one boast with any *not*, or a whole "either … or …". It's *padding* if just the same rolls would land the stunt without it, so that the prize would be the same too.
+
+- **Padding is left out wherever the sentence is shown:** on the bill, in the cart, in the checklist and on the poster, in old saves too.
+- **Parts are judged from the last to the first,** each against those still left. At least one stays, and those that stay keep their order. *Twice in a row* and *within two tries* always stay.
+- **While you compose, its scraps are marked "adds nothing".** They're still on the bill, so they can be dragged or removed, a swap leaves them alone, and they're replaced after the show.
+- **A refused sentence is shown whole.** Neither it nor gibberish gets marks.
 
 ### The pedlar
 
@@ -36,9 +42,9 @@ Her cart can be opened while you compose, in every show, and shuts when the stun
 | A fourth pocket | 100 | 400 | 1,200 | 3,000 |
 
 - **Her cards and boasts** are drawn for each show, all different, from those that you didn't hold when it began. Swapping, buying and reloading don't change them.
-- **A card** goes up your sleeve. If that's full, you choose one to give up, or cancel. Before you pay, she shows what "with your cards" would become.
+- **A card** goes up your sleeve. If that's full, you choose one to give up, or cancel. Before you pay, she shows what "with your cards" would become, if there's an offer. With a full sleeve those chances come after Buy, and a card that you can afford says so.
 - **A boast** replaces a boast of your choice, which comes off the bill. The new one starts off the bill.
-- **The second swap** is on sale once the free one is used, and happens at once.
+- **The second swap** is on sale once the free one is used, and happens at once. She won't sell it while all eight scraps are on the bill.
 - **The pocket** is sold once in a season, and gives the sleeve room for four until the season ends.
 - **You can't buy what you hold or can't afford.** She says which, and how many crowns you're short.
 - **A double click pays once,** and a tab that has missed another's save buys nothing.
