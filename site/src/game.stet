@@ -56,6 +56,7 @@ pub live current_quote: Quote = match @season.phase {
 live sleeve = @season.sleeve
 live drills = Drills(@sleeve)
 pub live stunt = @current_quote.stunt()
+pub live shown_stunt = @current_quote.shown_stunt()
 pub live playbook: Playbook? = @stunt.map(it => Playbook(it, @drills))
 
 // What "with your cards" would become for the current offer, if the sleeve gained this card.

@@ -1,5 +1,4 @@
-// The save, the throws and the deals here were all written down from the page as it was before it
-// had a purse.
+// The saves, the throws and the deals here were all written down from earlier versions of the page.
 import json
 import test_tabs { BrowserTab, css, open_blank_tab }
 import ./rules/dice { Face }
@@ -7,7 +6,8 @@ import ./rules/season { Season }
 import ./rules/staging { four_alike, red_six, show_of, staged }
 import ./visitor { finish, pick, pips, purse, read_out }
 
-// It's in the middle of Nippenham's second show, with 498 won in Itchfield and 648 in Nippenham.
+// This is from before there was a purse. It's in the middle of Nippenham's second show, with 498
+// won in Itchfield and 648 in Nippenham.
 const old_save = concat([
   `{"seed":2027,"hand":{"scraps":[{"boast":{"shows":["red",6]}},{"boast":{"beats":["red","blue"]}},`,
   `{"boast":{"matches":["red","blue"]}},{"boast":"all_different"},{"boast":{"alike":4}},`,
@@ -81,4 +81,31 @@ test "an old save opens at the same roll, and goes on to the same lessons, scrap
   pick(tab, ["Gold beats Blue", "Announce it!"])
   tab.reload()
   expect pips(tab) == [2, 3, 3, 4, 3]
+}
+
+// This is from when padding was still shown. Its one show has just been landed.
+const padded_save = concat([
+  `{"seed":317,"hand":{"scraps":[{"boast":{"shows":["red",6]}},{"boast":{"beats":["red","blue"]}},`,
+  `{"boast":{"matches":["red","blue"]}},{"boast":"all_different"},{"boast":{"alike":4}},`,
+  `{"boast":"all_odd"},"deny","twice_in_a_row"],"bill":[{"boast":{"alike":4}},{"boast":"all_odd"},`,
+  `{"boast":{"matches":["red","blue"]}},"deny",{"boast":{"shows":["red",6]}}]},`,
+  `"may_redraw":true,"sleeve":["hop","somersault"],"shows":[{"offer":{"stunt":{"clauses":[`,
+  `{"terms":[{"boast":{"alike":4},"is_denied":false}]},`,
+  `{"terms":[{"boast":"all_odd","is_denied":false}]},`,
+  `{"terms":[{"boast":{"matches":["red","blue"]},"is_denied":false}]},`,
+  `{"terms":[{"boast":{"shows":["red",6]},"is_denied":true}]}],"tries":"once"},"ways":163296},`,
+  `"first":{"faces":[3,3,3,5,3]}}],"phase":"curtain_call","sold":[],"spent":0,"has_pocket":false}`,
+])
+
+test "an old save's feat loses its padding, and keeps its odds, its takings and its purse"
+    with test_tabs {
+  tab = open_blank_tab()
+  tab.store(:local, "season", padded_save.utf8_lossy())
+  tab.visit("/")
+  said = "At least four are alike, and all five are odd, and Red matches Blue!"
+  expect read_out(tab, ".sentence") == said and purse(tab) == "3,602 crowns"
+  tab.click("Poster")
+  expect tab.texts(css(".feat-line")).join(" ") == said
+  expect read_out(tab, ".feat-odds") == "1 in 370 · 3,702 crowns"
+  expect read_out(tab, ".takings") == "3,702 crowns won in 1 show"
 }

@@ -28,12 +28,12 @@ test "the poster lists what was landed, rarest first, with the dice that did it"
 }
 
 test "the poster prints the whole of a long sentence, and each flea's own face" {
-  feat = show_of([different, red_beats_blue, red_six], [6, 1, 2, 3, 4])
+  feat = show_of([different, :boast(:beats(:gold, :blue)), red_six], [6, 1, 2, 3, 4])
   tab = open_with(staged(shows: [feat]))
   tab.click("Poster")
   lines = tab.texts(css(".feat-line"))
   expect lines.size == 2
-  expect lines.join(" ") == "All five are different, and Red beats Blue, and Red shows a 6!"
+  expect lines.join(" ") == "All five are different, and Gold beats Blue, and Red shows a 6!"
   expect [1, 2, 3, 4, 5].map(place => tab.count(css(".feat g:nth-child({place}) > .die .pip")))
     == [6, 1, 2, 3, 4]
 }

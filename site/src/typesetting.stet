@@ -1,5 +1,6 @@
 // SVG doesn't wrap text, so the poster's lines are broken and placed here.
 import ./rules/act { Show }
+import ./rules/padding { without_padding }
 import ./rules/wording { sentence }
 
 const letters_per_line = 46
@@ -16,7 +17,7 @@ pub fn Entry.bottom(self) -> Int { @top + room_besides_lines + @lines.size * lin
 pub fn set_entries(feats: [Show], top: Int) -> List<Entry> {
   var entries = List<Entry>()
   for feat in feats {
-    lines = wrap(sentence(feat.offer.stunt), letters_per_line)
+    lines = wrap(sentence(without_padding(feat.offer)), letters_per_line)
     entries.push(Entry { feat, lines, top: entries.last()?.bottom() else top })
   }
 

@@ -1,5 +1,6 @@
 // What the ringmaster makes of a bill.
 import ./odds { Offer, landings, make_offer }
+import ./padding { without_padding }
 import ./scraps { Gibberish, Scrap, compose }
 import ./stunt { Stunt }
 
@@ -24,4 +25,9 @@ pub fn Quote.stunt(self) -> Stunt? {
     :impossible(stunt) => stunt
     :offered(offer) => offer.stunt
   }
+}
+
+// The stunt as the player reads it.
+pub fn Quote.shown_stunt(self) -> Stunt? {
+  if self is :offered(offer) { without_padding(offer) } else { @stunt() }
 }

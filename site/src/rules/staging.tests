@@ -37,9 +37,10 @@ pub fn show_of(scraps: [Scrap], faces: [Face; 5]) -> Show {
   }
 }
 
-// A season whose hand has the six boasts above, and these twists.
+// A season whose hand has these boasts and twists.
 pub fn staged(
   seed: Int = 1,
+  boasts: List<Scrap> = [red_six, red_beats_blue, red_matches_blue, different, four_alike, all_odd],
   twists: [Scrap; 2] = [:deny, :twice_in_a_row],
   sleeve: List<Trick> = [:hop, :somersault],
   shows: List<Show> = [],
@@ -47,21 +48,12 @@ pub fn staged(
   stock: List<Ware>? = none,
   has_pocket: Bool = false,
 ) -> Season {
-  scraps = [
-    red_six,
-    red_beats_blue,
-    red_matches_blue,
-    different,
-    four_alike,
-    all_odd,
-    twists[0],
-    twists[1],
-  ]
+  scraps = boasts + [twists[0], twists[1]]
   json.decode<Season>(
     json.fill(
       `{"seed": ?, "hand": {"scraps": ?, "bill": []}, "may_redraw": true, "sleeve": ?, "shows": ?, "phase": ?, "stock": ?, "has_pocket": ?}`,
       seed,
-      scraps.map(scrap => scrap),
+      scraps,
       sleeve,
       shows,
       phase,

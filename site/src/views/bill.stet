@@ -47,10 +47,11 @@ view TrueChance() {
 }
 
 view Sentence() {
-  match game.current_quote {
-    :garbled(reason) => <p class="prompt">{complaint(reason)}</p>
-    :impossible(stunt) => <p class="sentence struck"><Words text={sentence(stunt)}/></p>
-    :offered(offer) => <p class="sentence"><Words text={sentence(offer.stunt)}/></p>
+  if game.current_quote is :garbled(reason) { <p class="prompt">{complaint(reason)}</p> }
+  if game.shown_stunt is some(stunt) {
+    <p class="sentence" class.struck={game.current_quote is :impossible(_)}>
+      <Words text={sentence(stunt)}/>
+    </p>
   }
 }
 

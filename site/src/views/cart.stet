@@ -46,8 +46,10 @@ view Cart(on.close) {
 
 view CurrentOffer() {
   <p class="current-offer">
-    if game.current_quote is :offered(offer) and game.playbook is some(playbook) {
-      <b><Words text={sentence(offer.stunt)}/></b>
+    if game.current_quote is :offered(offer)
+        and game.shown_stunt is some(stunt)
+        and game.playbook is some(playbook) {
+      <b><Words text={sentence(stunt)}/></b>
       " {crowns(offer.prize())}, {percent(playbook.ways())} with your cards."
     } else {
       "Get an offer first, and she’ll show what each card would do for it."

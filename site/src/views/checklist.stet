@@ -8,7 +8,7 @@ import ./words { Words }
 live is_second_roll = game.act?.earlier is not none or game.finished_show?.second is not none
 
 pub view Checklist() {
-  stunt = game.current_quote.stunt() else return
+  stunt = game.shown_stunt else return
 
   <ul class="checklist" aria-label="How the roll stands">
     if stunt.tries != :once {
