@@ -32,6 +32,16 @@ pub fn compose(scraps: [Scrap]) -> Stunt fails Gibberish {
   Stunt { clauses, tries: counts.first() else :once }
 }
 
+// Whether a stunt has this scrap among its words.
+pub fn is_said_in(scrap: Scrap, stunt: Stunt) -> Bool {
+  match scrap {
+    :boast(boast) => stunt.clauses.any(clause => clause.terms.any(term => term.boast == boast))
+    :deny => stunt.clauses.any(clause => clause.terms.any(term => term.is_denied))
+    :or_else => stunt.clauses.any(clause => clause.terms.size > 1)
+    :twice_in_a_row | :within_two_tries => tries_of(scrap) == stunt.tries
+  }
+}
+
 table tries_of(scrap: Scrap) -> Tries? {
   :twice_in_a_row   => :twice_in_a_row
   :within_two_tries => :within_two_tries

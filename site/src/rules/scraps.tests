@@ -50,6 +50,11 @@ test "a stunt has every scrap that it was made of, in order" (scraps: List<Scrap
   expect cut_up(stunt) == scraps.filter(scrap => scrap is :boast(_) | :deny | :or_else)
 }
 
+test "a stunt says just the scraps that it was made of" (scraps: List<Scrap>, other: Scrap) {
+  stunt = compose(scraps) catch _ { return }
+  for scrap in scraps + [other] { expect is_said_in(scrap, stunt) == scraps.has(scrap) }
+}
+
 test "any stunt can be cut up and joined again" (clauses: List<Clause>) {
   stunt = Stunt { clauses: clauses.filter(clause => not clause.terms.is_empty()) }
   if stunt.clauses.is_empty() { return }

@@ -20,6 +20,12 @@
 }
 
 .pasted :global(li):has(.twist) { background: #f5cb66 }
+.pasted :global(li):has(.padding-mark) { border: 1px dashed var(--faded-ink) }
+
+/* The mark fits under its scrap's words, and makes the scrap no taller. */
+.lettering { display: flex; flex-direction: column }
+.lettering:has(.padding-mark) { line-height: 15px }
+.padding-mark { color: var(--crimson); font-size: 13px; font-style: italic; line-height: 13px }
 .peel { display: grid; place-items: center; width: 28px; height: 28px; color: var(--faded-ink) }
 
 .stub {

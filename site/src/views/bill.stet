@@ -4,11 +4,13 @@ import extra/sortable { Sortable }
 import ../game
 import ../rules/act { Act, Show }
 import ../rules/figures { crowns, one_in, percent }
-import ../rules/scraps { Gibberish, Scrap }
+import ../rules/scraps { Gibberish, Scrap, is_said_in }
 import ../rules/tour { purse_share, shows_per_town }
 import ../rules/wording { scrap_words, sentence }
 import ./checklist { Checklist }
 import ./words { Words }
+
+const padding_mark = "adds nothing"
 
 pub view Bill() {
   <section id="bill" class="bill sheet-of-paper" aria-label="The bill" tabindex="-1">
@@ -83,8 +85,14 @@ view PastedScraps() {
 }
 
 view PastedScrap(scrap: Scrap) {
-  <span class="slip" class.twist={scrap is not :boast(_)}><Words text={scrap_words(scrap)}/></span>
-  <button class="plain peel" aria-label="Remove {scrap_words(scrap)}" on.click={game.toggle(scrap)}>
+  // No scrap is on the bill twice, so it's padding just when the sentence does without it.
+  live is_padding = game.shown_stunt is some(stunt) and not is_said_in(scrap, stunt)
+
+  <div class="lettering">
+    <span class="slip" class.twist={scrap is not :boast(_)}><Words text={scrap_words(scrap)}/></span>
+    if @is_padding { <small class="padding-mark">{padding_mark}</small> }
+  </div>
+  <button class="plain peel" aria-label="Remove {scrap_words(scrap)}" aria-description={if @is_padding { padding_mark } else { none }} on.click={game.toggle(scrap)}>
     <Icon name={icons.x}/>
   </button>
 }

@@ -6,7 +6,7 @@ pub view Help(on.close) {
     <ol>
       <li>
         <b>"Boast. "</b>
-        "Pick scraps to make a sentence about five dice. Boasts side by side must all come true, and the yellow scraps add a twist. Drag them along the bill to change their order."
+        "Pick scraps to make a sentence about five dice. Boasts side by side must all come true, and the yellow scraps add a twist. Drag them along the bill to change their order. A scrap is marked “adds nothing” if the others say it already. It’s left out of the sentence, and the prize is the same, but it stays on the bill until you take it off."
       </li>
       <li>
         <b>"Get a price. "</b>
