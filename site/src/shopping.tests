@@ -33,6 +33,7 @@ test "a card is paid for once by a double click, does what she showed, and survi
   expect read_out(tab, ".current-offer")
     == "At least four are alike! 498 crowns, 31% with your cards."
   expect read_out(tab, "#about-0 .prospect") == "100% with your cards"
+  expect tab.count(css(".assurance")) == 0
   tab.double_click("Buy Copycat for 30 crowns")
   for _ in 0..2 {
     expect read_out(tab, ".cart .purse b") == "368 crowns" and read_out(tab, "#ware-0") == "Sold"
@@ -49,7 +50,9 @@ test "a full sleeve is shown the chance for each card that it could give up, and
   tab = with_398_to_spend(sleeve: [:hop, :somersault, :duck])
   expect bill(tab)[2] == "76% with your cards"
   before = saved_season(tab)
-  pick(tab, ["Pedlar", "Buy Copycat for 30 crowns"])
+  tab.click("Pedlar")
+  expect tab.count(css(".assurance")) == 3
+  tab.click("Buy Copycat for 30 crowns")
   expect tab.texts(css(".make-way b")) == ["Hop", "Somersault", "Duck"]
   expect tab.texts(css(".make-way .prospect"))
     == [100, 91, 100].map(chance => "Give it up: {chance}% with your cards")
@@ -58,6 +61,23 @@ test "a full sleeve is shown the chance for each card that it could give up, and
   pick(tab, ["Buy Copycat for 30 crowns", "Give up Somersault", "Close"])
   expect purse(tab) == "368 crowns" and sleeve(tab) == ["Hop", "Duck", "Copycat"]
   expect bill(tab) == ["1 in 49.8", "498 crowns", "91% with your cards"]
+}
+
+test "with a full sleeve, a card says that Buy shows the chances first, just where it does" {
+  (shows, scraps, does_show) = each<(List<Show>, List<Str>, Bool)>(
+    ([won_498()], ["Red shows a 6"], true),
+    ([won_498()], [], false),
+    ([won_498()], ["Red shows a 6", "all five are odd"], false),
+    ([], ["Red shows a 6"], false),
+  )
+  tab = open_with(staged(sleeve: [:hop, :somersault, :duck], shows: shows, stock: usual_stock))
+  pick(tab, scraps + ["Pedlar"])
+  before = saved_season(tab)
+  expect read_out(tab, "#about-0 .prospect") == "You’d give up a card for it."
+  expect tab.has_text(css("#about-0"), "Buy shows the chances before you pay.") == does_show
+  tab.press_in("Buy Copycat for 30 crowns", "enter")
+  expect tab.count(css(".make-way .prospect")) == if does_show { 3 } else { 0 }
+  expect saved_season(tab) == before
 }
 
 test "the cart opens with an empty purse and no offer, and she says how much is lacking" {

@@ -23,6 +23,7 @@
 .about > b { display: flex; align-items: center; gap: 6px; font: 700 15px/1.25 var(--font-heading) }
 small { color: inherit; font-size: 14.5px; line-height: 1.2 }
 .prospect { color: var(--secret); font-size: 15px; font-weight: 700 }
+.assurance { color: var(--secret); font-style: italic }
 .refusal { margin-top: auto; color: var(--crimson); font-size: 15px; font-style: italic }
 .trick-ware .refusal { color: #ffd0c4 }
 

@@ -69,6 +69,10 @@ view Stall(place: Int, ware: Ware, name: Str, kind: Literal, children: view()) {
 view Prospect(card: Trick) {
   if game.season.is_sleeve_full() {
     <p class="prospect">"You’d give up a card for it."</p>
+    // Buy leads to the chances only if she'll sell the card, and there's an offer to have them for.
+    if game.season.refusal(:card(card)) is none and game.current_quote is :offered(_) {
+      <small class="assurance">"Buy shows the chances before you pay."</small>
+    }
   } else if game.ways_with(card, none) is some(ways) {
     <p class="prospect">"{percent(ways)} with your cards"</p>
   }
