@@ -29,5 +29,11 @@ pub fn Quote.stunt(self) -> Stunt? {
 
 // The stunt as the player reads it.
 pub fn Quote.shown_stunt(self) -> Stunt? {
+  claim match self {
+    :garbled(_) => result is none
+    :impossible(stunt) => result == stunt
+    :offered(offer) => result == without_padding(offer)
+  }
+
   if self is :offered(offer) { without_padding(offer) } else { @stunt() }
 }

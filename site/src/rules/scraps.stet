@@ -34,6 +34,15 @@ pub fn compose(scraps: [Scrap]) -> Stunt fails Gibberish {
 
 // Whether a stunt has this scrap among its words.
 pub fn is_said_in(scrap: Scrap, stunt: Stunt) -> Bool {
+  claim if is_count(scrap) {
+    result
+      == (scrap == :twice_in_a_row and stunt.tries == :twice_in_a_row
+        or scrap == :within_two_tries and stunt.tries == :within_two_tries)
+  } else {
+    result == spelling(stunt.clauses).has(scrap)
+  }
+
+  proof scraps_of_clauses(stunt.clauses, scrap)
   match scrap {
     :boast(boast) => stunt.clauses.any(clause => clause.terms.any(term => term.boast == boast))
     :deny => stunt.clauses.any(clause => clause.terms.any(term => term.is_denied))

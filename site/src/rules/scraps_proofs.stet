@@ -44,3 +44,28 @@ spec fn lead_in(follows_or: Bool, is_denied: Bool) -> [Scrap] {
     (false, false) => []
   }
 }
+
+proof fn scraps_of_clauses(clauses: [Clause], scrap: Scrap) {
+  claim spelling(clauses).has(scrap) == any clause in clauses { calls_for(clause.terms, scrap) }
+
+  prove every clause in clauses {
+    clause_spelling(clause.terms).has(scrap) == calls_for(clause.terms, scrap)
+  } by {
+    scraps_of_terms(clause.terms, scrap)
+  }
+}
+
+proof fn scraps_of_terms(terms: [Term], scrap: Scrap) {
+  claim clause_spelling(terms).has(scrap) == calls_for(terms, scrap)
+
+  if not terms.is_empty() { scraps_of_terms(terms[..terms.size - 1], scrap) }
+}
+
+spec fn calls_for(terms: [Term], scrap: Scrap) -> Bool {
+  match scrap {
+    :boast(boast) => any term in terms { term.boast == boast }
+    :deny => any term in terms { term.is_denied }
+    :or_else => terms.size > 1
+    else => false
+  }
+}

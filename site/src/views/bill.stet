@@ -89,10 +89,17 @@ view PastedScrap(scrap: Scrap) {
   live is_padding = game.shown_stunt is some(stunt) and not is_said_in(scrap, stunt)
 
   <div class="lettering">
-    <span class="slip" class.twist={scrap is not :boast(_)}><Words text={scrap_words(scrap)}/></span>
+    <span class="slip" class.twist={scrap is not :boast(_)}>
+      <Words text={scrap_words(scrap)}/>
+    </span>
     if @is_padding { <small class="padding-mark">{padding_mark}</small> }
   </div>
-  <button class="plain peel" aria-label="Remove {scrap_words(scrap)}" aria-description={if @is_padding { padding_mark } else { none }} on.click={game.toggle(scrap)}>
+  <button
+    class="plain peel"
+    aria-label="Remove {scrap_words(scrap)}"
+    aria-description={if @is_padding { padding_mark } else { none }}
+    on.click={game.toggle(scrap)}
+  >
     <Icon name={icons.x}/>
   </button>
 }
