@@ -1,5 +1,5 @@
 // A part of a sentence is padding if the other parts say it already.
-import ./dice { Roll, RollNumber, every_roll_has_one_number, roll_at, roll_count }
+import ./dice { Roll, RollNumber, roll_at, roll_count }
 import ./odds { Offer, landings }
 import ./stunt { Clause, Stunt }
 
@@ -23,7 +23,8 @@ pub fn without_padding(offer: Offer) -> Stunt {
     // In these, `at` is how many parts are still to be judged.
     invariant at <= parts.size
     invariant trimmed(parts[..at], parts[at..]) == trimmed(offer.stunt.clauses, [])
-    invariant parts.is_empty() == offer.stunt.clauses.is_empty()
+
+    // Leaving out a part never lets in another roll.
     invariant every roll: Roll { are_true_of(parts, roll) == offer.stunt.is_true_of(roll) }
 
     others = parts[..at] + parts[at + 1..]
@@ -39,8 +40,6 @@ fn follows_from(part: Clause, others: [Clause]) -> Bool {
   claim result == adds_nothing(part, others)
 
   for number in 0..roll_count {
-    invariant every earlier in 0..number { holds_at(part, others, roll_at(earlier)) }
-
     roll = roll_at(number)
     if not part.is_true_of(roll) and others.all(other => other.is_true_of(roll)) { return false }
   }
@@ -77,6 +76,5 @@ proof fn no_roll_is_missed(part: Clause, others: [Clause], roll: Roll, number: R
   require number == roll.number()
   claim holds_at(part, others, roll)
 
-  every_roll_has_one_number(roll, number)
   prove holds_at(part, others, roll_at(number))
 }

@@ -50,15 +50,7 @@ proof fn scraps_of_clauses(clauses: [Clause], scrap: Scrap) {
 
   prove every clause in clauses {
     clause_spelling(clause.terms).has(scrap) == calls_for(clause.terms, scrap)
-  } by {
-    scraps_of_terms(clause.terms, scrap)
   }
-}
-
-proof fn scraps_of_terms(terms: [Term], scrap: Scrap) {
-  claim clause_spelling(terms).has(scrap) == calls_for(terms, scrap)
-
-  if not terms.is_empty() { scraps_of_terms(terms[..terms.size - 1], scrap) }
 }
 
 spec fn calls_for(terms: [Term], scrap: Scrap) -> Bool {
