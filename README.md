@@ -80,6 +80,11 @@ The verdict:
 - **Presenting always moves the show on.** A second roll is for the same sentence and prize, and is skipped only when it couldn't change the verdict. The record keeps the rolls that were shown, and earlier shows never change.
 - **Each roll is a throw of its own.** It depends only on the season's seed, the show's number and whether it's the first roll or the second, so nothing that's announced, swapped, bought or played can change it. No two throws of a season use the same stream of random numbers, and no deal, swap, lesson or cart uses a throw's. That the streams behave like fair, independent dice is only tested.
 
+Padding:
+
+- **Leaving out padding changes no verdict and no prize.** The trimmed stunt is landed by just the same rolls as the whole bill, and has the odds that were offered.
+- **Just the padding is left out,** judged from the last part to the first. At least one part stays, those that stay keep their order, and the count of tries stays. A refused stunt is left whole. That the bill, the cart, the checklist and the poster each print the trimmed stunt is only tested, and so are the marks.
+
 The cards:
 
 - **A card can be played if it's up your sleeve,** hasn't been played on this roll, and would move a flea without taking any off the die. Otherwise nothing happens.
@@ -113,9 +118,10 @@ Two proofs are about the page, in game.stet and app.stet, and rest on Stet's exp
 ### Only tested
 
 - **That the English means what's judged.** The tests have a heckler, who reads only the printed sentence and shares no code with the rules. He agrees with them about every boast in the deck, and its denial, on all 7,776 rolls, and about generated sentences. Through the page, he checks every price and verdict of one season, and the verdicts of two dozen stunts of two rolls.
+- **That the heckler would leave out the same parts,** on 60 dealt bills.
 - **That the dice are fair,** by a rough count of 3,000 throws, and of how often stunts of two rolls land.
 - **The deal and the lessons:** that a hand has six boasts and two twists with no repeats, that the whole deck gets dealt, and that there are two lessons to choose from, even for a full sleeve.
-- **That old saves open as they did.** The tests have a save, and all 24 throws of its season, from the page as it was before the purse.
+- **That old saves open as they did.** The tests have a save, and all 24 throws of its season, from the page as it was before the purse. Another, with a padded feat, is from when padding was still shown.
 - **The purse against a plain model,** through generated shopping in three towns.
 - **The size of each rent, a season's total takings, and the record.**
 - **The chance "with your cards", and the hints.** The chance assumes the best play. It's compared with a plain search for two cards, and with cases worked out by hand for up to four. A player who follows the hints lands just that often, which is counted over every roll for two dozen stunts with three cards, and three stunts with four. The hints use the fewest cards, unless others would leave more hope for the second roll of *twice in a row*.
@@ -134,6 +140,7 @@ A saved season is checked when it's read: each price is counted again, each card
 | rules/dice, boasts, stunt | Rolls, what can be said of them, and the verdict |
 | rules/scraps, wording, figures | The grammar, the English, and how numbers are written. scraps_proofs has the grammar as the claims state it |
 | rules/odds, quote | The ringmaster's count and his offer, with lemmas in odds_proofs |
+| rules/padding | Which parts are left out of the sentence that's shown. An offer, and so a save, keeps every part |
 | rules/training, playbook | The cards, and which rolls they can save |
 | rules/deck, hand, act, tour, season, feats | A season, from the deal to the poster. season_proofs has what the claims mean by chance, and by a sale |
 | rules/pedlar | Her wares, and their prices. The purse's earnings are in tour, and buying is in season |
