@@ -63,11 +63,11 @@ Her cart can be opened while you compose, in every show, and shuts when the stun
 
 ### Proved
 
-`stet prove` proves these, for every stunt and every roll. They're about the code in site/src/rules, and say nothing of a call that panics, or of what the page draws.
+`stet prove` proves these, for every stunt and every roll. They're about the rules in site/src/rules, and say nothing of a call that panics. The page around those rules is only tested: that each button makes the right move, that the right words and figures are shown, and that a reload brings back the same season.
 
 The price:
 
-- **The prize comes from counting every roll.** A stunt's odds are the share of all pairs of rolls that land it, with each roll counted once. Pairs are counted so that stunts of one roll and of two are on the same scale. The prize is the base prize times the odds, rounded down, and a harder stunt never pays less. That the base prize is ten crowns is only tested.
+- **The prize comes from counting every roll.** A stunt may take two rolls, so its odds come from trying every first roll with every second, once each. The prize is the base prize times the odds, rounded down, and a harder stunt never pays less. That the base prize is ten crowns is only tested.
 - **Training cards aren't priced.** The price depends on the stunt alone, and playing a card changes neither the stunt nor its price.
 - **Impossible stunts are refused,** and any other sentence gets an offer that can be announced.
 - **Equivalent boasts get the same price.** That's any two stunts which are landed by the same rolls, however they're put.
@@ -76,18 +76,18 @@ The verdict:
 
 - **Any scrap in your hand can go on the bill or come off it,** until the stunt is announced. Dragging and clearing are only tested.
 - **The stunt is just what the bill spells,** with no boast, *not* or *or* added, dropped or moved, and with the bill's count of tries. A bill is turned away as gibberish only if it breaks the grammar.
-- **The stunt that's announced is the one that's judged,** by the same function that priced it, on the dice as they lie after any nudges. It can't be reworded or withdrawn. That this function agrees with the English is only tested.
+- **The stunt that's announced is the one that's judged,** by the same function that priced it, on the dice as they lie after any nudges. No move can reword or withdraw it. A player can still get out of it by starting a new season, or by reloading when the browser couldn't save. That this function agrees with the English is only tested.
 - **Presenting always moves the show on.** A second roll is for the same sentence and prize, and is skipped only when it couldn't change the verdict. The record keeps the rolls that were shown, and earlier shows never change.
-- **Each roll is a throw of its own.** It depends only on the season's seed, the show's number and whether it's the first roll or the second, so nothing that's announced, swapped, bought or played can change it. No two throws of a season use the same stream of random numbers, and no deal, swap, lesson or cart uses a throw's. That the streams behave like fair, independent dice is only tested.
+- **Each roll is a throw of its own.** It depends only on the season's seed, the show's number and whether it's the first roll or the second, so nothing that's announced, swapped, bought or played can change it. Each throw has its own stream of random numbers, which nothing else in the season draws from. That those streams behave like fair, independent dice is only tested.
 
 Padding:
 
-- **Leaving out padding changes no verdict and no prize.** The trimmed stunt is landed by just the same rolls as the whole bill, and has the odds that were offered.
-- **Just the padding is left out,** judged from the last part to the first. At least one part stays, those that stay keep their order, and the count of tries stays. A refused stunt is left whole. That the bill, the cart, the checklist and the poster each print the trimmed stunt is only tested, and so are the marks.
+- **Leaving out padding changes no verdict and no prize.** What's left is landed by just the same rolls as the whole bill, and has the odds that were offered.
+- **Just the padding is left out,** judged from the last part to the first. A part that could change the verdict stays, even if the rounded prize is the same without it. At least one part stays, those that stay keep their order, and the count of tries stays. A refused stunt is left whole.
 
 The cards:
 
-- **A card can be played if it's up your sleeve,** hasn't been played on this roll, and would move a flea without taking any off the die. Otherwise nothing happens.
+- **A card can be played if it's up your sleeve,** hasn't been played on this roll, and would change the roll while leaving every flea between 1 and 6. Otherwise nothing happens.
 - **Each trick moves the fleas by its own rule,** from where the earlier nudges left them, and moves no others. That the words on the card give that rule is only tested.
 - **Take back undoes the last nudge,** and no other.
 - **A card is used up only by a roll that it was played on and that came true.** Every other card stays, unless you give it up for a new one.
@@ -97,18 +97,18 @@ The season:
 
 - **There's one free swap in each show,** before the stunt is announced, and it leaves the bill alone. Each show starts with an empty bill. That a swap brings new scraps is only tested.
 - **A landing wins the prize that was offered,** and a flop wins nothing.
-- **You're run out of a town just when its three shows are over and haven't won its rent,** and paying the last town's is a triumph. A season that has ended takes no more moves, and any other can go on to its next show. That the page is told the right town and ending is only tested.
+- **You're run out of a town just when its three shows are over and haven't won its rent,** and paying the last town's is a triumph. A season that has ended takes no more moves, and any other can go on to its next show. Which town you're said to be in, and which ending is announced, are only tested.
 - **The poster's feats are the rarest that were landed,** as many as it has room for, and rarest first. That it has room for five is only tested.
 
 The purse and the pedlar:
 
-- **The purse is always what was won beyond the rents, less what was spent,** and is never negative. A season starts with it empty, and a prize adds just the share that's worked out for its offer. That the page prints that share is only tested.
+- **The purse is always what was won beyond the rents, less what was spent,** and is never negative. A season starts with it empty, and a prize adds just what's left of it after the rent that's still owed.
 - **Only a purchase costs anything, and nothing is refunded.** It changes none of the season's shows, from which the rents, the takings, the record and the poster are worked out.
-- **She sells just what's on her cart, unsold in this show, not held and affordable,** provided that a card or a boast makes way where one has to. The second swap also needs the free one to be used, and a scrap that's off the bill. Any other attempt changes nothing, and when she says that you're short, it's by just that much.
+- **She sells just what's on her cart, unsold in this show, not held and affordable,** once you've chosen any card or boast that has to be given up for it. The second swap also needs the free one to be used, and a scrap that's off the bill. Any other attempt changes nothing, and when she says that you're short, it's by just that much.
 - **Each payment brings just what was bought,** for the listed price. The rest of the sleeve, the hand and the bill stay as they were. That the list has the prices above, that the right town's is used, and that her swap brings new scraps are only tested.
 - **Nothing can be bought except while composing,** so never between announcing a stunt and its verdict.
 - **No purchase changes a throw or a prize,** since a throw depends only on the seed and the show, and a prize only on the stunt.
-- **Her cards and boasts weren't held when the show began,** and no pick, swap or purchase changes them. That there are three and two, all different, and that a reload keeps them are only tested.
+- **Her cards and boasts weren't held when the show began,** and no pick, swap or purchase changes them. That she has three cards and two boasts, all different, is only tested.
 
 Two proofs are about the page, in game.stet and app.stet, and rest on Stet's experimental model of pages:
 
