@@ -4,6 +4,7 @@ A dice game in a flea circus. You compose your own bet from scraps of boasting, 
 
     stet run --watch    # serves it at http://127.0.0.1:8080
     stet release        # writes the site to site/dist
+    stet test --scripts # runs the tests, and the scripts in site/test, which need Python 3 and Chromium
 
 It's a page of HTML and SVG with no server, written in Stet. Stet's pages are experimental, and this one has only been tried in Chromium.
 
@@ -52,7 +53,10 @@ Her cart can be opened while you compose, in every show, and shuts when the stun
 
 ### Saves
 
+- **Killing the browser takes back no move that's two seconds old,** nor the record. A later move may be lost. What the crash took comes back a moment after the page opens, and a move made in that moment is dropped.
+- That rests on a copy in IndexedDB. A crash can take back about a minute of moves if the browser refuses that, which the page can't tell, or if the tab was closed in the instant after a move and not opened again.
 - Purchases survive a reload.
+- A season or a record from before saves outlasted a crash opens as it was, and is carried over by the next move. From then on that older season is ignored, even if an older page that's still open plays on in it.
 - A season that was saved before there was a purse opens with the purse that its shows have earned, and the same throws to come. If it was saved after that show's swap, her boasts are drawn from those that it doesn't hold now, since the earlier hand wasn't kept.
 - An abandoned season counts for the record.
 - If the browser can't save, the game says so and plays on. A reload then goes back to the last save, with the same throws to come.
@@ -76,7 +80,7 @@ The verdict:
 
 - **Any scrap in your hand can go on the bill or come off it,** until the stunt is announced. Dragging and clearing are only tested.
 - **The stunt is just what the bill spells,** with no boast, *not* or *or* added, dropped or moved, and with the bill's count of tries. A bill is turned away as gibberish only if it breaks the grammar.
-- **The stunt that's announced is the one that's judged,** by the same function that priced it, on the dice as they lie after any nudges. No move can reword or withdraw it. A player can still get out of it by starting a new season, or by reloading when the browser couldn't save. That this function agrees with the English is only tested.
+- **The stunt that's announced is the one that's judged,** by the same function that priced it, on the dice as they lie after any nudges. No move can reword or withdraw it. A player can still get out of it by starting a new season, by reloading when the browser couldn't save, or by killing the browser within two seconds. That this function agrees with the English is only tested.
 - **Presenting always moves the show on.** A second roll is for the same sentence and prize, and is skipped only when it couldn't change the verdict. The record keeps the rolls that were shown, and earlier shows never change.
 - **Each roll is a throw of its own.** It depends only on the season's seed, the show's number and whether it's the first roll or the second, so nothing that's announced, swapped, bought or played can change it. Each throw has its own stream of random numbers, which nothing else in the season draws from. That those streams behave like fair, independent dice is only tested.
 
@@ -121,7 +125,8 @@ Two proofs are about the page, in game.stet and app.stet, and rest on Stet's exp
 - **That the heckler would leave out the same parts,** on 60 dealt bills.
 - **That the dice are fair,** by a rough count of 3,000 throws, and of how often stunts of two rolls land.
 - **The deal and the lessons:** that a hand has six boasts and two twists with no repeats, that the whole deck gets dealt, and that there are two lessons to choose from, even for a full sleeve.
-- **That old saves open as they did.** The tests have a save, and all 24 throws of its season, from the page as it was before the purse. Another, with a padded feat, is from when padding was still shown.
+- **That old saves open as they did.** The tests have a save, and all 24 throws of its season, from the page as it was before the purse. Another, with a padded feat, is from when padding was still shown, and a third, with a purchase and a nudge, from before saves outlasted a crash.
+- **That a crash takes back no move.** The scripts in site/test kill a real Chromium two seconds after each kind of move but a drag, and site/slow/steady_play.py does so after a minute of play. None cuts the power.
 - **The purse against a plain model,** through generated shopping in three towns.
 - **The size of each rent, a season's total takings, and the record.**
 - **The chance "with your cards", and the hints.** The chance assumes the best play. It's compared with a plain search for two cards, and with cases worked out by hand for up to four. A player who follows the hints lands just that often, which is counted over every roll for two dozen stunts with three cards, and three stunts with four. The hints use the fewest cards, unless others would leave more hope for the second roll of *twice in a row*.

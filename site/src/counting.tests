@@ -85,7 +85,7 @@ test "after any nudges, the green dots are those of a sleeve that holds just the
 
     :performing(act) = season.phase else panic("the act is over")
     expect act.has_played(trick)
-    tab.store(:local, "season", json.encode(season))
+    tab.store(:unsent, "season", json.encode(season))
     others = Playbook(act.offer.stunt, Drills(sleeve.filter(card => not act.has_played(card))))
     expect tab.attribute(css("path.savable"), "d")
       == roll_map.outline(number => others.prospect(number, []) == :savable)

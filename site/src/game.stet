@@ -26,9 +26,20 @@ fn fresh_season() -> Season {
 }
 
 var first_season = fresh_season()
-live saved = storage.slot("season", @first_season)
 
-pub live season = @saved.value
+// Only the area :unsent outlasts a crash.
+live saved = storage.slot("season", @first_season, area: :unsent)
+
+// Earlier pages saved here. It's never written, and stops counting once there's a later save, even
+// one that can't be read.
+live old_save = storage.slot("season", @first_season)
+live has_later_save = @saved.found is not none or @saved.is_unreadable
+
+pub live season = if @has_later_save { @saved.value } else { @old_save.value }
+
+// A reload can cut short the copy that takes a move to the disk. Any write to the area, even this
+// one of nothing, has all of it copied again.
+task finish_saving { _ = Storage.set(:unsent, "nothing", none) }
 
 pub live act: Act? = if @season.phase is :performing(current) { current } else { none }
 
@@ -78,11 +89,14 @@ pub live fleas: Roll =
 // just catches up, and the result is false.
 fn make_move(change: pure fn(edit Season)) -> ignorable Bool {
   on_show = copy @season
-  @saved.change(it => {
-    if it != on_show { return false }
-    change(edit it)
-    true
-  })
+  @saved.read_again()
+  @old_save.read_again()
+  if @season != on_show { return false }
+  var moved = on_show
+  change(edit moved)
+  @saved.set(moved)
+  if @old_record.value > @record.value { raise_record(@old_record.value) }
+  true
 }
 
 pub fn toggle(scrap: Scrap) { make_move(it => it.toggle(scrap)) }
@@ -144,14 +158,19 @@ pub fn start_next_show(lesson: Trick?, given_up: Trick?) {
 }
 
 // The most that any earlier season in this browser has won.
-live record = storage.slot("best_takings", 0)
+live record = storage.slot("best_takings", 0, area: :unsent)
 
-pub live best_takings = @record.value
+// Earlier pages kept it here. The next move carries it over.
+live old_record = storage.slot("best_takings", 0)
+
+pub live best_takings = max(@record.value, @old_record.value)
+
+fn raise_record(won: Int) { @record.change(best => best = max(best, won)) }
 
 pub fn start_new_season() {
   claim fresh_season called
 
   won = takings(@season.shows)
   fresh = fresh_season()
-  if make_move(it => it = fresh) { @record.change(best => best = max(best, won)) }
+  if make_move(it => it = fresh) { raise_record(won) }
 }

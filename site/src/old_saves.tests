@@ -1,10 +1,10 @@
 // The saves, the throws and the deals here were all written down from earlier versions of the page.
 import json
-import test_tabs { BrowserTab, css, open_blank_tab }
+import test_tabs { BrowserTab, css, role, wait }
 import ./rules/dice { Face }
 import ./rules/season { Season }
 import ./rules/staging { four_alike, red_six, show_of, staged }
-import ./visitor { finish, pick, pips, purse, read_out }
+import ./visitor { finish, open_with_old, pick, pips, purse, read_out, record_shown, saved_season }
 
 // This is from before there was a purse. It's in the middle of Nippenham's second show, with 498
 // won in Itchfield and 648 in Nippenham.
@@ -44,9 +44,7 @@ const old_throws: List<([Face; 5], [Face; 5])> = [
 ]
 
 fn open_old_save() -> BrowserTab {
-  tab = open_blank_tab()
-  tab.store(:local, "season", old_save.utf8_lossy())
-  tab.visit("/")
+  tab = open_with_old(old_save.utf8_lossy())
   tab.click("Sound")
   tab
 }
@@ -99,13 +97,84 @@ const padded_save = concat([
 
 test "an old save's feat loses its padding, and keeps its odds, its takings and its purse"
     with test_tabs {
-  tab = open_blank_tab()
-  tab.store(:local, "season", padded_save.utf8_lossy())
-  tab.visit("/")
+  tab = open_with_old(padded_save.utf8_lossy())
   said = "At least four are alike, and all five are odd, and Red matches Blue!"
   expect read_out(tab, ".sentence") == said and purse(tab) == "3,602 crowns"
   tab.click("Poster")
   expect tab.texts(css(".feat-line")).join(" ") == said
   expect read_out(tab, ".feat-odds") == "1 in 370 · 3,702 crowns"
   expect read_out(tab, ".takings") == "3,702 crowns won in 1 show"
+}
+
+// This is from before saves outlasted a crash. Stand Tall has been bought, and Somersault played.
+const nudged_save = concat([
+  `{"seed":2027,"hand":{"scraps":[{"boast":{"shows":["red",6]}},{"boast":{"beats":["red","blue"]}},`,
+  `{"boast":{"matches":["red","blue"]}},{"boast":"all_different"},{"boast":{"alike":4}},`,
+  `{"boast":"all_odd"},"deny","twice_in_a_row"],"bill":[{"boast":{"shows":["red",6]}},`,
+  `"twice_in_a_row"]},"may_redraw":true,"sleeve":["hop","somersault","stand_tall"],"shows":[`,
+  `{"offer":{"stunt":{"clauses":[{"terms":[{"boast":"all_odd","is_denied":false}]}],`,
+  `"tries":"once"},"ways":1889568},"first":{"faces":[1,3,5,3,1]}}],"phase":{"performing":{"offer":`,
+  `{"stunt":{"clauses":[{"terms":[{"boast":{"shows":["red",6]},"is_denied":false}]}],`,
+  `"tries":"twice_in_a_row"},"ways":1679616},"thrown":{"faces":[1,2,2,5,3]},`,
+  `"nudges":[{"trick":"somersault","flea":"red"}]}},"stock":[{"card":"stand_tall"},{"card":"duck"},`,
+  `{"card":"seesaw"},{"boast":"two_pairs"},{"boast":{"make_seven":["red","green"]}},"swap","pocket"],`,
+  `"sold":[{"card":"stand_tall"}],"spent":30,"has_pocket":false}`,
+])
+
+fn open_nudged_save() -> BrowserTab {
+  tab = open_with_old(nudged_save.utf8_lossy(), record: 648)
+  tab.click("Sound")
+  tab
+}
+
+test "an old save keeps its purchase, its nudge, its hand, its throws and its record"
+    with test_tabs {
+  tab = open_nudged_save()
+  expect tab.count(role(:alert)) == 0
+  expect pips(tab) == [6, 2, 2, 5, 3] and purse(tab) == "190 crowns"
+  expect tab.texts(css(".trick b")) == ["Hop", "Somersault", "Stand Tall"]
+  tab.click("Take back")
+  expect pips(tab) == [1, 2, 2, 5, 3] and saved_season(tab).hand.scraps == staged().hand.scraps
+  pick(tab, ["Somersault", "Red, 1", "Now do it again!"])
+  wait(2s)
+  expect pips(tab) == [1, 1, 2, 3, 4]
+  expect record_shown(tab) == "Your record is 648 crowns."
+}
+
+test "an old save never comes back in place of a later one" with test_tabs {
+  tab = open_nudged_save()
+  pick(tab, ["Poster", "New season", "Start again"])
+  tab.click(css(".scrap:first-child"))
+  bill = tab.texts(css(".slip"))
+
+  // An earlier page is still open in another tab, and saves again.
+  tab.store(:local, "season", old_save.utf8_lossy())
+  expect tab.texts(css(".slip")) == bill
+  tab.reload()
+  expect read_out(tab, "#bill h2") == "Itchfield, show 1 of 3" and tab.texts(css(".slip")) == bill
+
+  tab.store(:unsent, "season", "damaged")
+  tab.reload()
+  expect read_out(tab, "#bill h2") == "Itchfield, show 1 of 3"
+}
+
+test "the record is the better of the old one and any since" with test_tabs {
+  old_record = each(100, 648)
+  tab = open_with_old(nudged_save.utf8_lossy(), record: old_record)
+  pick(tab, ["Poster", "New season", "Start again"])
+  expect record_shown(tab) == "Your record is {max(old_record, 320)} crowns."
+}
+
+test "the first move takes an old record to where a crash can't reach it" with test_tabs {
+  tab = open_nudged_save()
+  tab.click("Take back")
+  expect tab.stored(:unsent, "best_takings") == "648"
+}
+
+test "a tab that has missed an earlier page's save only catches up" with test_tabs {
+  tab = open_nudged_save()
+  tab.store(:local, "season", old_save.utf8_lossy(), is_heard: false)
+  tab.click("Take back")
+  expect read_out(tab, "#bill h2") == "Nippenham, show 2 of 3"
+  expect tab.stored(:unsent, "season") is none
 }

@@ -113,7 +113,7 @@ test "a tab that has missed another's save buys nothing, even by a double click"
   var newer = saved_season(tab)
   has_announced = each(false, true)
   if has_announced { newer.announce() } else { newer.toggle(red_six) }
-  tab.store(:local, "season", json.encode(newer), is_heard: false)
+  tab.store(:unsent, "season", json.encode(newer), is_heard: false)
   tab.double_click("Buy Copycat for 30 crowns")
   expect saved_season(tab) == newer and tab.count(css(".cart")) == if has_announced { 0 } else { 1 }
 }

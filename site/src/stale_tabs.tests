@@ -1,6 +1,6 @@
 // A tab that was frozen, or kept for the Back button, can miss what another tab has saved.
 import json
-import test_tabs { BrowserTab, css, wait }
+import test_tabs { BrowserTab, css, role, wait }
 import ./rules/season { Season }
 import ./rules/staging { different, red_six, show_of, staged, thrown }
 import ./rules/training { Nudge }
@@ -9,7 +9,7 @@ import ./visitor { open_with, pick, pips, read_out, saved_season }
 with test_tabs
 
 fn save_unheard(tab: BrowserTab, season: Season) {
-  tab.store(:local, "season", json.encode(season), is_heard: false)
+  tab.store(:unsent, "season", json.encode(season), is_heard: false)
 }
 
 test "a stale tab doesn't announce a sentence that it wasn't showing" {
@@ -59,9 +59,9 @@ test "a stale tab doesn't lower the record" {
   win = show_of([red_six], [6, 1, 1, 1, 1])
   flop = show_of([red_six], [1, 1, 1, 1, 1])
   tab = open_with(staged(shows: [win, flop, flop], phase: :curtain_call))
-  tab.store(:local, "best_takings", "500", is_heard: false)
+  tab.store(:unsent, "best_takings", "500", is_heard: false)
   pick(tab, ["Start a new season", "Start again"])
-  expect tab.stored(:local, "best_takings") == "500"
+  expect tab.stored(:unsent, "best_takings") == "500"
 }
 
 test "a tab that can't save isn't taken for a stale one" {
@@ -71,5 +71,5 @@ test "a tab that can't save isn't taken for a stale one" {
   pick(tab, ["Red shows a 6", "Red beats Blue", "Announce it!"])
   wait(2s)
   expect read_out(tab, ".sentence") == "Red shows a 6, and Red beats Blue!"
-  expect tab.count(css("#present")) == 1
+  expect tab.count(css("#present")) == 1 and tab.has_text(role(:alert), "save")
 }

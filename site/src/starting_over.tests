@@ -38,12 +38,12 @@ test "a yes ends the season that was asked about, and no other" {
   tab = open_with(finished())
   if way_in == "New season" { tab.click("Poster") }
   tab.click(way_in)
-  tab.store(:local, "season", json.encode(meanwhile), is_heard: is_heard)
+  tab.store(:unsent, "season", json.encode(meanwhile), is_heard: is_heard)
   wait(1s)
   tab.click("Start again")
   if meanwhile == finished() {
-    expect saved_season(tab).shows.is_empty() and tab.stored(:local, "best_takings") == "60"
+    expect saved_season(tab).shows.is_empty() and tab.stored(:unsent, "best_takings") == "60"
   } else {
-    expect saved_season(tab) == meanwhile and tab.stored(:local, "best_takings") is none
+    expect saved_season(tab) == meanwhile and tab.stored(:unsent, "best_takings") is none
   }
 }

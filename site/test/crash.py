@@ -18,3 +18,16 @@ with Browser() as browser:
     crash(browser)
     assert browser.texts("#bill h2") == ["Itchfield, show 1 of 3"] and len(browser.texts(".slip")) == 1
     assert record_at_the_finale(browser).endswith(" 320 crowns.")
+
+# What a crash took comes back a moment after the page opens. A press in that moment can't replace it.
+with Browser() as browser:
+    open_with(browser, [LANDED])
+    browser.click("Red shows a 6")
+    browser.click("Announce it!")
+    crash(browser, as_it_opens="""new MutationObserver((_, observer) => {
+      const scrap = document.querySelector(".scrap")
+      scrap?.click()
+      if (scrap) observer.disconnect()
+    }).observe(document, { subtree: true, childList: true })""")
+    crash(browser)
+    assert browser.texts("#present")

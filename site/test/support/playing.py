@@ -73,12 +73,13 @@ def on_show(browser):
     return words + browser.run("[...document.querySelectorAll('.lamp, .performer')].map(it => it.ariaLabel)")
 
 
-def crash(browser):
+def crash(browser, as_it_opens=""):
     """Kills the browser two seconds from now, and expects the page to open as it was."""
     time.sleep(2)
     before = on_show(browser)
     browser.kill()
     browser.start()
+    browser.send("Page.addScriptToEvaluateOnNewDocument", source=as_it_opens)
     browser.open()
     assert becomes_true(lambda: on_show(browser) == before, 10), (before, on_show(browser))
 
