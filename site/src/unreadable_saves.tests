@@ -63,3 +63,90 @@ test "a first visit has no notice, and nor has a reload or a season that was ask
   tab.reload()
   expect alerts(tab) == []
 }
+
+type Damage = cut(at: u16) | dropped(at: u16) | replaced(at: u16, by: u8)
+
+fn damaged(save: Str, damage: Damage) -> Text {
+  (at, by) = match damage {
+    :cut(at) => return save.first_bytes(at % save.size)
+    :dropped(at) => (at % save.size, "")
+    :replaced(at, by) => (at % save.size, "{by % 10}")
+  }
+
+  "{save[..at]}{by}{save[at + 1..]}"
+}
+
+test "whatever is saved, the page either opens it or says that it couldn't" (
+  damage: Damage,
+  is_old: Bool,
+) {
+  set_time_limit(5m)
+  save = damaged(good_save(), damage)
+  tab = open_saved(if is_old { :local } else { :unsent }, save)
+  is_opened = read_out(tab, "#bill h2") == "Itchfield, show 2 of 3"
+  expect alerts(tab) == if is_opened { [] } else { [notice] }
+}
+
+test "something that was never a season gets the notice too" {
+  set_time_limit(120s)
+  tab = open_saved(each(TabStorageArea.unsent, TabStorageArea.local), each("", "null", "[]"))
+  expect alerts(tab) == [notice]
+}
+
+test "a tab with no season of its own says so before it saves over one that it can't read" {
+  set_time_limit(120s)
+  is_heard = each(true, false)
+  area = each(TabStorageArea.unsent, TabStorageArea.local)
+  tab = open_tab("/")
+  tab.store(area, "season", cut_short(), is_heard: is_heard)
+  if not is_heard { make_a_move(tab) }
+  expect alerts(tab) == [notice] and tab.stored(area, "season") == cut_short()
+  make_a_move(tab)
+  expect alerts(tab) == []
+}
+
+test "a tab that has the season already plays on when its save is damaged, and mends it" {
+  set_time_limit(120s)
+  area = each(TabStorageArea.unsent, TabStorageArea.local)
+  tab = open_saved(area, good_save())
+  tab.store(area, "season", cut_short())
+  expect alerts(tab) == []
+  pick(tab, ["Sound", "Hop", "Red, 3"])
+  tab.reload()
+  expect alerts(tab) == [] and tab.is_visible("Red, 4")
+}
+
+test "the notice goes with a new season, a move in another tab, or one that can't be saved" {
+  set_time_limit(120s)
+  tab = open_saved(each(TabStorageArea.unsent, TabStorageArea.local), cut_short())
+  expect alerts(tab) == [notice]
+  match each("new season", "other tab", "full") {
+    "new season" => pick(tab, ["Poster", "New season", "Start again"])
+    "other tab" => make_a_move(open_tab("/"))
+    else => {
+      tab.set_storage_full(true)
+      make_a_move(tab)
+    }
+  }
+
+  wait(1s)
+  expect not alerts(tab).has(notice)
+}
+
+test "the notice can be read without scrolling, wherever a reload leaves the page" {
+  set_time_limit(120s)
+  (width, height) = each((1280, 800), (375, 740), (305, 200))
+  tab = open_saved(:unsent, cut_short())
+  tab.resize(width, height)
+  for _ in 0..2 {
+    box = tab.bounding_box(role(:alert))
+    expect box.x >= 0.0 and box.x + box.width <= F64(width)
+    expect box.y >= 0.0 and box.y + box.height <= F64(height)
+    expect not tab.overflows_horizontally(role(:alert))
+
+    // This fails if anything covers it.
+    tab.point_at(role(:alert), box.width / 2.0, box.height / 2.0)
+    tab.scroll_by(role(:alert), 0.0, 600.0)
+    wait(1s)
+  }
+}
