@@ -58,6 +58,7 @@ Her cart can be opened while you compose, in every show, and shuts when the stun
 - Purchases survive a reload.
 - A season or a record from before saves outlasted a crash opens as it was, and is carried over by the next move. From then on that older season is ignored, even if an older page that's still open plays on in it.
 - A season that was saved before there was a purse opens with the purse that its shows have earned, and the same throws to come. If it was saved after that show's swap, her boasts are drawn from those that it doesn't hold now, since the earlier hand wasn't kept.
+- **If a saved season can't be read,** the page starts a new one, and says so at the top of the window until the first move. The record is kept. A tab that already has the season plays on in it, and its next move mends the save.
 - An abandoned season counts for the record.
 - If the browser can't save, the game says so and plays on. A reload then goes back to the last save, with the same throws to come.
 - A first hand isn't saved until the first move, so a reload deals another, as New season does.
@@ -127,6 +128,7 @@ Two proofs are about the page, in game.stet and app.stet, and rest on Stet's exp
 - **The deal and the lessons:** that a hand has six boasts and two twists with no repeats, that the whole deck gets dealt, and that there are two lessons to choose from, even for a full sleeve.
 - **That old saves open as they did.** The tests have a save, and all 24 throws of its season, from the page as it was before the purse. Another, with a padded feat, is from when padding was still shown, and a third, with a purchase and a nudge, from before saves outlasted a crash.
 - **That a crash takes back no move.** The scripts in site/test kill a real Chromium two seconds after each kind of move but a drag, and site/slow/steady_play.py does so after a minute of play. None cuts the power.
+- **That a save which can't be read gets its notice,** for generated damage. The notice is an alert for screen readers, but no test listens to one.
 - **The purse against a plain model,** through generated shopping in three towns.
 - **The size of each rent, a season's total takings, and the record.**
 - **The chance "with your cards", and the hints.** The chance assumes the best play. It's compared with a plain search for two cards, and with cases worked out by hand for up to four. A player who follows the hints lands just that often, which is counted over every roll for two dozen stunts with three cards, and three stunts with four. The hints use the fewest cards, unless others would leave more hope for the second roll of *twice in a row*.
@@ -136,7 +138,7 @@ Two proofs are about the page, in game.stet and app.stet, and rest on Stet's exp
 
 ### Checked as it runs
 
-A saved season is checked when it's read: each price is counted again, each card that's in play has to be up the sleeve, and the purse can't be overdrawn. One that fails gives way to a new season. That doesn't stop a cheat, since the dice and the seed are in the browser's storage, where someone could change them or foresee the throws.
+A saved season is checked when it's read: each price is counted again, each card that's in play has to be up the sleeve, and the purse can't be overdrawn. One that fails gives way to a new season, with a notice. That doesn't stop a cheat, since the dice and the seed are in the browser's storage, where someone could change them or foresee the throws.
 
 ## The code
 

@@ -9,6 +9,22 @@ main { display: grid; grid-template-columns: minmax(0, 1fr) 330px; gap: 18px; ma
 .after-the-show { transition: opacity 300ms }
 .after-the-show[inert] { opacity: 0 }
 
+/* It sticks to the top, since a reload can leave the page scrolled down. */
+.lost-save {
+  position: sticky;
+  top: 0;
+  z-index: 2;
+  margin-bottom: 10px;
+  padding: 6px 14px;
+  border: 2px solid var(--crimson);
+  border-radius: var(--radius);
+  background: var(--paper);
+  color: var(--ink);
+  line-height: 1.25;
+  text-align: center;
+  text-wrap: balance;
+}
+
 /* Where room is short, the buttons' words are left to screen readers. */
 @media (max-width: 1180px) {
   main { grid-template-columns: minmax(0, 1fr) 280px }

@@ -21,6 +21,11 @@ view Page() {
   var shows_help = false
 
   <div class="light tent" on.keydown.escape={aiming.cancel()}>
+    if game.is_save_lost {
+      <p class="lost-save" role="alert">
+        "Your saved season couldn’t be read, so this is a new one."
+      </p>
+    }
     <header>
       <h1><small>"Announce "</small>"Your Own Stunt"</h1>
       <div class="route"><Route/></div>

@@ -37,6 +37,14 @@ live has_later_save = @saved.found is not none or @saved.is_unreadable
 
 pub live season = if @has_later_save { @saved.value } else { @old_save.value }
 
+// Whether the season on show is a new one, in place of a save that can't be read. A slot keeps the
+// last season that it found, so a tab that was open before the damage plays on.
+pub live is_save_lost = if @has_later_save {
+  @saved.found is none
+} else {
+  @old_save.found is none and @old_save.is_unreadable
+}
+
 // A reload can cut short the copy that takes a move to the disk. Any write to the area, even this
 // one of nothing, has all of it copied again.
 task finish_saving { _ = Storage.set(:unsent, "nothing", none) }
@@ -89,9 +97,10 @@ pub live fleas: Roll =
 // just catches up, and the result is false.
 fn make_move(change: pure fn(edit Season)) -> ignorable Bool {
   on_show = copy @season
+  was_save_lost = copy @is_save_lost
   @saved.read_again()
   @old_save.read_again()
-  if @season != on_show { return false }
+  if @season != on_show or @is_save_lost != was_save_lost { return false }
   var moved = on_show
   change(edit moved)
   @saved.set(moved)
