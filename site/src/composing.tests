@@ -76,6 +76,23 @@ test "two counts of tries are explained, and can't be announced" {
   expect tab.is_disabled("Announce it!")
 }
 
+test "the free swap is kept while every scrap is on the bill" {
+  tab = open_with(staged())
+  dealt = tab.texts(css(".scrap .phrase"))
+  pick(tab, dealt.map(scrap => scrap[..]))
+  expect tab.is_disabled("Nothing to swap")
+  tab.reload()
+  expect tab.is_disabled("Nothing to swap")
+
+  pick(tab, [dealt[2], "Swap unused scraps"])
+  swapped = tab.texts(css(".scrap .phrase"))
+  for place, scrap in dealt { expect (swapped[place] == scrap) == (place != 2) }
+
+  expect tab.is_disabled("Free swap used")
+  tab.click(swapped[2])
+  expect tab.count(css(".slip")) == 8 and tab.is_disabled("Free swap used")
+}
+
 test "a swap keeps the bill, and a reload neither undoes it nor allows another" {
   tab = open_with(staged())
   pick(tab, ["Red shows a 6", "Swap unused scraps"])

@@ -41,6 +41,15 @@ test "scraps can be redrawn once in each show" {
   expect season == redrawn and season.hand != staged().hand
 }
 
+test "the swap isn't used up when every scrap is on the bill" {
+  var season = staged()
+  for scrap in copy season.hand.scraps { season.toggle(scrap) }
+
+  before = copy season
+  season.redraw()
+  expect season == before
+}
+
 test "each show has a swap of its own" {
   var season = staged(), hands = Set<List<Scrap>>()
   for _ in 0..3 {
