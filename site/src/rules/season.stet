@@ -57,6 +57,12 @@ pub type Season {
   }
   // The swap isn't given back, or lost, in the middle of a show.
   claim every method except [redraw, start_next_show] { @may_redraw == old @may_redraw }
+  // No swap, free or bought, is used up when there's nothing to swap.
+  claim every method {
+    if (old @may_redraw and not @may_redraw) or (@sold.has(:swap) and not old @sold.has(:swap)) {
+      any scrap in old @hand.scraps { not old @hand.bill.has(scrap) }
+    }
+  }
   claim every method except [redraw, buy, start_next_show] { @hand.scraps == old @hand.scraps }
   // Only a purchase costs anything or brings the pocket, and nothing is refunded or taken back.
   claim every method except [buy] { @spent == old @spent and @has_pocket == old @has_pocket }
