@@ -14,7 +14,7 @@ It's a page of HTML and SVG with no server, written in Stet. Stet's pages are ex
 
 ## How to play
 
-1. **Boast.** Pick scraps to make a sentence. Boasts side by side must all come true. *Not* reverses the next boast, *or* joins its two neighbors, and *twice in a row* or *within two tries* covers the whole sentence. Once in each show, you can swap the scraps that you aren't using, for free.
+1. **Boast.** Pick scraps to make a sentence. Boasts side by side must all come true. *Not* reverses the next boast, *or* joins its two neighbors, and *twice in a row* or *within two tries* covers the whole sentence. Once in each show, you can swap the scraps that you aren't using, for free. While all eight are on the bill there's nothing to swap, and the swap is kept.
 2. **Get a price.** He pays ten crowns times the odds, rounded down, so 1 in 6 pays 60. The printed odds are rounded down too. A map of all 7,776 rolls shows in gold the ones that he counts, and in green the ones that your unplayed cards could save.
 3. **Roll, and cheat a little.** Pick a card and then a flea. You can take a nudge back, or ask the trainer for a hint. Cards are used up only on a roll that comes true. You hold up to three, and are offered two lessons after each show. With a full sleeve, you give up a card for one, free, or skip them. Only a full sleeve can skip.
 4. **Pay the rent.** There are three shows in each of four towns. Each town's rent has to be won in that town, or the season ends.
@@ -101,6 +101,7 @@ The cards:
 The season:
 
 - **There's one free swap in each show,** before the stunt is announced, and it leaves the bill alone. Each show starts with an empty bill. That a swap brings new scraps is only tested.
+- **No swap, free or bought, is used up while every scrap is on the bill.**
 - **A landing wins the prize that was offered,** and a flop wins nothing.
 - **You're run out of a town just when its three shows are over and haven't won its rent,** and paying the last town's is a triumph. A season that has ended takes no more moves, and any other can go on to its next show. Which town you're said to be in, and which ending is announced, are only tested.
 - **The poster's feats are the rarest that were landed,** as many as it has room for, and rarest first. That it has room for five is only tested.

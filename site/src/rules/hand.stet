@@ -59,6 +59,8 @@ pub fn Hand.move(edit self, scrap: Scrap, before: Scrap?) {
 
 pub fn Hand.clear_bill(edit self) { @bill.clear() }
 
+pub fn Hand.is_all_on_bill(self) -> Bool { @scraps.all(scrap => @bill.has(scrap)) }
+
 // The old boast comes off the bill, and the new one takes its place in the hand.
 pub fn Hand.replace_boast(edit self, gone: Boast, fresh: Boast) {
   claim every place, scrap in old @scraps {

@@ -60,7 +60,7 @@ pub type Season {
   // No swap, free or bought, is used up when there's nothing to swap.
   claim every method {
     if (old @may_redraw and not @may_redraw) or (@sold.has(:swap) and not old @sold.has(:swap)) {
-      any scrap in old @hand.scraps { not old @hand.bill.has(scrap) }
+      has_unused_scrap(old self)
     }
   }
   claim every method except [redraw, buy, start_next_show] { @hand.scraps == old @hand.scraps }
@@ -165,8 +165,8 @@ pub fn Season.clear_bill(edit self) {
 }
 
 pub fn Season.redraw(edit self) {
-  // There's one swap in a show, before the stunt is announced.
-  claim if old @phase is :composing and old @may_redraw {
+  // There's one swap in a show, before the stunt is announced, and it needs a scrap off the bill.
+  claim if old @phase is :composing and old @may_redraw and has_unused_scrap(old self) {
     not @may_redraw and @phase is :composing
   } else {
     identical(self, old self)
@@ -174,7 +174,7 @@ pub fn Season.redraw(edit self) {
 
   claim draws_only_for(@seed, @shows.size, [:redrawing, :stocking])
 
-  if @phase is not :composing or not @may_redraw { return }
+  if @phase is not :composing or not @may_redraw or @hand.is_all_on_bill() { return }
   @stock = @wares()
   var rng = generator(@seed, @shows.size, :redrawing)
   @hand.replace_unused(edit rng)
@@ -213,7 +213,7 @@ pub fn Season.refusal(self, ware: Ware) -> Refusal? {
     :boast(boast) if @hand.scraps.has(:boast(boast)) => return :held
     :pocket if @has_pocket => return :held
     :swap if @may_redraw => return :free_swap_unused
-    :swap if @hand.scraps.all(scrap => @hand.bill.has(scrap)) => return :nothing_to_swap
+    :swap if @hand.is_all_on_bill() => return :nothing_to_swap
     else => {}
   }
 

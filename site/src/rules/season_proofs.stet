@@ -55,13 +55,16 @@ spec fn holds(season: Season, ware: Ware) -> Bool {
   }
 }
 
+spec fn has_unused_scrap(season: Season) -> Bool {
+  any scrap in season.hand.scraps { not season.hand.bill.has(scrap) }
+}
+
 spec fn is_on_sale(season: Season, ware: Ware) -> Bool {
-  has_unused_scrap = any scrap in season.hand.scraps { not season.hand.bill.has(scrap) }
   season.phase is :composing
     and season.wares().has(ware)
     and not season.sold.has(ware)
     and not holds(season, ware)
-    and if ware == :swap { not season.may_redraw and has_unused_scrap }
+    and if ware == :swap { not season.may_redraw and has_unused_scrap(season) }
 }
 
 spec fn makes_way(season: Season, purchase: Purchase) -> Bool {

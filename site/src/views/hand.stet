@@ -9,10 +9,7 @@ pub view Hand() {
   <section aria-label="Your scraps">
     <div class="heading-row">
       <h2 class="caption">"Your scraps"</h2>
-      <button class="quiet" disabled={not game.season.may_redraw} on.click={game.redraw()}>
-        <Icon name={icons.shuffle}/>
-        if game.season.may_redraw { "Swap unused scraps" } else { "Free swap used" }
-      </button>
+      <SwapButton/>
       <CartButton/>
     </div>
     <div class="scraps">
@@ -21,6 +18,21 @@ pub view Hand() {
       }
     </div>
   </section>
+}
+
+view SwapButton() {
+  live is_unused = game.season.may_redraw
+  live is_all_on_bill = game.season.hand.is_all_on_bill()
+
+  <button class="quiet" disabled={not @is_unused or @is_all_on_bill} on.click={game.redraw()}>
+    <Icon name={icons.shuffle}/>{swap_label(@is_unused, @is_all_on_bill)}
+  </button>
+}
+
+table swap_label(is_unused: Bool, is_all_on_bill: Bool) -> Str {
+  true  | false => "Swap unused scraps"
+  true  | true  => "Nothing to swap"
+  false | _     => "Free swap used"
 }
 
 view HeldScrap(scrap: Scrap) {
