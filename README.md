@@ -51,6 +51,10 @@ Her cart can be opened while you compose, in every show, and shuts when the stun
 - **A double click pays once,** and a tab that has missed another's save buys nothing.
 - **No purchase changes a throw,** or the prize for any sentence.
 
+### Screens
+
+- **With forced colors,** dark or light, a landed show's lamp is a disc, a flop's is a cross, and an unplayed one's is a ring. The map and its key keep their gold and green.
+
 ### Saves
 
 - **Killing the browser takes back no move that's two seconds old,** nor the record. A later move may be lost. What the crash took comes back a moment after the page opens, and a move made in that moment is dropped.
@@ -135,6 +139,7 @@ Two proofs are about the page, in game.stet and app.stet, and rest on Stet's exp
 - **The chance "with your cards", and the hints.** The chance assumes the best play. It's compared with a plain search for two cards, and with cases worked out by hand for up to four. A player who follows the hints lands just that often, which is counted over every roll for two dozen stunts with three cards, and three stunts with four. The hints use the fewest cards, unless others would leave more hope for the second roll of *twice in a row*.
 - **That ten times the printed odds is the prize,** for every price that can be offered. Odds of 1 in 100 and longer leave out the prize's last digit.
 - **That a tab which has missed another's save makes no move and buys nothing.** Its click only brings it up to date, so nobody announces or presents what they haven't seen.
+- **That lamps, icons and other small marks show in forced colors,** by their pixels in Chromium's dark and light schemes.
 - **All that the page shows and does,** including the pedlar's figures for each card, reloads, two tabs, double clicks, the keyboard and a phone's screen. No test listens to the sound or watches the animation.
 
 ### Checked as it runs

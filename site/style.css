@@ -89,6 +89,11 @@ button.quiet {
 
 button.quiet:hover:enabled { background: color-mix(in srgb, currentColor 14%, transparent) }
 
+/* The look lets a pressed button keep its colors, but this kind has no background to go with them. */
+@media (forced-colors: active) {
+  button.quiet { forced-color-adjust: auto }
+}
+
 @media (prefers-reduced-motion: reduce) {
   *, ::before, ::after { animation: none !important; transition: none !important }
 }

@@ -24,7 +24,7 @@ def check_the_lamps(browser, background):
 
 def check_the_key(browser):
     (dots,) = pixels(browser, boxes(browser, ".ledger svg"))
-    honest, savable = pixels(browser, boxes(browser, ".figure"))
+    honest, savable = pixels(browser, boxes(browser, ".tally .figure"))
     assert GOLD in dots and honest.count(GOLD) >= 64
     assert GREEN in dots and savable.count(GREEN) >= 64
 

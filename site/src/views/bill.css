@@ -61,6 +61,10 @@
   from { scale: 2; opacity: 0 }
 }
 
+@media (forced-colors: active) {
+  .pasted :global(.sortable-handle) { color: CanvasText }
+}
+
 @media (max-width: 640px) {
   .bill { display: flex; flex-direction: column; gap: 10px; padding: 16px }
   .sentence, .prompt { font-size: 18px }

@@ -35,6 +35,11 @@ ol { display: flex; gap: 6px; margin: 0; padding: 0; list-style: none }
   clip-path: polygon(20% 0, 50% 30%, 80% 0, 100% 20%, 70% 50%, 100% 80%, 80% 100%, 50% 70%, 20% 100%, 0 80%, 30% 50%, 0 20%);
 }
 
+/* Forced colors paint out a background, unless it's one of their own. */
+@media (forced-colors: active) {
+  .landed, .flopped, .stop .progress { background: CanvasText }
+}
+
 /* A phone has room for the words of just the town that the circus is in. */
 @media (max-width: 640px) {
   .stop:not([aria-current]) { flex: none; gap: 0; padding-inline: 7px }
