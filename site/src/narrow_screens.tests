@@ -1,0 +1,50 @@
+// At 400% zoom, a window that's 1,280 pixels wide leaves 305 beside its scroll bar.
+import test_tabs { BoundingBox, BrowserTab, css, wait }
+import ./rules/act { Show }
+import ./rules/scraps { Scrap }
+import ./rules/staging { red_six, show_of, staged }
+import ./visitor { finish, open_with, pick, read_out }
+
+with test_tabs
+
+// No stunt pays more than this one's 604,661,760 crowns.
+const rarest: List<Scrap> = [:boast(:alike(5)), red_six, :twice_in_a_row]
+
+fn jackpot() -> Show { show_of(rarest, [6, 6, 6, 6, 6]) }
+
+fn is_inside(part: BoundingBox, whole: BoundingBox) -> Bool {
+  whole.x <= part.x
+    and part.x + part.width <= whole.x + whole.width
+    and whole.y <= part.y
+    and part.y + part.height <= whole.y + whole.height
+}
+
+fn expect_it_fits(tab: BrowserTab) {
+  expect not tab.overflows_horizontally(css("html"))
+  page = tab.bounding_box(css("html"))
+  stops = tab.bounding_boxes(css(".stop"))
+  lamps = tab.bounding_boxes(css(".lamp"))
+  expect lamps.size == 12 and stops.all(stop => is_inside(stop, page))
+  for at, lamp in lamps { expect lamp.width >= 10.0 and is_inside(lamp, stops[at / 3]) }
+
+  expect not tab.overflows_horizontally(css(".stop[aria-current]"))
+  for words in tab.bounding_boxes(css("[aria-current] :is(.town, .rent)")) {
+    expect is_inside(words, tab.bounding_box(css(".stop[aria-current]")))
+    expect not lamps.any(lamp => lamp.overlaps(words))
+  }
+}
+
+test "at 400% zoom the page doesn't scroll sideways, and the tour is whole" {
+  set_time_limit(120s)
+  (played, winnings) = each((0, "Won 0 of 100"), (4, "Paid, won 604,661,760"))
+  tab = open_with(staged(shows: List.filled(played, jackpot())))
+  tab.resize(305, 700)
+  expect read_out(tab, "[aria-current] .rent") == winnings
+  expect_it_fits(tab)
+  pick(tab, ["at least four are alike", "Announce it!"])
+  wait(2s)
+  expect_it_fits(tab)
+  finish(tab, "Accept the flop")
+  expect tab.count(css("#lesson-prompt")) == 1
+  expect_it_fits(tab)
+}
