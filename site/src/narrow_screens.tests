@@ -2,6 +2,7 @@
 import test_tabs { BoundingBox, BrowserTab, css, wait }
 import ./rules/act { Show }
 import ./rules/scraps { Scrap }
+import ./rules/season { Phase }
 import ./rules/staging { red_six, show_of, staged }
 import ./visitor { finish, open_with, pick, read_out }
 
@@ -47,4 +48,51 @@ test "at 400% zoom the page doesn't scroll sideways, and the tour is whole" {
   finish(tab, "Accept the flop")
   expect tab.count(css("#lesson-prompt")) == 1
   expect_it_fits(tab)
+}
+
+test "the tour is whole at any width, in every town, however much has been won" {
+  set_time_limit(5m)
+  (won_here, phase) = each((0, Phase.composing), (3, Phase.curtain_call))
+  played = each(0, 3, 6, 9) + won_here
+  tab = open_with(staged(shows: List.filled(played, jackpot()), phase: phase))
+
+  // The layout is tightest just past each width at which the styles change.
+  for width in [305, 320, 335, 351, 360, 375, 381, 420, 641, 761, 1001, 1181, 1280] {
+    tab.resize(width, 700)
+    expect_it_fits(tab)
+  }
+}
+
+test "every screen fits at 400% zoom, with the largest figures and a full sleeve" {
+  set_time_limit(5m)
+  tab = open_with(
+    staged(
+      boasts: [:boast(:alike(5))] + staged().hand.scraps[..5].map(scrap => scrap),
+      sleeve: [:hop, :somersault, :duck, :seesaw],
+      shows: List.filled(10, jackpot()),
+      has_pocket: true,
+    )
+  )
+  tab.resize(305, 700)
+  pick(tab, ["at least five are alike", "Red shows a 6", "twice in a row"])
+  for press in [
+    "How to play",
+    "On with the show",
+    "Pedlar",
+    css(".trick-ware:first-child .buy"),
+    "Close",
+    "Announce it!",
+    "Accept the flop",
+    css(".choices button:first-child"),
+    "Give up Hop",
+    "at least four are alike",
+    "Announce it!",
+    "Accept the flop",
+    "See your poster",
+  ] {
+    tab.click(press)
+    wait(2s)
+    expect_it_fits(tab)
+    expect not tab.overflows_horizontally(css("#bill, dialog"))
+  }
 }
