@@ -54,6 +54,7 @@ Her cart can be opened while you compose, in every show, and shuts when the stun
 ### Screens
 
 - **With forced colors,** dark or light, a landed show's lamp is a disc, a flop's is a cross, and an unplayed one's is a ring. The map and its key keep their gold and green.
+- **Down to 305 pixels wide,** which is 400% zoom in a window of 1,280, the page doesn't scroll sideways. All twelve lamps show whole, and so do the current town's name and winnings.
 
 ### Saves
 

@@ -3,7 +3,7 @@ header { display: flex; flex-wrap: wrap; align-items: center; gap: 8px 18px }
 h1 { color: var(--brass); font-size: 23px; line-height: 1.05; text-shadow: 0 2px 0 var(--crimson) }
 h1 small { display: block; color: var(--paper); font-size: 13px; letter-spacing: 0.3em; text-shadow: none; text-transform: uppercase }
 .tools { display: flex; gap: 6px }
-.route { flex: 1 }
+.route { flex: auto }
 main { display: grid; grid-template-columns: minmax(0, 1fr) 330px; gap: 18px; margin-top: 10px }
 .ring, aside { display: flex; flex-direction: column; gap: 12px }
 .after-the-show { transition: opacity 300ms }
@@ -37,7 +37,7 @@ main { display: grid; grid-template-columns: minmax(0, 1fr) 330px; gap: 18px; ma
   header { justify-content: space-between; column-gap: 8px }
   .route { flex-basis: 100%; order: 1 }
   main { grid-template-columns: minmax(0, 1fr) }
-  aside { display: grid; grid-template-columns: repeat(auto-fit, minmax(290px, 1fr)) }
+  aside { display: grid; grid-template-columns: repeat(auto-fit, minmax(min(290px, 100%), 1fr)) }
 }
 
 @media (max-width: 640px) {

@@ -4,7 +4,8 @@ import ./rules/act { Show }
 import ./rules/scraps { Scrap }
 import ./rules/season { Phase }
 import ./rules/staging { red_six, show_of, staged }
-import ./visitor { finish, open_with, pick, read_out }
+import ./rules/training { Trick }
+import ./visitor { finish, open_with, pick, read_out, reopen_with }
 
 with test_tabs
 
@@ -30,7 +31,7 @@ fn expect_it_fits(tab: BrowserTab) {
 
   expect not tab.overflows_horizontally(css(".stop[aria-current]"))
   for words in tab.bounding_boxes(css("[aria-current] :is(.town, .rent)")) {
-    expect is_inside(words, tab.bounding_box(css(".stop[aria-current]")))
+    expect stops.any(stop => is_inside(words, stop))
     expect not lamps.any(lamp => lamp.overlaps(words))
   }
 }
@@ -95,4 +96,21 @@ test "every screen fits at 400% zoom, with the largest figures and a full sleeve
     expect_it_fits(tab)
     expect not tab.overflows_horizontally(css("#bill, dialog"))
   }
+}
+
+test "any card fits at 400% zoom, as a lesson beside the widest" {
+  set_time_limit(5m)
+  tab = open_with(staged())
+  tab.resize(305, 700)
+  var beside_somersault = Set<Trick>()
+  for seed in 0..1000 {
+    season = staged(seed: seed, sleeve: [], shows: [jackpot()], phase: :curtain_call)
+    [:somersault, other] = season.lessons() else continue
+    if beside_somersault.has(other) { continue }
+    beside_somersault.add(other)
+    reopen_with(tab, season)
+    expect not tab.overflows_horizontally(css("html"))
+  }
+
+  expect beside_somersault.size == Trick.all.size - 1
 }

@@ -40,8 +40,18 @@ ol { display: flex; gap: 6px; margin: 0; padding: 0; list-style: none }
   .landed, .flopped, .stop .progress { background: CanvasText }
 }
 
+/* The tour has a row to itself here, and takes a second sooner than cut off any winnings. */
+@media (max-width: 1000px) {
+  ol { flex-wrap: wrap }
+}
+
 /* A phone has room for the words of just the town that the circus is in. */
 @media (max-width: 640px) {
   .stop:not([aria-current]) { flex: none; gap: 0; padding-inline: 7px }
   .stop:not([aria-current]) :is(.town, .rent) { position: absolute; clip-path: inset(50%) }
+}
+
+/* With less room still, as at 400% zoom, the other towns' lamps stand one above another. */
+@media (max-width: 350px) {
+  .stop:not([aria-current]) .lamps { flex-direction: column }
 }
