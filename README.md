@@ -2,15 +2,11 @@
 
 A dice game in a flea circus. You compose your own bet from scraps of boasting, such as *all five are different*, *Red beats Blue* and *twice in a row*, and the ringmaster prices it by its true odds. Then you roll, and nudge the fleas with training cards that he doesn't know about.
 
-    stet run --watch    # serves it at http://127.0.0.1:8080
-    stet release        # writes the site to site/dist
-    stet test --scripts # runs the tests, and the scripts in site/test, which need Python 3 and Chromium
+    stet run --watch     # serves it at http://127.0.0.1:8080
+    stet release         # writes the site to site/dist
+    stet test --scripts  # runs the tests, and site/test's scripts, which need Python 3 and Chromium
 
 It's a page of HTML and SVG with no server, written in Stet. Stet's pages are experimental, and this one has only been tried in Chromium.
-
-## Open questions
-
-- **Should a part be left out if it changes the verdict, but not the rounded prize?** It isn't, though the ticket calls any part padding if the prize would be the same without it. "Red beats Blue, and no four are alike!" pays 24 crowns, and so does "Red beats Blue!" But 6, 1, 1, 1, 1 flops the first and lands the second, so a player who was shown the second would lose on a roll that bears it out. The spec has success judged by exactly the sentence that was announced, so such a part is shown, and has no mark.
 
 ## How to play
 
@@ -28,7 +24,8 @@ A *part* is what stands between the sentence's "and"s: one boast with any *not*,
 
 - **Padding is left out wherever the sentence is shown:** on the bill, in the cart, in the checklist and on the poster, in old saves too.
 - **Parts are judged from the last to the first,** each against those still left. At least one stays, and those that stay keep their order. *Twice in a row* and *within two tries* always stay.
-- **While you compose, its scraps are marked "adds nothing".** They're still on the bill, so they can be dragged or removed, a swap leaves them alone, and they're replaced after the show.
+- **A part that can change the verdict is shown, with no mark,** even if the rounded prize is the same without it. "Red beats Blue, and no four are alike!" pays 24 crowns, as "Red beats Blue!" does, but 6, 1, 1, 1, 1 flops it.
+- **While you compose, padding's scraps are marked "adds nothing".** They're still on the bill, so they can be dragged or removed, a swap leaves them alone, and they're replaced after the show.
 - **A refused sentence is shown whole.** Neither it nor gibberish gets marks.
 
 ### The pedlar
@@ -59,7 +56,7 @@ Her cart can be opened while you compose, in every show, and shuts when the stun
 ### Saves
 
 - **Killing the browser takes back no move that's two seconds old,** nor the record. A later move may be lost. What the crash took comes back a moment after the page opens, and a move made in that moment is dropped.
-- That rests on a copy in IndexedDB. A crash can take back about a minute of moves if the browser refuses that, which the page can't tell, or if the tab was closed in the instant after a move and not opened again.
+- That rests on a copy in IndexedDB. A crash can still take back about a minute of moves if the browser refuses that copy, which the page doesn't report. It can also take back a move if the tab was closed in the instant after it, and not opened again.
 - Purchases survive a reload.
 - A season or a record from before saves outlasted a crash opens as it was, and is carried over by the next move. From then on that older season is ignored, even if an older page that's still open plays on in it.
 - A season that was saved before there was a purse opens with the purse that its shows have earned, and the same throws to come. If it was saved after that show's swap, her boasts are drawn from those that it doesn't hold now, since the earlier hand wasn't kept.
@@ -133,7 +130,7 @@ Two proofs are about the page, in game.stet and app.stet, and rest on Stet's exp
 - **That the dice are fair,** by a rough count of 3,000 throws, and of how often stunts of two rolls land.
 - **The deal and the lessons:** that a hand has six boasts and two twists with no repeats, that the whole deck gets dealt, and that there are two lessons to choose from, even for a full sleeve.
 - **That old saves open as they did.** The tests have a save, and all 24 throws of its season, from the page as it was before the purse. Another, with a padded feat, is from when padding was still shown, and a third, with a purchase and a nudge, from before saves outlasted a crash.
-- **That a crash takes back no move.** The scripts in site/test kill a real Chromium two seconds after each kind of move but a drag, and site/slow/steady_play.py does so after a minute of play. None cuts the power.
+- **That a crash takes back no move that's two seconds old.** The scripts in site/test kill a real Chromium two seconds after each kind of move but a drag, and site/slow/steady_play.py does so after a minute of play. None cuts the power.
 - **That a save which can't be read gets its notice,** for generated damage. The notice is an alert for screen readers, but no test listens to one.
 - **The purse against a plain model,** through generated shopping in three towns.
 - **The size of each rent, a season's total takings, and the record.**
@@ -162,4 +159,4 @@ A saved season is checked when it's read: each price is counted again, each card
 | patter, sales_patter, band, roll_map, typesetting | The ringmaster's lines and the pedlar's, the sound, and the layout of the map and the poster |
 | app, views/ | What's drawn, with each view's styles beside it |
 
-Of Stet's parts, it uses the look, icons, dialogs, and extra/sortable for the bill. It leaves tooltips, since a scrap's fine print has to show on a touch screen too, and toasts, since the ringmaster gives the news. It leaves shortcuts, since Escape is the only key of its own, and extra/data_table, since the poster is a picture and the cart is seven buttons, with nothing to sort or filter.
+Of Stet's parts, it uses the look, icons, dialogs, and extra/sortable for the bill. It leaves tooltips, since a scrap's fine print has to show on a touch screen too, and toasts, since the ringmaster gives the news, and the notice of an unreadable save has to stay until the first move. It leaves shortcuts, since Escape is the only key of its own, and extra/data_table, since the poster is a picture and the cart is seven buttons, with nothing to sort or filter.

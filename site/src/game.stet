@@ -30,8 +30,8 @@ var first_season = fresh_season()
 // Only the area :unsent outlasts a crash.
 live saved = storage.slot("season", @first_season, area: :unsent)
 
-// Earlier pages saved here. It's never written, and stops counting once there's a later save, even
-// one that can't be read.
+// Earlier pages saved here. This page only reads it, and only until there's a later save, even one
+// that can't be read.
 live old_save = storage.slot("season", @first_season)
 live has_later_save = @saved.found is not none or @saved.is_unreadable
 
