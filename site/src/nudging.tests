@@ -155,6 +155,17 @@ test "the trainer says when a roll is hopeless, and the cards are kept" {
   expect tab.texts(css("#sleeve b")) == ["Hop", "Somersault"]
 }
 
+test "with an empty sleeve, the trainer has no hint, and the roll flops" {
+  tab = after_throw([red_six], [5, 2, 6, 1, 3], sleeve: [])
+  tab.click("Sound")
+  expect read_out(tab, "#sleeve h2") == "Up your sleeve: 0 of 3"
+  expect read_out(tab, "#sleeve .cards") == "Nothing but lint. You’ll learn a trick after the show."
+  expect read_out(tab, ".whisper p") == "You have no cards to save this roll."
+  expect not tab.is_visible("Tell me how")
+  finish(tab, "Accept the flop")
+  expect read_out(tab, ".speech") == "A flop! The arithmetic never lies, my friend."
+}
+
 test "a lesson goes up the sleeve, and the next show begins" {
   tab = after_throw([red_six], [6, 2, 6, 1, 3])
   finish(tab, "Take a bow!")

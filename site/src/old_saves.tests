@@ -1,10 +1,12 @@
 // The saves, the throws and the deals here were all written down from earlier versions of the page.
 import json
-import test_tabs { BrowserTab, css, role, wait }
+import test_tabs { BrowserTab, css, open_tab, role, wait }
 import ./rules/dice { Face }
 import ./rules/season { Season }
 import ./rules/staging { four_alike, red_six, show_of, staged }
-import ./visitor { finish, open_with_old, pick, pips, purse, read_out, record_shown, saved_season }
+import ./visitor {
+  finish, open_with, open_with_old, pick, pips, purse, read_out, record_shown, saved_season,
+}
 
 // This is from before there was a purse. It's in the middle of Nippenham's second show, with 498
 // won in Itchfield and 648 in Nippenham.
@@ -177,4 +179,60 @@ test "a tab that has missed an earlier page's save only catches up" with test_ta
   tab.click("Take back")
   expect read_out(tab, "#bill h2") == "Nippenham, show 2 of 3"
   expect tab.stored(:unsent, "season") is none
+}
+
+// This has Trapeze, the free swap and the second swap, each under the name that saves give it.
+const swapped_save = concat([
+  `{"seed":310,"hand":{"scraps":[{"boast":{"total_at_least":18}},`,
+  `{"boast":{"beats":["violet","gold"]}},{"boast":{"alike":2}},{"boast":"all_even"},`,
+  `{"boast":{"beats_all":"violet"}},{"boast":{"someone_shows":4}},"twice_in_a_row","deny"],`,
+  `"bill":[]},"may_redraw":false,"sleeve":["hop","trade"],"shows":[{"offer":{"stunt":{"clauses":[`,
+  `{"terms":[{"boast":{"alike":4},"is_denied":false}]}],"tries":"once"},"ways":1213056},`,
+  `"first":{"faces":[5,5,2,5,5]}}],"phase":"composing","stock":[{"card":"copycat"},`,
+  `{"card":"somersault"},{"card":"seesaw"},{"boast":{"beats_all":"gold"}},`,
+  `{"boast":{"beats":["blue","violet"]}},"swap","pocket"],"sold":["swap","pocket"],"spent":110,`,
+  `"has_pocket":true}`,
+])
+
+test "a save keeps its Trapeze, its two swaps, its pocket and the pedlar's wares" with test_tabs {
+  tab = open_tab("/")
+  tab.store(:unsent, "season", swapped_save.utf8_lossy())
+  tab.reload()
+  expect tab.count(role(:alert)) == 0 and read_out(tab, "#bill h2") == "Itchfield, show 2 of 3"
+  expect tab.texts(css(".scrap .phrase")) == [
+    "the total is at least 18",
+    "Violet beats Gold",
+    "at least two are alike",
+    "all five are even",
+    "Violet beats all the others",
+    "somebody shows a 4",
+    "twice in a row",
+    "not",
+  ]
+  expect read_out(tab, "#sleeve h2") == "Up your sleeve: 2 of 4"
+  expect tab.texts(css("#sleeve b")) == ["Hop", "Trapeze"]
+  expect tab.is_disabled("Free swap used") and purse(tab) == "288 crowns"
+  tab.click("Pedlar")
+  expect tab.texts(css(".about > :first-child")) == [
+    "Copycat",
+    "Somersault",
+    "Seesaw",
+    "Gold beats all the others",
+    "Blue beats Violet",
+    "A second swap",
+    "A fourth pocket",
+  ]
+  expect tab.texts(css(".buy"))
+    == ["Buy for 30", "Buy for 30", "Buy for 30", "Buy for 10", "Buy for 10", "Sold", "Sold"]
+}
+
+test "the moves that wrote that save still write it, letter for letter" with test_tabs {
+  tab = open_with(Season(310))
+  pick(tab, ["Sound", "at least four are alike", "Announce it!"])
+  wait(2s)
+  pick(tab, ["Somersault", "Blue, 2"])
+  finish(tab, "Take a bow!")
+  pick(tab, ["Learn Trapeze", "Swap unused scraps", "Pedlar"])
+  pick(tab, ["Buy a second swap for 10 crowns", "Buy a fourth pocket for 100 crowns"])
+  expect tab.stored(:unsent, "season") == swapped_save.utf8_lossy()
 }

@@ -90,6 +90,25 @@ test "the cart opens with an empty purse and no offer, and she says how much is 
   expect saved_season(tab) == staged(stock: usual_stock)
 }
 
+test "she answers a swap of nothing, a boast, a change of mind and a sale" {
+  tab = with_398_to_spend()
+  pick(tab, ["Swap unused scraps", "Remove at least four are alike"])
+  for scrap in tab.texts(css(".scrap .phrase")) { tab.click(scrap) }
+
+  tab.click("Pedlar")
+  tab.press_in("Buy a second swap for 10 crowns", "enter")
+  expect read_out(tab, ".patter") == "Take a scrap off the bill first."
+  tab.click("Buy there is a run of four for 10 crowns")
+  expect read_out(tab, ".patter")
+    == "Something will have to make way for it. You don’t pay until you choose."
+  tab.click("Cancel")
+  expect read_out(tab, ".patter") == "Looking’s free, dearie."
+  expect read_out(tab, ".cart .purse b") == "398 crowns"
+  tab.click("Buy Copycat for 30 crowns")
+  expect read_out(tab, ".patter") == "Copycat it is. Up your sleeve with it, quick!"
+  expect read_out(tab, ".cart .purse b") == "368 crowns"
+}
+
 test "the cart shuts when another tab announces, and doesn't open by itself in the next show" {
   tab = with_398_to_spend()
   other = open_tab("/")

@@ -28,6 +28,14 @@ test "the bill says whether the prize would pay what's left of the rent" {
   expect read_out(tab, ".outlook") == "Enough to pay the rent"
 }
 
+test "once the rent is paid, the bill says so, and the whole prize is for the purse" {
+  tab = open_with(staged(shows: [show_of([four_alike], [3, 3, 3, 3, 5])]))
+  expect read_out(tab, ".outlook") == "The rent here is paid"
+  tab.click("Red shows a 6")
+  expect read_out(tab, ".outlook") == "Rent’s paid, so go for glory"
+  expect read_out(tab, ".purse-share") == "60 for the purse"
+}
+
 test "paying the rent leads on to the next town" {
   sleeve: List<Trick> = [:hop, :duck, :somersault]
   tab = open_with(
@@ -73,6 +81,15 @@ test "the best season is remembered, and a worse one doesn't replace it" {
     reopen_with(tab, poor)
     expect read_out(tab, ".record") == "Your record is 180 crowns."
   }
+}
+
+test "a tie doesn't beat the record" {
+  tab = open_with(staged(shows: [won_60(), flop(), flop()], phase: :curtain_call))
+  pick(tab, ["Sound", "Start a new season", "Start again"])
+  reopen_with(tab, staged(shows: [flop(), flop()], phase: thrown([red_six], [6, 1, 1, 1, 1])))
+  finish(tab, "Take a bow!")
+  expect read_out(tab, ".summary") == "You landed 1 of 3 stunts, and won 60 crowns."
+  expect read_out(tab, ".record") == "Your record is 60 crowns."
 }
 
 test "a prize of exactly what's owed pays the rent" {
