@@ -1,5 +1,5 @@
-// The season that's being played, and the moves that the views can make in it.
-import storage
+// The season that's being played, and the moves that the views can make in it. The part `saves`
+// has the season itself, as it's read from the browser's storage.
 import ./band
 import ./rules/act { Act, Show }
 import ./rules/dice { Roll, roll_at, roll_count }
@@ -10,6 +10,8 @@ import ./rules/scraps { Scrap }
 import ./rules/season { Season }
 import ./rules/tour { takings }
 import ./rules/training { Nudge, Trick }
+
+part saves
 
 const seed_count = 1 << 40
 const opening_pose = Roll { faces: [5, 3, 6, 2, 4] }
@@ -24,30 +26,6 @@ fn fresh_season() -> Season {
 
   Season(Random.below(seed_count))
 }
-
-var first_season = fresh_season()
-
-// Only the area :unsent outlasts a crash.
-live saved = storage.slot("season", @first_season, area: :unsent)
-
-// Earlier pages saved here. This page only reads it, and only until there's a later save, even one
-// that can't be read.
-live old_save = storage.slot("season", @first_season)
-live has_later_save = @saved.found is not none or @saved.is_unreadable
-
-pub live season = if @has_later_save { @saved.value } else { @old_save.value }
-
-// Whether the season on show is a new one, in place of a save that can't be read. A slot keeps the
-// last season that it found, so a tab that was open before the damage plays on.
-pub live is_save_lost = if @has_later_save {
-  @saved.found is none
-} else {
-  @old_save.found is none and @old_save.is_unreadable
-}
-
-// A reload can cut short the copy that takes a move to the disk. Any write to the area, even this
-// one of nothing, has all of it copied again.
-task finish_saving { _ = Storage.set(:unsent, "nothing", none) }
 
 pub live act: Act? = if @season.phase is :performing(current) { current } else { none }
 
@@ -96,15 +74,10 @@ pub live fleas: Roll =
 // seen. So a move is only made in the season that's on show. If another has been saved, this tab
 // just catches up, and the result is false.
 fn make_move(change: pure fn(edit Season)) -> ignorable Bool {
-  on_show = copy @season
-  was_save_lost = copy @is_save_lost
-  @saved.read_again()
-  @old_save.read_again()
-  if @season != on_show or @is_save_lost != was_save_lost { return false }
-  var moved = on_show
+  if catch_up() { return false }
+  var moved = copy @season
   change(edit moved)
-  @saved.set(moved)
-  if @old_record.value > @record.value { raise_record(@old_record.value) }
+  save(moved)
   true
 }
 
@@ -165,16 +138,6 @@ pub live is_audience_reacting = react.running
 pub fn start_next_show(lesson: Trick?, given_up: Trick?) {
   make_move(it => it.start_next_show(lesson, given_up: given_up))
 }
-
-// The most that any earlier season in this browser has won.
-live record = storage.slot("best_takings", 0, area: :unsent)
-
-// Earlier pages kept it here. The next move carries it over.
-live old_record = storage.slot("best_takings", 0)
-
-pub live best_takings = max(@record.value, @old_record.value)
-
-fn raise_record(won: Int) { @record.change(best => best = max(best, won)) }
 
 pub fn start_new_season() {
   claim fresh_season called
