@@ -1,0 +1,40 @@
+// Composing a stunt: the scraps that go on the bill, and the free swap of those that don't.
+part of season
+
+pub fn Season.toggle(edit self, scrap: Scrap) {
+  // Until the stunt is announced, any scrap in the hand can go on the bill or come off it.
+  claim if @phase is :composing and @hand.scraps.has(scrap) {
+    @hand.bill.has(scrap) != old @hand.bill.has(scrap)
+  }
+
+  if @phase is :composing { @hand.toggle(scrap) }
+}
+
+pub fn Season.move(edit self, scrap: Scrap, before: Scrap?) {
+  if @phase is :composing { @hand.move(scrap, before) }
+}
+
+pub fn Season.clear_bill(edit self) {
+  if @phase is :composing { @hand.clear_bill() }
+}
+
+pub fn Season.redraw(edit self) {
+  // There's one swap in a show, before the stunt is announced, and it needs a scrap off the bill.
+  claim if old @phase is :composing and old @may_redraw and has_unused_scrap(old self) {
+    not @may_redraw and @phase is :composing
+  } else {
+    identical(self, old self)
+  }
+
+  claim draws_only_for(@seed, @shows.size, [:redrawing, :stocking])
+
+  if @phase is not :composing or not @may_redraw or @hand.is_all_on_bill() { return }
+  @stock = @wares()
+  var rng = generator(@seed, @shows.size, :redrawing)
+  @hand.replace_unused(edit rng)
+  @may_redraw = false
+}
+
+spec fn has_unused_scrap(season: Season) -> Bool {
+  any scrap in season.hand.scraps { not season.hand.bill.has(scrap) }
+}
