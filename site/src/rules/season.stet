@@ -22,8 +22,8 @@ pub type Season {
   pub readonly sleeve: List<Trick>,
   pub readonly shows: List<Show>,
   pub readonly phase: Phase,
-  // The pedlar's wares depend on what was held as the show began, so they're written down here
-  // before a move changes that. Until then this is none, as it is in a save from before her time.
+  // The pedlar's wares in this show. It's none until `write_down_stock` is called, as it is in a
+  // save from before her time.
   stock: List<Ware>? = none,
   // What she has sold in this show, and what she has been paid in the whole season.
   sold: List<Ware> = [],

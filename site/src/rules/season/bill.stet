@@ -29,7 +29,9 @@ pub fn Season.redraw(edit self) {
   claim draws_only_for(@seed, @shows.size, [:redrawing, :stocking])
 
   if @phase is not :composing or not @may_redraw or @hand.is_all_on_bill() { return }
-  @stock = @wares()
+
+  // The pedlar's boasts depend on the hand, which is about to change.
+  @write_down_stock()
   var rng = generator(@seed, @shows.size, :redrawing)
   @hand.replace_unused(edit rng)
   @may_redraw = false

@@ -22,6 +22,17 @@ pub fn Season.wares(self) -> List<Ware> {
   draw_wares(edit rng, @sleeve, @hand.scraps)
 }
 
+// Her wares are drawn from what wasn't held as the show began. So a swap or a purchase calls this
+// before it changes what's held, or her cart would change with it. A move that forgot to would
+// break Season's claim that the wares stay as they were.
+fn Season.write_down_stock(edit self) {
+  require @phase is :composing
+  claim identical(self, Season { ..old self, stock: old @wares() })
+  claim draws_only_for(@seed, @shows.size, [:stocking])
+
+  @stock = @wares()
+}
+
 // This is none if the pedlar will sell the ware.
 pub fn Season.refusal(self, ware: Ware) -> Refusal? {
   claim (result is none) == (is_on_sale(self, ware) and price(ware, @town()) <= @purse())
@@ -49,6 +60,15 @@ pub fn Season.refusal(self, ware: Ware) -> Refusal? {
   if shortfall > 0 { :short(shortfall) } else { none }
 }
 
+// Whether the purchase gives up a card or a boast that's held, just when it has to.
+fn Season.has_way_for(self, purchase: Purchase) -> Bool {
+  match purchase {
+    :card(_, given_up) => @makes_room(given_up)
+    :boast(_, in_place_of) => @hand.scraps.has(:boast(in_place_of))
+    :swap | :pocket => true
+  }
+}
+
 pub fn Season.buy(edit self, purchase: Purchase) {
   spec cost = price(purchase.ware(), old @town())
   spec is_sale =
@@ -73,17 +93,13 @@ pub fn Season.buy(edit self, purchase: Purchase) {
   claim draws_only_for(@seed, @shows.size, [:stocking, :second_swap])
 
   ware = purchase.ware()
-  if @refusal(ware) is not none { return }
-  wares = @wares()
+  if @refusal(ware) is not none or not @has_way_for(purchase) { return }
+
+  // Her wares depend on the sleeve and the hand, which are about to change.
+  @write_down_stock()
   match purchase {
-    :card(card, given_up) => {
-      if not @makes_room(given_up) { return }
-      @sleeve = @sleeve_with(card, given_up)
-    }
-    :boast(boast, in_place_of) => {
-      if not @hand.scraps.has(:boast(in_place_of)) { return }
-      @hand.replace_boast(in_place_of, boast)
-    }
+    :card(card, given_up) => @sleeve = @sleeve_with(card, given_up)
+    :boast(boast, in_place_of) => @hand.replace_boast(in_place_of, boast)
     :swap => {
       var rng = generator(@seed, @shows.size, :second_swap)
       @hand.replace_unused(edit rng)
@@ -91,10 +107,12 @@ pub fn Season.buy(edit self, purchase: Purchase) {
     :pocket => @has_pocket = true
   }
 
-  @stock = wares
   @sold.push(ware)
   @spent += price(ware, @town())
 }
+
+// The rest is what the claims mean by a sale. It repeats the code on purpose, so that one slip
+// can't change both.
 
 spec fn holds(season: Season, ware: Ware) -> Bool {
   match ware {
