@@ -87,7 +87,7 @@ pub fn move(scrap: Scrap, before: Scrap?) { make_move(it => it.move(scrap, befor
 
 pub fn clear_bill() { make_move(it => it.clear_bill()) }
 
-pub fn redraw() { make_move(it => it.redraw()) }
+pub fn use_free_swap() { make_move(it => it.use_free_swap()) }
 
 // Returns false if this tab had missed another's save, and so bought nothing.
 pub fn buy(purchase: Purchase) -> Bool { make_move(it => it.buy(purchase)) }

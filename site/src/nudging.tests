@@ -55,7 +55,7 @@ test "a card for one flea does what's printed on it" {
 test "a card for two fleas does what's printed on it, and what the trainer says of each flea" {
   (trick, words, first, second, red, blue) = each(
     (
-      Trick.trade,
+      Trick.trapeze,
       "Two fleas swap numbers.",
       "the first flea to swap",
       "the flea that Red swaps with",

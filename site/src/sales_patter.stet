@@ -19,6 +19,6 @@ pub table on_refusal(refusal: Refusal) -> Text {
 pub table on_sale(purchase: Purchase) -> Text {
   :card(card, _) => "{card.title} it is. Up your sleeve with it, quick!"
   :boast(_, _)   => "A fine boast! It’s in your hand, ready for the bill."
-  :swap          => "Out with the old! There are fresh scraps in your hand."
+  :second_swap   => "Out with the old! There are fresh scraps in your hand."
   :pocket        => "Stitched in, and he’ll never spot it. There’s room for four now."
 }

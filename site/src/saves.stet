@@ -11,6 +11,7 @@ var first_season = fresh_season()
 
 live saved_season = storage.slot("season", @first_season, area: :unsent)
 
+// Saves know the record by its earlier name.
 live saved_record = storage.slot("best_takings", 0, area: :unsent)
 
 // This page reads these, and never writes them.
@@ -23,7 +24,7 @@ live is_old_season_current = @saved_season.found is none and not @saved_season.i
 pub live season = if @is_old_season_current { @old_season.value } else { @saved_season.value }
 
 // The most that any earlier season in this browser has won.
-pub live best_takings = max(@saved_record.value, @old_record.value)
+pub live record = max(@saved_record.value, @old_record.value)
 
 // Whether the season on show is a new one, in place of a save that can't be read. A slot keeps the
 // last season that it found, so a tab that was open before the damage plays on.

@@ -27,7 +27,7 @@ pub fn ask_for(ware: Ware) {
   if game.season.refusal(ware) is some(refusal) { return say(sales_patter.on_refusal(refusal)) }
   match ware {
     :card(card) if not game.season.is_sleeve_full() => pay(:card(card, none))
-    :swap => pay(:swap)
+    :second_swap => pay(:second_swap)
     :pocket => pay(:pocket)
     :card(_) | :boast(_) => {
       say(sales_patter.on_choice)

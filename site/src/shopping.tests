@@ -247,7 +247,7 @@ test "the second swap is on sale once the free one is used, and there's no third
 
 test "a boast that a swap has dealt can't be bought from her while it's held" {
   var swapped = staged(shows: [won_498()])
-  swapped.redraw()
+  swapped.use_free_swap()
   :boast(dealt) = swapped.hand.scraps[0] else panic("a hand begins with a boast")
   var stock = usual_stock
   stock[3] = :boast(dealt)

@@ -109,7 +109,7 @@ pub fn Act.present(self, next_throw: Roll) -> Sequel {
       and show.is_landed() == @offer.stunt.is_landed_by(@earlier else @roll(), @roll())
   }
 
-  // The record has the very rolls that were shown.
+  // The show has the very rolls that were shown.
   claim if result is :curtain(show) {
     show.first == (@earlier else @roll()) and show.last_roll() == @roll()
   }

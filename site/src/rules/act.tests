@@ -38,7 +38,7 @@ test "nudges work in the order that they're played, and are taken back one at a 
   var act = begin([red_six], Roll { faces: [2, 1, 1, 1, 1] })
   act.play(Nudge { trick: :somersault, flea: :red })
   act.play(red_hops)
-  act.play(Nudge { trick: :trade, flea: :red, partner: :gold })
+  act.play(Nudge { trick: :trapeze, flea: :red, partner: :gold })
   expect act.roll() == Roll { faces: [1, 1, 6, 1, 1] }
   for red in [6, 5, 2, 2] {
     act.take_back()

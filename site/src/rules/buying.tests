@@ -21,9 +21,9 @@ test "a purchase that doesn't make room properly, or isn't on her cart, costs no
     (roomy, :card(:stand_tall, none)),
     (roomy, :boast(:two_pairs, :all_even)),
     (roomy, :boast(:all_even, :all_odd)),
-    (roomy, :swap),
+    (roomy, :second_swap),
     (full, :card(:copycat, none)),
-    (full, :card(:copycat, :trade)),
+    (full, :card(:copycat, :trapeze)),
   )
   var season = copy before
   season.buy(purchase)
@@ -41,9 +41,9 @@ test "a card that has been sold stays sold, even once it's given up" {
 test "a purse of 20 buys a boast and the second swap in Itchfield, and leaves 0" {
   var season = staged(shows: [won_60(), won_60()], stock: usual_stock)
   season.buy(two_pairs_for_red_six)
-  season.redraw()
-  season.buy(:swap)
-  expect season.purse() == 0 and season.refusal(:swap) == Refusal.sold
+  season.use_free_swap()
+  season.buy(:second_swap)
+  expect season.purse() == 0 and season.refusal(:second_swap) == Refusal.sold
   expect season.refusal(:pocket) == Refusal.short(100)
 }
 
@@ -51,9 +51,12 @@ test "the second swap is a fresh draw, and not the free swap's over again" {
   var repeats = 0
   for seed in 0..20 {
     var free = staged(seed: seed, shows: [won_498()])
-    var bought = json.decode<Season>(json.encode(free).replace(`redraw":true`, `redraw":false`))
-    free.redraw()
-    bought.buy(:swap)
+
+    // This marks the free swap as used, under the name that saves give it, and swaps nothing.
+    save = json.encode(free).replace(`"may_redraw":true`, `"may_redraw":false`)
+    var bought = json.decode<Season>(save)
+    free.use_free_swap()
+    bought.buy(:second_swap)
     expect bought.hand != staged().hand
     if bought.hand == free.hand { repeats += 1 }
   }
@@ -63,11 +66,11 @@ test "the second swap is a fresh draw, and not the free swap's over again" {
 
 test "she won't take money for a swap when every scrap is on the bill" {
   var season = staged(shows: [won_498()])
-  season.redraw()
+  season.use_free_swap()
   for scrap in copy season.hand.scraps { season.toggle(scrap) }
 
-  season.buy(:swap)
-  expect season.refusal(:swap) == Refusal.nothing_to_swap and season.purse() == 398
+  season.buy(:second_swap)
+  expect season.refusal(:second_swap) == Refusal.nothing_to_swap and season.purse() == 398
 }
 
 test "the purse pays no rent, and spending leaves the takings alone" {
@@ -93,7 +96,7 @@ fn purchase_of(ware: Ware, season: Season) -> Purchase {
   match ware {
     :card(card) => :card(card, if season.is_sleeve_full() { season.sleeve[0] } else { none })
     :boast(boast) => :boast(boast, first_boast(season))
-    :swap => :swap
+    :second_swap => :second_swap
     :pocket => :pocket
   }
 }
@@ -124,7 +127,7 @@ test "a season that buys everything has the same throws as one that buys nothing
   opening = staged(seed: each(0..6), shows: List.filled(each(1, 4, 7, 10), won_12960()))
   var thrifty = copy opening, lavish = copy opening
   while thrifty.phase is :composing and lavish.phase is :composing {
-    lavish.redraw()
+    lavish.use_free_swap()
     for ware in lavish.wares() { lavish.buy(purchase_of(ware, lavish)) }
 
     expect perform(edit thrifty) == perform(edit lavish)
@@ -162,7 +165,7 @@ fn model_price(ware: Ware, show_number: Int) -> Int {
   rents[show_number / 3] * tenths / 10
 }
 
-type Move = buy(u8) | redraw | perform
+type Move = buy(u8) | free_swap | perform
 
 test "through any shopping, the purse and what she'll sell are as the ticket says" (
   seed: Int,
@@ -184,7 +187,7 @@ test "through any shopping, the purse and what she'll sell are as the ticket say
           and match ware {
             :card(card) => not season.sleeve.has(card)
             :boast(boast) => not season.hand.scraps.has(:boast(boast))
-            :swap => not season.may_redraw
+            :second_swap => not season.has_free_swap
             :pocket => not has_pocket
           }
 
@@ -195,7 +198,7 @@ test "through any shopping, the purse and what she'll sell are as the ticket say
           has_pocket = has_pocket or ware == :pocket
         }
       }
-      :redraw => season.redraw()
+      :free_swap => season.use_free_swap()
       :perform => {
         _ = perform(edit season)
         season.start_next_show(none)

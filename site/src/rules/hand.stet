@@ -80,13 +80,15 @@ pub fn Hand.replace_used(edit self, edit rng: Rng) {
   claim every place, scrap in old @scraps { old @bill.has(scrap) or @scraps[place] == scrap }
 
   unused = @scraps.filter(scrap => not @bill.has(scrap))
-  self = Hand { scraps: redrawn(edit rng, @scraps, unused), bill: [] }
+  self = Hand { scraps: replaced(edit rng, @scraps, unused), bill: [] }
 }
 
 // Draws a new scrap for each one that isn't on the bill.
-pub fn Hand.replace_unused(edit self, edit rng: Rng) { @scraps = redrawn(edit rng, @scraps, @bill) }
+pub fn Hand.replace_unused(edit self, edit rng: Rng) {
+  @scraps = replaced(edit rng, @scraps, @bill)
+}
 
-fn redrawn(edit rng: Rng, scraps: [Scrap], kept: [Scrap]) -> List<Scrap> {
+fn replaced(edit rng: Rng, scraps: [Scrap], kept: [Scrap]) -> List<Scrap> {
   claim result.size == scraps.size
   claim every place, scrap in scraps {
     if kept.has(scrap) { result[place] == scrap }

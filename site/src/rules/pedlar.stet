@@ -10,18 +10,23 @@ import ./training { Trick }
 const cards_stocked = 3
 const boasts_stocked = 2
 
-pub type Ware = card(Trick) | boast(Boast) | swap | pocket
+pub type Ware = card(Trick) | boast(Boast) | second_swap | pocket
 
-pub Ware is Json
+// Saves know the second swap by its earlier name.
+pub Ware is Json { second_swap as "swap" }
 
 // A ware, with whatever makes way for it.
-pub type Purchase = card(Trick, given_up: Trick?) | boast(Boast, in_place_of: Boast) | swap | pocket
+pub type Purchase =
+  | card(Trick, given_up: Trick?)
+  | boast(Boast, in_place_of: Boast)
+  | second_swap
+  | pocket
 
 pub fn Purchase.ware(self) -> Ware {
   match self {
     :card(card, _) => :card(card)
     :boast(boast, _) => :boast(boast)
-    :swap => :swap
+    :second_swap => :second_swap
     :pocket => :pocket
   }
 }
@@ -36,18 +41,18 @@ pub type Refusal =
   | short(crowns: Int)
 
 pub table price(ware: Ware, town: Town) -> Int {
-  :card(_)           | :itchfield => 30
-  :card(_)           | :nippenham => 120
-  :card(_)           | :scratchby => 360
-  :card(_)           | :palace    => 900
-  :boast(_) or :swap | :itchfield => 10
-  :boast(_) or :swap | :nippenham => 40
-  :boast(_) or :swap | :scratchby => 120
-  :boast(_) or :swap | :palace    => 300
-  :pocket            | :itchfield => 100
-  :pocket            | :nippenham => 400
-  :pocket            | :scratchby => 1200
-  :pocket            | :palace    => 3000
+  :card(_)                  | :itchfield => 30
+  :card(_)                  | :nippenham => 120
+  :card(_)                  | :scratchby => 360
+  :card(_)                  | :palace    => 900
+  :boast(_) or :second_swap | :itchfield => 10
+  :boast(_) or :second_swap | :nippenham => 40
+  :boast(_) or :second_swap | :scratchby => 120
+  :boast(_) or :second_swap | :palace    => 300
+  :pocket                   | :itchfield => 100
+  :pocket                   | :nippenham => 400
+  :pocket                   | :scratchby => 1200
+  :pocket                   | :palace    => 3000
 }
 
 // Her wares for one show, given what's held as it begins.
@@ -60,7 +65,7 @@ pub fn draw_wares(edit rng: Rng, sleeve: [Trick], scraps: [Scrap]) -> List<Ware>
     if result.has(:boast(boast)) { not scraps.has(:boast(boast)) }
   }
 
-  claim result.has(:swap) and result.has(:pocket)
+  claim result.has(:second_swap) and result.has(:pocket)
 
   cards = rng.sample(Trick.all.filter(trick => not sleeve.has(trick)), cards_stocked)
   var wares = cards.map(card => Ware.card(card)), taken: List<Scrap> = scraps
@@ -75,5 +80,5 @@ pub fn draw_wares(edit rng: Rng, sleeve: [Trick], scraps: [Scrap]) -> List<Ware>
     wares.push(:boast(boast))
   }
 
-  wares + [:swap, :pocket]
+  wares + [:second_swap, :pocket]
 }

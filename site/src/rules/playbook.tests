@@ -75,7 +75,7 @@ test "the chance with two cards is what a search of every roll finds" {
   set_time_limit(120s)
   (one, other) = each(
     (Trick.hop, Trick.stand_tall),
-    (:trade, :duck),
+    (:trapeze, :duck),
     (:play_dead, :seesaw),
     (:somersault, :copycat),
   )
@@ -158,7 +158,7 @@ test "a player who follows the advice lands just as often as the chance with car
 
 test "drills that are adapted to another sleeve are the same as fresh ones" {
   sleeve: List<Trick> = [:hop, :copycat, :seesaw, :duck]
-  expect Drills([:duck, :trade, :hop, :copycat]).adapted_to(sleeve) == Drills(sleeve)
+  expect Drills([:duck, :trapeze, :hop, :copycat]).adapted_to(sleeve) == Drills(sleeve)
 }
 
 test "with four cards too, the advice lands just as often as the chance with cards says" {

@@ -18,7 +18,7 @@ pub type Phase = composing | performing(Act) | curtain_call
 pub type Season {
   seed: Int,
   pub readonly hand: Hand,
-  pub readonly may_redraw: Bool,
+  pub readonly has_free_swap: Bool,
   pub readonly sleeve: List<Trick>,
   pub readonly shows: List<Show>,
   pub readonly phase: Phase,
@@ -45,21 +45,26 @@ pub type Season {
   }
   // No move changes the throws that are still to come.
   claim every method { @seed == old @seed }
-  // Only these moves change the record, the sleeve and the bill.
+  // Only these moves change the shows, the sleeve and the bill.
   claim every method except [present] { @shows == old @shows }
   claim every method except [buy, present, start_next_show] { @sleeve == old @sleeve }
   claim every method except [toggle, move, clear_bill, buy, start_next_show] {
     @hand.bill == old @hand.bill
   }
-  // The swap isn't given back, or lost, in the middle of a show.
-  claim every method except [redraw, start_next_show] { @may_redraw == old @may_redraw }
+  // The free swap isn't given back, or lost, in the middle of a show.
+  claim every method except [use_free_swap, start_next_show] {
+    @has_free_swap == old @has_free_swap
+  }
   // No swap, free or bought, is used up when there's nothing to swap.
   claim every method {
-    if (old @may_redraw and not @may_redraw) or (@sold.has(:swap) and not old @sold.has(:swap)) {
+    if (old @has_free_swap and not @has_free_swap)
+        or (@sold.has(:second_swap) and not old @sold.has(:second_swap)) {
       has_unused_scrap(old self)
     }
   }
-  claim every method except [redraw, buy, start_next_show] { @hand.scraps == old @hand.scraps }
+  claim every method except [use_free_swap, buy, start_next_show] {
+    @hand.scraps == old @hand.scraps
+  }
   // Only a purchase costs anything or brings the pocket, and nothing is refunded or taken back.
   claim every method except [buy] { @spent == old @spent and @has_pocket == old @has_pocket }
   claim every method except [buy, start_next_show] { @sold == old @sold }
@@ -76,12 +81,13 @@ pub type Season {
     }
   }
 
-pub Season is Json
+// Saves know the free swap by its earlier name.
+pub Season is Json { has_free_swap as "may_redraw" }
 pub Phase is Json
 
 pub fn Season.new(seed: Int) -> Season {
   claim result.seed == seed and result.shows.is_empty()
-  claim result.phase is :composing and result.may_redraw and result.hand.bill.is_empty()
+  claim result.phase is :composing and result.has_free_swap and result.hand.bill.is_empty()
   claim result.purse() == 0 and result.room() == 3
   claim result.stock is none and result.sold.is_empty()
   claim draws_only_for(seed, 0, [:dealing])
@@ -90,7 +96,7 @@ pub fn Season.new(seed: Int) -> Season {
   Season {
     seed,
     hand: Hand.deal(edit rng),
-    may_redraw: true,
+    has_free_swap: true,
     sleeve: [:hop, :somersault],
     shows: [],
     phase: :composing,

@@ -28,17 +28,17 @@ test "the bill can't be changed once it's announced" {
   announced = copy season
   season.toggle(different)
   season.clear_bill()
-  season.redraw()
+  season.use_free_swap()
   season.announce()
   expect season == announced and season.phase is :performing(_)
 }
 
-test "scraps can be redrawn once in each show" {
+test "the free swap can be used once in each show" {
   var season = staged()
-  season.redraw()
-  redrawn = copy season
-  season.redraw()
-  expect season == redrawn and season.hand != staged().hand
+  season.use_free_swap()
+  swapped = copy season
+  season.use_free_swap()
+  expect season == swapped and season.hand != staged().hand
 }
 
 test "the swap isn't used up when every scrap is on the bill" {
@@ -46,17 +46,17 @@ test "the swap isn't used up when every scrap is on the bill" {
   for scrap in copy season.hand.scraps { season.toggle(scrap) }
 
   before = copy season
-  season.redraw()
+  season.use_free_swap()
   expect season == before
 }
 
 test "each show has a swap of its own" {
   var season = staged(), hands = Set<List<Scrap>>()
   for _ in 0..3 {
-    expect season.may_redraw and season.hand.bill.is_empty()
+    expect season.has_free_swap and season.hand.bill.is_empty()
     season.toggle(copy season.hand.scraps[0])
     hands.add(season.hand.scraps)
-    season.redraw()
+    season.use_free_swap()
     hands.add(season.hand.scraps)
     season.announce()
     season.present()
@@ -135,14 +135,14 @@ test "only a lesson that's offered can be learned, and a sleeve with room gives 
 
 test "a full sleeve has two lessons too, and must give up a card that it holds for one" {
   shows: List<Show> = [show_of([red_six], [6, 1, 1, 1, 1])]
-  full = staged(sleeve: [:hop, :duck, :trade], shows: shows, phase: :curtain_call)
+  full = staged(sleeve: [:hop, :duck, :trapeze], shows: shows, phase: :curtain_call)
   [lesson, other] = full.lessons() else panic("there aren't two lessons")
   var season = copy full
   season.start_next_show(lesson)
   season.start_next_show(lesson, given_up: other)
   expect season == full
   season.start_next_show(lesson, given_up: :duck)
-  expect season.phase is :composing and season.sleeve == [:hop, :trade, lesson]
+  expect season.phase is :composing and season.sleeve == [:hop, :trapeze, lesson]
 }
 
 test "there's no next show after the season has ended" {
@@ -199,7 +199,7 @@ test "neither the bill, a swap, the sleeve nor an earlier verdict changes a thro
   for scrap in [four_alike, red_matches_blue, all_odd, :deny, red_six] { bold.toggle(scrap) }
 
   bold.toggle(:within_two_tries)
-  bold.redraw()
+  bold.use_free_swap()
   (one, other) = (throws(modest, [red_six, :within_two_tries]), throws(bold, []))
   expect one[0] == other[0]
   if one.size == 2 and other.size == 2 { expect one[1] == other[1] }
@@ -222,7 +222,7 @@ test "untrained fleas land a stunt of two rolls as often as it's priced" {
   expect 70 < doubles < 130 and 345 < retries < 415
 }
 
-type Move = pick(u8) | redraw | announce | play(Nudge) | take_back | present | learn(u8)
+type Move = pick(u8) | free_swap | announce | play(Nudge) | take_back | present | learn(u8)
 
 test "any moves leave a season that can be saved and read back" (seed: Int, moves: [Move; 40]) {
   set_time_limit(120s)
@@ -230,7 +230,7 @@ test "any moves leave a season that can be saved and read back" (seed: Int, move
   for move in moves {
     match move {
       :pick(place) => season.toggle(copy season.hand.scraps[place % 8])
-      :redraw => season.redraw()
+      :free_swap => season.use_free_swap()
       :announce => season.announce()
       :play(nudge) => season.play(nudge)
       :take_back => season.take_back()

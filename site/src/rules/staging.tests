@@ -22,7 +22,7 @@ pub const usual_stock: List<Ware> = [
   :card(:seesaw),
   :boast(:two_pairs),
   :boast(:run(4)),
-  :swap,
+  :second_swap,
   :pocket,
 ]
 
@@ -37,7 +37,8 @@ pub fn show_of(scraps: [Scrap], faces: [Face; 5]) -> Show {
   }
 }
 
-// A season whose hand has these boasts and twists.
+// A season whose hand has these boasts and twists. It's read from a save, in which the free swap is
+// "may_redraw".
 pub fn staged(
   seed: Int = 1,
   boasts: List<Scrap> = [red_six, red_beats_blue, red_matches_blue, different, four_alike, all_odd],

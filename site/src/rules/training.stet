@@ -8,12 +8,13 @@ pub table Trick | title: Str   | effect: Str                            | takes_
   somersault    | "Somersault" | "One flea flips: 1↔6, 2↔5, 3↔4."       | false
   stand_tall    | "Stand Tall" | "One flea becomes a 6."                | false
   play_dead     | "Play Dead"  | "One flea becomes a 1."                | false
-  trade         | "Trapeze"    | "Two fleas swap numbers."              | true
+  trapeze       | "Trapeze"    | "Two fleas swap numbers."              | true
   copycat       | "Copycat"    | "One flea copies another."             | true
   seesaw        | "Seesaw"     | "One goes up by 1, another down by 1." | true
 }
 
-pub Trick is Json
+// Saves know Trapeze by its earlier name.
+pub Trick is Json { trapeze as "trade" }
 
 // A trick, and who does it. Only a trick that takes two has a partner.
 pub data Nudge { trick: Trick, flea: Flea, partner: Flea? = none }
@@ -56,7 +57,7 @@ spec fn does_as_printed(nudge: Nudge, before: Roll, after: Roll) -> Bool {
     (:somersault, none) => now + was == 7
     (:stand_tall, none) => now == 6
     (:play_dead, none) => now == 1
-    (:trade, some(other)) => now == before.face(other) and after.face(other) == was
+    (:trapeze, some(other)) => now == before.face(other) and after.face(other) == was
     (:copycat, some(other)) => now == before.face(other) and after.face(other) == now
     (:seesaw, some(other)) => now == was + 1 and after.face(other) == before.face(other) - 1
     else => false
@@ -71,7 +72,7 @@ fn new_faces(trick: Trick, own: Face, other: Face) -> (Int, Int) {
     :somersault => (7 - own, other)
     :stand_tall => (6, other)
     :play_dead => (1, other)
-    :trade => (other, own)
+    :trapeze => (other, own)
     :copycat => (other, other)
     :seesaw => (own + 1, other - 1)
   }

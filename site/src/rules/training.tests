@@ -10,7 +10,7 @@ test "each trick does what its card says" {
   expect after(:somersault, :blue) == [1, 5, 4, 6, 4]
   expect after(:stand_tall, :gold) == [1, 2, 6, 6, 4]
   expect after(:play_dead, :violet) == [1, 2, 4, 6, 1]
-  expect after(:trade, :red, partner: :green) == [6, 2, 4, 1, 4]
+  expect after(:trapeze, :red, partner: :green) == [6, 2, 4, 1, 4]
   expect after(:copycat, :red, partner: :green) == [6, 2, 4, 6, 4]
   expect after(:seesaw, :red, partner: :green) == [2, 2, 4, 5, 4]
 }
@@ -23,7 +23,7 @@ test "no flea goes above 6 or below 1" {
 
 test "a nudge that would change nothing is refused" {
   expect after(:stand_tall, :green) is none
-  expect after(:trade, :gold, partner: :violet) is none
+  expect after(:trapeze, :gold, partner: :violet) is none
 }
 
 test "a trick needs just the fleas that it takes" {

@@ -17,14 +17,10 @@ pub view Finale(ending: Ending) {
     <p class="summary">
       "You landed {@shows.count(show => show.is_landed())} of {@shows.size} stunts, and won {crowns(takings(@shows))}."
     </p>
-    if game.best_takings > 0 {
+    if game.record > 0 {
       <p class="record">
-        if takings(@shows) > game.best_takings {
-          "That beats your record of "
-        } else {
-          "Your record is "
-        }
-        "{crowns(game.best_takings)}."
+        if takings(@shows) > game.record { "That beats your record of " } else { "Your record is " }
+        "{crowns(game.record)}."
       </p>
     }
     <div class="row">

@@ -9,7 +9,7 @@ pub view Hand() {
   <section aria-label="Your scraps">
     <div class="heading-row">
       <h2 class="caption">"Your scraps"</h2>
-      <SwapButton/>
+      <FreeSwapButton/>
       <CartButton/>
     </div>
     <div class="scraps">
@@ -20,16 +20,20 @@ pub view Hand() {
   </section>
 }
 
-view SwapButton() {
-  live is_unused = game.season.may_redraw
+view FreeSwapButton() {
+  live has_free_swap = game.season.has_free_swap
   live is_all_on_bill = game.season.hand.is_all_on_bill()
 
-  <button class="quiet" disabled={not @is_unused or @is_all_on_bill} on.click={game.redraw()}>
-    <Icon name={icons.shuffle}/>{swap_label(@is_unused, @is_all_on_bill)}
+  <button
+    class="quiet"
+    disabled={not @has_free_swap or @is_all_on_bill}
+    on.click={game.use_free_swap()}
+  >
+    <Icon name={icons.shuffle}/>{free_swap_label(@has_free_swap, @is_all_on_bill)}
   </button>
 }
 
-table swap_label(is_unused: Bool, is_all_on_bill: Bool) -> Str {
+table free_swap_label(has_free_swap: Bool, is_all_on_bill: Bool) -> Str {
   true  | false => "Swap unused scraps"
   true  | true  => "Nothing to swap"
   false | _     => "Free swap used"

@@ -30,7 +30,7 @@ pub view MakeWay(ware: Ware) {
           }
         </ul>
       }
-      :swap | :pocket => {}
+      :second_swap | :pocket => {}
     }
     <button class="quiet" on.click={shopping.cancel()}>"Cancel"</button>
   </div>

@@ -15,7 +15,7 @@ pub view Emblem(trick: Trick) {
     :somersault => <Icon name={icons.rotate_cw}/>
     :stand_tall => <Icon name={icons.dice_6}/>
     :play_dead => <Icon name={icons.dice_1}/>
-    :trade => <Icon name={icons.arrow_left_right}/>
+    :trapeze => <Icon name={icons.arrow_left_right}/>
     :copycat => <Icon name={icons.cat}/>
     :seesaw => <Icon name={icons.arrow_up_down}/>
   }

@@ -29,7 +29,7 @@ pub view Wares() {
           <span class="phrase"><Words text={scrap_words(:boast(boast))}/></span>
           <small>{fine_print(:boast(boast)) else "in place of one of your boasts"}</small>
         </Stall>
-        :swap => <Stall place={place} ware={ware} name="a second swap" kind="sundry">
+        :second_swap => <Stall place={place} ware={ware} name="a second swap" kind="sundry">
           <b><Icon name={icons.shuffle}/>"A second swap"</b>
           <small>"Swaps your unused scraps at once."</small>
         </Stall>

@@ -34,8 +34,8 @@ pub view Whisper(act: Act) {
 
 fn instruction(aim: Aim) -> Text {
   match (aim.trick, aim.lead) {
-    (:trade, none) => "Pick the first flea to swap."
-    (:trade, some(lead)) => "Pick the flea that {lead.title} swaps with."
+    (:trapeze, none) => "Pick the first flea to swap."
+    (:trapeze, some(lead)) => "Pick the flea that {lead.title} swaps with."
     (:copycat, none) => "Pick the flea that will change."
     (:copycat, some(lead)) => "Pick the flea that {lead.title} copies."
     (:seesaw, none) => "Pick the flea that goes up."

@@ -30,7 +30,7 @@ def open_with(browser, shows):
     season = {
         "seed": 2027,
         "hand": {"scraps": BOASTS + ["deny", "twice_in_a_row"], "bill": []},
-        "may_redraw": True,
+        "may_redraw": True,  # The free swap.
         "sleeve": ["hop", "somersault"],
         "shows": shows,
         "phase": "composing",

@@ -18,23 +18,23 @@ pub fn Season.clear_bill(edit self) {
   if @phase is :composing { @hand.clear_bill() }
 }
 
-pub fn Season.redraw(edit self) {
-  // There's one swap in a show, before the stunt is announced, and it needs a scrap off the bill.
-  claim if old @phase is :composing and old @may_redraw and has_unused_scrap(old self) {
-    not @may_redraw and @phase is :composing
+pub fn Season.use_free_swap(edit self) {
+  // A show has one free swap, before the stunt is announced, and it needs a scrap off the bill.
+  claim if old @phase is :composing and old @has_free_swap and has_unused_scrap(old self) {
+    not @has_free_swap and @phase is :composing
   } else {
     identical(self, old self)
   }
 
-  claim draws_only_for(@seed, @shows.size, [:redrawing, :stocking])
+  claim draws_only_for(@seed, @shows.size, [:free_swap, :stocking])
 
-  if @phase is not :composing or not @may_redraw or @hand.is_all_on_bill() { return }
+  if @phase is not :composing or not @has_free_swap or @hand.is_all_on_bill() { return }
 
   // The pedlar's boasts depend on the hand, which is about to change.
   @write_down_stock()
-  var rng = generator(@seed, @shows.size, :redrawing)
+  var rng = generator(@seed, @shows.size, :free_swap)
   @hand.replace_unused(edit rng)
-  @may_redraw = false
+  @has_free_swap = false
 }
 
 spec fn has_unused_scrap(season: Season) -> Bool {

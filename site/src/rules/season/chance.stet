@@ -6,14 +6,14 @@ import ../dice { Roll, roll_at, roll_count }
 
 // Each use of chance in each show has a generator of its own. So a reload changes nothing, and
 // nothing that's announced can change how the fleas land.
-type Chance = dealing | redrawing | first_throw | second_throw | lessons | stocking | second_swap
+type Chance = dealing | free_swap | first_throw | second_throw | lessons | stocking | second_swap
 
 type ShowCount = Int where 0 <= it <= shows_per_season
 
 // A saved season's throws depend on these numbers, so a new use of chance takes fresh ones.
 table stream_number(show_number: ShowCount, chance: Chance) -> Int {
   _ | :dealing      => 5 * show_number
-  _ | :redrawing    => 5 * show_number + 1
+  _ | :free_swap    => 5 * show_number + 1
   _ | :first_throw  => 5 * show_number + 2
   _ | :second_throw => 5 * show_number + 3
   _ | :lessons      => 5 * show_number + 4

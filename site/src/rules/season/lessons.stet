@@ -14,15 +14,15 @@ pub fn Season.lessons(self) -> List<Trick> {
 pub fn Season.start_next_show(edit self, lesson: Trick?, given_up: Trick? = none) {
   spec may_go_on = old @phase is :curtain_call and tour.ending(old @shows) is none
   spec is_on_offer = if lesson is some(trick) {
-    (old self).lessons().has(trick) and is_fair_trade(old @sleeve, old @room(), given_up)
+    (old self).lessons().has(trick) and is_room_made(old @sleeve, old @room(), given_up)
   } else {
     true
   }
 
-  // Each show starts with an empty bill and a swap of its own.
+  // Each show starts with an empty bill and a free swap of its own.
   claim if may_go_on and is_on_offer {
     @phase is :composing
-      and @may_redraw
+      and @has_free_swap
       and @stock is none
       and @sold.is_empty()
       and @hand.bill.is_empty()
@@ -45,7 +45,7 @@ pub fn Season.start_next_show(edit self, lesson: Trick?, given_up: Trick? = none
 
   var rng = generator(@seed, @shows.size, :dealing)
   @hand.replace_used(edit rng)
-  @may_redraw = true
+  @has_free_swap = true
   @stock = none
   @sold = []
   @phase = :composing

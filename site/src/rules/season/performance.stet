@@ -74,8 +74,8 @@ pub fn Season.present(edit self) {
     identical(self, old self)
   }
 
-  // The record gains the stunt that was announced, with its verdict, and earlier shows stay as they
-  // were.
+  // The shows gain the stunt that was announced, with its verdict, and the earlier ones stay as
+  // they were.
   claim if old @phase is :performing(act) and @phase is :curtain_call {
     @shows.last() is some(show)
       and @shows == old @shows + [show]

@@ -51,8 +51,8 @@ pub fn Season.refusal(self, ware: Ware) -> Refusal? {
     :card(card) if @sleeve.has(card) => return :held
     :boast(boast) if @hand.scraps.has(:boast(boast)) => return :held
     :pocket if @has_pocket => return :held
-    :swap if @may_redraw => return :free_swap_unused
-    :swap if @hand.is_all_on_bill() => return :nothing_to_swap
+    :second_swap if @has_free_swap => return :free_swap_unused
+    :second_swap if @hand.is_all_on_bill() => return :nothing_to_swap
     else => {}
   }
 
@@ -65,7 +65,7 @@ fn Season.has_way_for(self, purchase: Purchase) -> Bool {
   match purchase {
     :card(_, given_up) => @makes_room(given_up)
     :boast(_, in_place_of) => @hand.scraps.has(:boast(in_place_of))
-    :swap | :pocket => true
+    :second_swap | :pocket => true
   }
 }
 
@@ -86,7 +86,8 @@ pub fn Season.buy(edit self, purchase: Purchase) {
 
   // Nobody pays for what they have already, or comes away without what they paid for.
   claim if @spent != old @spent {
-    not holds(old self, purchase.ware()) and (purchase is :swap or holds(self, purchase.ware()))
+    not holds(old self, purchase.ware())
+      and (purchase is :second_swap or holds(self, purchase.ware()))
   }
 
   claim @phase == old @phase
@@ -100,7 +101,7 @@ pub fn Season.buy(edit self, purchase: Purchase) {
   match purchase {
     :card(card, given_up) => @sleeve = @sleeve_with(card, given_up)
     :boast(boast, in_place_of) => @hand.replace_boast(in_place_of, boast)
-    :swap => {
+    :second_swap => {
       var rng = generator(@seed, @shows.size, :second_swap)
       @hand.replace_unused(edit rng)
     }
@@ -118,7 +119,7 @@ spec fn holds(season: Season, ware: Ware) -> Bool {
   match ware {
     :card(card) => season.sleeve.has(card)
     :boast(boast) => season.hand.scraps.has(:boast(boast))
-    :swap => false
+    :second_swap => false
     :pocket => season.has_pocket
   }
 }
@@ -128,14 +129,14 @@ spec fn is_on_sale(season: Season, ware: Ware) -> Bool {
     and season.wares().has(ware)
     and not season.sold.has(ware)
     and not holds(season, ware)
-    and if ware == :swap { not season.may_redraw and has_unused_scrap(season) }
+    and if ware == :second_swap { not season.has_free_swap and has_unused_scrap(season) }
 }
 
 spec fn makes_way(season: Season, purchase: Purchase) -> Bool {
   match purchase {
-    :card(_, given_up) => is_fair_trade(season.sleeve, season.room(), given_up)
+    :card(_, given_up) => is_room_made(season.sleeve, season.room(), given_up)
     :boast(_, gone) => season.hand.scraps.has(:boast(gone))
-    :swap | :pocket => true
+    :second_swap | :pocket => true
   }
 }
 
@@ -148,7 +149,7 @@ spec fn is_delivered(before: Season, after: Season, purchase: Purchase) -> Bool 
 
   is_hand_right = match purchase {
     :boast(fresh, gone) => is_replaced(before.hand, after.hand, :boast(gone), :boast(fresh))
-    :swap => after.hand == swapped(before.hand, before.seed, before.shows.size)
+    :second_swap => after.hand == swapped(before.hand, before.seed, before.shows.size)
       and after.hand.bill == before.hand.bill
     else => after.hand == before.hand
   }

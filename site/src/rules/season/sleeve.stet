@@ -25,7 +25,7 @@ pub fn Season.sleeve_with(self, card: Trick, given_up: Trick?) -> List<Trick> {
 }
 
 // A full sleeve gives up a card that it holds, and any other gives up nothing.
-spec fn is_fair_trade(sleeve: [Trick], room: Int, given_up: Trick?) -> Bool {
+spec fn is_room_made(sleeve: [Trick], room: Int, given_up: Trick?) -> Bool {
   if sleeve.size < room {
     given_up is none
   } else {
