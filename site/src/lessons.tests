@@ -1,12 +1,11 @@
 import test_tabs { BrowserTab, css }
-import ./rules/staging { four_alike, show_of, staged }
+import ./rules/staging { staged, won_498 }
 import ./visitor { open_with, pick, purse, read_out }
 
 with test_tabs
 
 fn after_a_show_with_a_full_sleeve() -> BrowserTab {
-  won_498 = show_of([four_alike], [3, 3, 3, 3, 5])
-  open_with(staged(sleeve: [:hop, :somersault, :duck], shows: [won_498], phase: :curtain_call))
+  open_with(staged(sleeve: [:hop, :somersault, :duck], shows: [won_498()], phase: :curtain_call))
 }
 
 test "a full sleeve is offered two lessons, and skipping them leaves it as it is" {

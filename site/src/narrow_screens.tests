@@ -1,18 +1,11 @@
 // At 400% zoom, a window that's 1,280 pixels wide leaves 305 beside its scroll bar.
 import test_tabs { BoundingBox, BrowserTab, css, wait }
-import ./rules/act { Show }
-import ./rules/scraps { Scrap }
 import ./rules/season { Phase }
-import ./rules/staging { red_six, show_of, staged }
+import ./rules/staging { jackpot, staged }
 import ./rules/training { Trick }
 import ./visitor { finish, open_with, pick, read_out, reopen_with }
 
 with test_tabs
-
-// No stunt pays more than this one's 604,661,760 crowns.
-const rarest: List<Scrap> = [:boast(:alike(5)), red_six, :twice_in_a_row]
-
-fn jackpot() -> Show { show_of(rarest, [6, 6, 6, 6, 6]) }
 
 fn is_inside(part: BoundingBox, whole: BoundingBox) -> Bool {
   whole.x <= part.x

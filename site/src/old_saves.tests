@@ -1,9 +1,8 @@
 // The saves, the throws and the deals here were all written down from earlier versions of the page.
-import json
 import test_tabs { BrowserTab, css, open_tab, role, wait }
 import ./rules/dice { Face }
 import ./rules/season { Season }
-import ./rules/staging { four_alike, red_six, show_of, staged }
+import ./rules/staging { flop, four_alike, red_six, staged }
 import ./visitor {
   finish, open_with, open_with_old, pick, pips, purse, read_out, record_shown, saved_season,
 }
@@ -52,10 +51,9 @@ fn open_old_save() -> BrowserTab {
 }
 
 test "a seed gives the throws that it always gave, in every show" {
-  flop = show_of([red_six], [1, 2, 3, 4, 5])
   for played, (first, second) in old_throws {
     var season =
-      staged(seed: 2027, twists: [:deny, :within_two_tries], shows: List.filled(played, flop))
+      staged(seed: 2027, twists: [:deny, :within_two_tries], shows: List.filled(played, flop()))
     for scrap in [four_alike, red_six, :within_two_tries] { season.toggle(scrap) }
 
     season.announce()

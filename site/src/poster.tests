@@ -1,6 +1,6 @@
 import test_tabs { BrowserTab, css }
 import ./rules/staging {
-  different, four_alike, red_beats_blue, red_six, show_of, show_of_two_rolls, staged, thrown,
+  different, flop, red_beats_blue, red_six, show_of, show_of_two_rolls, staged, thrown, won_12960,
 }
 import ./visitor { finish, open_with, pick, read_out }
 
@@ -9,7 +9,7 @@ with test_tabs
 fn midseason() -> BrowserTab {
   open_with(staged(shows: [
     show_of([different], [1, 2, 3, 4, 6]),
-    show_of([four_alike], [1, 2, 3, 4, 6]),
+    flop(),
     show_of([red_six, :twice_in_a_row], [6, 1, 1, 1, 1]),
     show_of([red_beats_blue], [2, 1, 1, 1, 1]),
   ]))
@@ -90,7 +90,7 @@ test "the poster says where the season ended" {
 }
 
 test "the poster of a triumph says so" {
-  wins = List.filled(12, show_of([:boast(:alike(5))], [6, 6, 6, 6, 6]))
+  wins = List.filled(12, won_12960())
   tab = open_with(staged(shows: wins, phase: :curtain_call))
   tab.click("See your poster")
   expect read_out(tab, ".billing") == "As performed before the Queen"

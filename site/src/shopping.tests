@@ -4,14 +4,13 @@ import ./roll_map
 import ./rules/act { Show }
 import ./rules/dice { Roll, roll_at }
 import ./rules/staging {
-  all_odd, different, four_alike, red_beats_blue, red_six, show_of, staged, thrown, usual_stock,
+  all_odd, different, jackpot, red_beats_blue, red_six, show_of, staged, thrown, usual_stock,
+  won_498,
 }
 import ./rules/training { Trick }
 import ./visitor { finish, open_with, pick, purse, read_out, saved_season }
 
 with test_tabs
-
-fn won_498() -> Show { show_of([four_alike], [3, 3, 3, 3, 5]) }
 
 fn with_398_to_spend(sleeve: List<Trick> = [:hop, :somersault]) -> BrowserTab {
   tab = open_with(staged(sleeve: sleeve, shows: [won_498()], stock: usual_stock))
@@ -305,8 +304,7 @@ test "the cart fits a phone, and no double click goes on to press what appears u
 
 test "the largest purse, the cart and the button that opens it fit any screen" {
   set_time_limit(120s)
-  jackpot = show_of([:boast(:alike(5)), red_six, :twice_in_a_row], [6, 6, 6, 6, 6])
-  tab = open_with(staged(shows: List.filled(11, jackpot)))
+  tab = open_with(staged(shows: List.filled(11, jackpot())))
   expect purse(tab) == "6,651,274,660 crowns"
   for width in [340, 390, 700] {
     tab.resize(width, 700)

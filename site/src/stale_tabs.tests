@@ -2,7 +2,7 @@
 import json
 import test_tabs { BrowserTab, css, role, wait }
 import ./rules/season { Season }
-import ./rules/staging { different, red_six, show_of, staged, thrown }
+import ./rules/staging { different, flop, red_six, staged, thrown, won_60 }
 import ./rules/training { Nudge }
 import ./visitor { open_with, pick, pips, read_out, saved_season }
 
@@ -47,18 +47,15 @@ test "a stale tab doesn't play a card on fleas that have moved" {
 }
 
 test "a stale finale doesn't throw away the season that has been started since" {
-  flop = show_of([red_six], [1, 1, 1, 1, 1])
-  tab = open_with(staged(shows: [flop, flop, flop], phase: :curtain_call))
-  newer = staged(seed: 2, shows: [show_of([red_six], [6, 1, 1, 1, 1])])
+  tab = open_with(staged(shows: [flop(), flop(), flop()], phase: :curtain_call))
+  newer = staged(seed: 2, shows: [won_60()])
   save_unheard(tab, newer)
   pick(tab, ["Start a new season", "Start again"])
   expect saved_season(tab) == newer and read_out(tab, "#bill h2") == "Itchfield, show 2 of 3"
 }
 
 test "a stale tab doesn't lower the record" {
-  win = show_of([red_six], [6, 1, 1, 1, 1])
-  flop = show_of([red_six], [1, 1, 1, 1, 1])
-  tab = open_with(staged(shows: [win, flop, flop], phase: :curtain_call))
+  tab = open_with(staged(shows: [won_60(), flop(), flop()], phase: :curtain_call))
   tab.store(:unsent, "best_takings", "500", is_heard: false)
   pick(tab, ["Start a new season", "Start again"])
   expect tab.stored(:unsent, "best_takings") == "500"

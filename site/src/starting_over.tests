@@ -1,14 +1,13 @@
 import json
 import test_tabs { open_tab, wait }
 import ./rules/season { Season }
-import ./rules/staging { red_six, show_of, staged }
+import ./rules/staging { flop, staged, won_60 }
 import ./visitor { open_with, pick, saved_season }
 
 with test_tabs
 
 fn finished() -> Season {
-  flop = show_of([red_six], [1, 1, 1, 1, 1])
-  staged(shows: [show_of([red_six], [6, 1, 1, 1, 1]), flop, flop], phase: :curtain_call)
+  staged(shows: [won_60(), flop(), flop()], phase: :curtain_call)
 }
 
 test "one click beside See your poster doesn't throw the poster away" {

@@ -1,14 +1,9 @@
 import test_tabs { BrowserTab, css, open_tab, wait }
-import ./rules/act { Show }
-import ./rules/staging { four_alike, red_six, show_of, staged, thrown }
+import ./rules/staging { flop, red_six, show_of, staged, thrown, won_12960, won_498, won_60 }
 import ./rules/training { Trick }
 import ./visitor { finish, open_with, pick, pips, read_out, reopen_with }
 
 with test_tabs
-
-fn won_60() -> Show { show_of([red_six], [6, 1, 2, 3, 4]) }
-fn won_12960() -> Show { show_of([:boast(:alike(5))], [6, 6, 6, 6, 6]) }
-fn flop() -> Show { show_of([four_alike], [6, 1, 2, 3, 4]) }
 
 test "the route shows what has been won in each town" {
   tab = open_with(staged(shows: [won_60(), flop(), won_60(), won_60()]))
@@ -29,7 +24,7 @@ test "the bill says whether the prize would pay what's left of the rent" {
 }
 
 test "once the rent is paid, the bill says so, and the whole prize is for the purse" {
-  tab = open_with(staged(shows: [show_of([four_alike], [3, 3, 3, 3, 5])]))
+  tab = open_with(staged(shows: [won_498()]))
   expect read_out(tab, ".outlook") == "The rent here is paid"
   tab.click("Red shows a 6")
   expect read_out(tab, ".outlook") == "Rent’s paid, so go for glory"

@@ -1,7 +1,6 @@
 import json
 import test_tabs { BrowserTab, TabStorageArea, css, open_tab, role, wait }
-import ./rules/season { Season }
-import ./rules/staging { red_six, show_of, staged, thrown }
+import ./rules/staging { red_six, staged, thrown, won_60 }
 import ./visitor { pick, read_out, record_shown }
 
 with test_tabs
@@ -10,8 +9,7 @@ const notice = "Your saved season couldn’t be read, so this is a new one."
 
 // It has one show behind it, and a stunt announced.
 fn good_save() -> Text {
-  won = show_of([red_six], [6, 1, 2, 3, 4])
-  json.encode(staged(shows: [won], phase: thrown([red_six], [3, 2, 4, 2, 5])))
+  json.encode(staged(shows: [won_60()], phase: thrown([red_six], [3, 2, 4, 2, 5])))
 }
 
 fn cut_short() -> Text { good_save().first_bytes(good_save().size - 40) }

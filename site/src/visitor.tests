@@ -2,7 +2,7 @@
 import json
 import test_tabs { BrowserTab, css, open_blank_tab, open_tab, wait }
 import ./rules/season { Season }
-import ./rules/staging { red_six, show_of, staged }
+import ./rules/staging { flop, staged }
 
 // Opens the page with this season saved in the browser.
 pub fn open_with(season: Season) -> BrowserTab {
@@ -48,8 +48,7 @@ pub fn pips(tab: BrowserTab) -> List<Int> {
 
 // The record is shown only at a finale, so this puts one in the place of the season.
 pub fn record_shown(tab: BrowserTab) -> Text {
-  flop = show_of([red_six], [1, 1, 1, 1, 1])
-  reopen_with(tab, staged(shows: [flop, flop, flop], phase: :curtain_call))
+  reopen_with(tab, staged(shows: [flop(), flop(), flop()], phase: :curtain_call))
   read_out(tab, ".record")
 }
 

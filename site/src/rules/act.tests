@@ -1,7 +1,7 @@
 import ./odds { make_offer }
 import ./scraps { Scrap, compose }
+import ./staging { red_six }
 
-const red_six = Scrap.boast(:shows(:red, 6))
 const hit = Roll { faces: [6, 1, 1, 1, 1] }
 const near_miss = Roll { faces: [5, 1, 1, 1, 1] }
 const red_hops = Nudge { trick: :hop, flea: :red }

@@ -3,15 +3,12 @@ import ./act { Show }
 import ./boasts { Boast }
 import ./pedlar { Purchase, Refusal, Ware }
 import ./season { Season }
-import ./staging { different, four_alike, red_six, show_of, staged, usual_stock }
+import ./staging {
+  different, flop, red_six, show_of, staged, usual_stock, won_12960, won_498, won_60,
+}
 import ./tour { Ending, takings }
 
 const two_pairs_for_red_six = Purchase.boast(:two_pairs, :shows(:red, 6))
-
-fn won_60() -> Show { show_of([red_six], [6, 1, 2, 3, 4]) }
-fn won_498() -> Show { show_of([four_alike], [3, 3, 3, 3, 5]) }
-fn won_12960() -> Show { show_of([:boast(:alike(5))], [6, 6, 6, 6, 6]) }
-fn flop() -> Show { show_of([four_alike], [6, 1, 2, 3, 4]) }
 
 test "a purchase that doesn't make room properly, or isn't on her cart, costs nothing" {
   roomy = staged(shows: [won_498()], stock: usual_stock)

@@ -1,10 +1,7 @@
 import ./scraps { Scrap, compose }
+import ./staging { different, red_beats_blue, red_matches_blue, red_six }
 
-const red_beats_blue = Scrap.boast(:beats(:red, :blue))
 const blue_beats_red = Scrap.boast(:beats(:blue, :red))
-const red_matches_blue = Scrap.boast(:matches(:red, :blue))
-const different = Scrap.boast(:all_different)
-const red_six = Scrap.boast(:shows(:red, 6))
 
 fn prize(scraps: [Scrap]) -> Int { make_offer(compose(scraps)).prize() }
 

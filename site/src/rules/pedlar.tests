@@ -1,5 +1,5 @@
 import ./season { Season }
-import ./staging { red_six, show_of, staged }
+import ./staging { flop, staged }
 import ./tour { shows_per_season }
 
 test "each town has the ticket's prices" {
@@ -37,9 +37,8 @@ test "a swap and a reload leave her wares as they were" (seed: Int) {
 }
 
 test "her wares are drawn afresh for each show, and any card that isn't held may be among them" {
-  flop = show_of([red_six], [1, 1, 1, 1, 1])
   carts =
-    List.filled_by(shows_per_season, played => staged(shows: List.filled(played, flop)).wares())
+    List.filled_by(shows_per_season, played => staged(shows: List.filled(played, flop())).wares())
   expect Set.of(carts).size == shows_per_season
   expect Trick.all.count(trick => carts.any(wares => wares.has(:card(trick)))) == 6
 }

@@ -1,6 +1,6 @@
 import ./staging {
-  all_odd, different, four_alike, red_beats_blue, red_matches_blue, red_six, show_of, staged,
-  thrown,
+  all_odd, different, flop, four_alike, red_beats_blue, red_matches_blue, red_six, show_of, staged,
+  thrown, won_60,
 }
 
 const red_hops = Nudge { trick: :hop, flea: :red }
@@ -78,10 +78,9 @@ test "a new show replaces the scraps that were used, and no others" {
 }
 
 test "the lessons are two different tricks that aren't held, and vary from show to show" {
-  flop = show_of([red_six], [1, 1, 1, 1, 1])
   var offered = Set<Trick>()
   for played in 1..=shows_per_season {
-    lessons = staged(shows: List.filled(played, flop), phase: :curtain_call).lessons()
+    lessons = staged(shows: List.filled(played, flop()), phase: :curtain_call).lessons()
     expect lessons.size == 2 and lessons[0] != lessons[1]
     for trick in lessons { offered.add(trick) }
   }
@@ -122,8 +121,7 @@ test "a card that failed on the first try is still there for the second, at the 
 }
 
 test "only a lesson that's offered can be learned, and a sleeve with room gives nothing up" {
-  shows: List<Show> = [show_of([red_six], [6, 1, 1, 1, 1])]
-  var season = staged(shows: shows, phase: :curtain_call)
+  var season = staged(shows: [won_60()], phase: :curtain_call)
   season.start_next_show(:hop)
   expect season.phase is :curtain_call
   lesson = season.lessons()[1]
@@ -134,8 +132,7 @@ test "only a lesson that's offered can be learned, and a sleeve with room gives 
 }
 
 test "a full sleeve has two lessons too, and must give up a card that it holds for one" {
-  shows: List<Show> = [show_of([red_six], [6, 1, 1, 1, 1])]
-  full = staged(sleeve: [:hop, :duck, :trapeze], shows: shows, phase: :curtain_call)
+  full = staged(sleeve: [:hop, :duck, :trapeze], shows: [won_60()], phase: :curtain_call)
   [lesson, other] = full.lessons() else panic("there aren't two lessons")
   var season = copy full
   season.start_next_show(lesson)
@@ -146,8 +143,7 @@ test "a full sleeve has two lessons too, and must give up a card that it holds f
 }
 
 test "there's no next show after the season has ended" {
-  var season =
-    staged(shows: List.filled(3, show_of([four_alike], [1, 2, 3, 4, 5])), phase: :curtain_call)
+  var season = staged(shows: List.filled(3, flop()), phase: :curtain_call)
   season.start_next_show(none)
   expect season.phase is :curtain_call
 }
@@ -194,7 +190,7 @@ test "every roll of a season is a fresh throw" {
 
 test "neither the bill, a swap, the sleeve nor an earlier verdict changes a throw" (seed: Int) {
   twists: [Scrap; 2] = [:deny, :within_two_tries]
-  modest = staged(seed: seed, twists: twists, shows: [show_of([red_six], [6, 1, 1, 1, 1])])
+  modest = staged(seed: seed, twists: twists, shows: [won_60()])
   var bold = staged(seed: seed, twists: twists, sleeve: [], shows: [show_of([all_odd], [2; 5])])
   for scrap in [four_alike, red_matches_blue, all_odd, :deny, red_six] { bold.toggle(scrap) }
 

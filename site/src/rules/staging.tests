@@ -37,6 +37,23 @@ pub fn show_of(scraps: [Scrap], faces: [Face; 5]) -> Show {
   }
 }
 
+pub fn show_of_two_rolls(scraps: [Scrap], first: [Face; 5], second: [Face; 5]) -> Show {
+  act = Act(make_offer(compose(scraps)), Roll { faces: first })
+  :roll_again(next) = act.present(Roll { faces: second }) else panic("one roll was enough")
+  :curtain(show) = next.present(Roll { faces: second }) else panic("two rolls weren't enough")
+  show
+}
+
+pub fn flop() -> Show { show_of([four_alike], [6, 1, 2, 3, 4]) }
+pub fn won_60() -> Show { show_of([red_six], [6, 1, 2, 3, 4]) }
+pub fn won_498() -> Show { show_of([four_alike], [3, 3, 3, 3, 5]) }
+pub fn won_12960() -> Show { show_of([:boast(:alike(5))], [6, 6, 6, 6, 6]) }
+
+// No stunt pays more than this one's 604,661,760 crowns.
+pub fn jackpot() -> Show {
+  show_of([:boast(:alike(5)), red_six, :twice_in_a_row], [6, 6, 6, 6, 6])
+}
+
 // A season whose hand has these boasts and twists. It's read from a save, in which the free swap is
 // "may_redraw".
 pub fn staged(
@@ -67,11 +84,4 @@ pub fn staged(
 // The fleas have just landed on these faces.
 pub fn thrown(scraps: [Scrap], faces: [Face; 5]) -> Phase {
   :performing(Act(make_offer(compose(scraps)), Roll { faces }))
-}
-
-pub fn show_of_two_rolls(scraps: [Scrap], first: [Face; 5], second: [Face; 5]) -> Show {
-  act = Act(make_offer(compose(scraps)), Roll { faces: first })
-  :roll_again(next) = act.present(Roll { faces: second }) else panic("one roll was enough")
-  :curtain(show) = next.present(Roll { faces: second }) else panic("two rolls weren't enough")
-  show
 }

@@ -1,8 +1,4 @@
-import ./staging { four_alike, red_six, show_of }
-
-fn won_60() -> Show { show_of([red_six], [6, 1, 2, 3, 4]) }
-fn won_12960() -> Show { show_of([:boast(:alike(5))], [6, 6, 6, 6, 6]) }
-fn flop() -> Show { show_of([four_alike], [6, 1, 2, 3, 4]) }
+import ./staging { flop, won_12960, won_60 }
 
 test "the towns fill the season" {
   expect Town.all.size * shows_per_town == shows_per_season

@@ -1,10 +1,9 @@
 import ./dice { Roll }
 import ./heckler { heckler_agrees }
 import ./scraps { Scrap, compose }
+import ./staging { different, red_beats_blue }
 import ./stunt { Tries }
 
-const red_beats_blue = Scrap.boast(:beats(:red, :blue))
-const different = Scrap.boast(:all_different)
 const three_alike = Scrap.boast(:alike(3))
 
 test "a sentence shows how its scraps are grouped" {
