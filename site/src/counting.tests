@@ -1,9 +1,9 @@
-import json
 import test_tabs { BrowserTab, css }
 import ./roll_map
 import ./rules/playbook { Drills, Playbook }
 import ./rules/staging { four_alike, red_six, staged, thrown }
 import ./rules/training { Trick }
+import ./stored { store_season }
 import ./visitor { open_with, pick }
 
 with test_tabs
@@ -85,7 +85,7 @@ test "after any nudges, the green dots are those of a sleeve that holds just the
 
     :performing(act) = season.phase else panic("the act is over")
     expect act.has_played(trick)
-    tab.store(:unsent, "season", json.encode(season))
+    store_season(tab, season)
     others = Playbook(act.offer.stunt, Drills(sleeve.filter(card => not act.has_played(card))))
     expect tab.attribute(css("path.savable"), "d")
       == roll_map.outline(number => others.prospect(number, []) == :savable)

@@ -1,11 +1,10 @@
 // The saves, the throws and the deals here were all written down from earlier versions of the page.
-import test_tabs { BrowserTab, css, open_tab, role, wait }
+import test_tabs { BrowserTab, css, role, wait }
 import ./rules/dice { Face }
 import ./rules/season { Season }
 import ./rules/staging { flop, four_alike, red_six, staged }
-import ./visitor {
-  finish, open_with, open_with_old, pick, pips, purse, read_out, record_shown, saved_season,
-}
+import ./stored { store_text, stored_record, stored_season, stored_text }
+import ./visitor { finish, open_saved, open_with, pick, pips, purse, read_out, record_shown }
 
 // This is from before there was a purse. It's in the middle of Nippenham's second show, with 498
 // won in Itchfield and 648 in Nippenham.
@@ -45,7 +44,7 @@ const old_throws: List<([Face; 5], [Face; 5])> = [
 ]
 
 fn open_old_save() -> BrowserTab {
-  tab = open_with_old(old_save.utf8_lossy())
+  tab = open_saved(old_save.utf8_lossy(), :earlier_page)
   tab.click("Sound")
   tab
 }
@@ -97,7 +96,7 @@ const padded_save = concat([
 
 test "an old save's feat loses its padding, and keeps its odds, its takings and its purse"
     with test_tabs {
-  tab = open_with_old(padded_save.utf8_lossy())
+  tab = open_saved(padded_save.utf8_lossy(), :earlier_page)
   said = "At least four are alike, and all five are odd, and Red matches Blue!"
   expect read_out(tab, ".sentence") == said and purse(tab) == "3,602 crowns"
   tab.click("Poster")
@@ -122,7 +121,7 @@ const nudged_save = concat([
 ])
 
 fn open_nudged_save() -> BrowserTab {
-  tab = open_with_old(nudged_save.utf8_lossy(), record: 648)
+  tab = open_saved(nudged_save.utf8_lossy(), :earlier_page, record: 648)
   tab.click("Sound")
   tab
 }
@@ -134,7 +133,7 @@ test "an old save keeps its purchase, its nudge, its hand, its throws and its re
   expect pips(tab) == [6, 2, 2, 5, 3] and purse(tab) == "190 crowns"
   expect tab.texts(css(".trick b")) == ["Hop", "Somersault", "Stand Tall"]
   tab.click("Take back")
-  expect pips(tab) == [1, 2, 2, 5, 3] and saved_season(tab).hand.scraps == staged().hand.scraps
+  expect pips(tab) == [1, 2, 2, 5, 3] and stored_season(tab).hand.scraps == staged().hand.scraps
   pick(tab, ["Somersault", "Red, 1", "Now do it again!"])
   wait(2s)
   expect pips(tab) == [1, 1, 2, 3, 4]
@@ -148,19 +147,19 @@ test "an old save never comes back in place of a later one" with test_tabs {
   bill = tab.texts(css(".slip"))
 
   // An earlier page is still open in another tab, and saves again.
-  tab.store(:local, "season", old_save.utf8_lossy())
+  store_text(tab, old_save.utf8_lossy(), by: :earlier_page)
   expect tab.texts(css(".slip")) == bill
   tab.reload()
   expect read_out(tab, "#bill h2") == "Itchfield, show 1 of 3" and tab.texts(css(".slip")) == bill
 
-  tab.store(:unsent, "season", "damaged")
+  store_text(tab, "damaged")
   tab.reload()
   expect read_out(tab, "#bill h2") == "Itchfield, show 1 of 3"
 }
 
 test "the record is the better of the old one and any since" with test_tabs {
   old_record = each(100, 648)
-  tab = open_with_old(nudged_save.utf8_lossy(), record: old_record)
+  tab = open_saved(nudged_save.utf8_lossy(), :earlier_page, record: old_record)
   pick(tab, ["Poster", "New season", "Start again"])
   expect record_shown(tab) == "Your record is {max(old_record, 320)} crowns."
 }
@@ -168,15 +167,15 @@ test "the record is the better of the old one and any since" with test_tabs {
 test "the first move takes an old record to where a crash can't reach it" with test_tabs {
   tab = open_nudged_save()
   tab.click("Take back")
-  expect tab.stored(:unsent, "best_takings") == "648"
+  expect stored_record(tab) == "648"
 }
 
 test "a tab that has missed an earlier page's save only catches up" with test_tabs {
   tab = open_nudged_save()
-  tab.store(:local, "season", old_save.utf8_lossy(), is_heard: false)
+  store_text(tab, old_save.utf8_lossy(), by: :earlier_page, is_heard: false)
   tab.click("Take back")
   expect read_out(tab, "#bill h2") == "Nippenham, show 2 of 3"
-  expect tab.stored(:unsent, "season") is none
+  expect stored_text(tab) is none
 }
 
 // This has Trapeze, the free swap and the second swap, each under the name that saves give it.
@@ -193,9 +192,7 @@ const swapped_save = concat([
 ])
 
 test "a save keeps its Trapeze, its two swaps, its pocket and the pedlar's wares" with test_tabs {
-  tab = open_tab("/")
-  tab.store(:unsent, "season", swapped_save.utf8_lossy())
-  tab.reload()
+  tab = open_saved(swapped_save.utf8_lossy(), :this_page)
   expect tab.count(role(:alert)) == 0 and read_out(tab, "#bill h2") == "Itchfield, show 2 of 3"
   expect tab.texts(css(".scrap .phrase")) == [
     "the total is at least 18",
@@ -232,5 +229,5 @@ test "the moves that wrote that save still write it, letter for letter" with tes
   finish(tab, "Take a bow!")
   pick(tab, ["Learn Trapeze", "Swap unused scraps", "Pedlar"])
   pick(tab, ["Buy a second swap for 10 crowns", "Buy a fourth pocket for 100 crowns"])
-  expect tab.stored(:unsent, "season") == swapped_save.utf8_lossy()
+  expect stored_text(tab) == swapped_save.utf8_lossy()
 }

@@ -1,9 +1,9 @@
 // Whole sessions, played by looking only at the page.
-import test_tabs { BrowserTab, css, open_blank_tab, open_tab, wait }
+import test_tabs { BrowserTab, css, open_tab, wait }
 import ./rules/heckler { heckler_agrees }
 import ./rules/season { Season }
 import ./rules/staging { staged }
-import ./visitor { finish, open_with, pick, pips, read_out, reopen_with }
+import ./visitor { finish, open_saved, open_with, pick, pips, read_out, reopen_with }
 
 with test_tabs
 
@@ -114,9 +114,7 @@ test "a heckler agrees with each way that a stunt of two rolls can go" {
 }
 
 test "a saved season that can't be read gives way to a new one" {
-  tab = open_blank_tab()
-  tab.store(:local, "season", `{"seed": "fleas"}`)
-  tab.visit("/")
+  tab = open_saved(`{"seed": "fleas"}`, :earlier_page)
   tab.click(css(".scrap:first-child"))
   expect not tab.is_disabled("Announce it!")
 }

@@ -1,4 +1,3 @@
-import json
 import test_tabs { BrowserTab, css, open_tab, role, wait }
 import ./roll_map
 import ./rules/act { Show }
@@ -8,7 +7,8 @@ import ./rules/staging {
   won_498,
 }
 import ./rules/training { Trick }
-import ./visitor { finish, open_with, pick, purse, read_out, saved_season }
+import ./stored { store_season, stored_season }
+import ./visitor { finish, open_with, pick, purse, read_out }
 
 with test_tabs
 
@@ -48,7 +48,7 @@ test "a card is paid for once by a double click, does what she showed, and survi
 test "a full sleeve is shown the chance for each card that it could give up, and can cancel" {
   tab = with_398_to_spend(sleeve: [:hop, :somersault, :duck])
   expect bill(tab)[2] == "76% with your cards"
-  before = saved_season(tab)
+  before = stored_season(tab)
   tab.click("Pedlar")
   expect tab.count(css(".assurance")) == 3
   tab.click("Buy Copycat for 30 crowns")
@@ -56,7 +56,7 @@ test "a full sleeve is shown the chance for each card that it could give up, and
   expect tab.texts(css(".make-way .prospect"))
     == [100, 91, 100].map(chance => "Give it up: {chance}% with your cards")
   tab.click("Cancel")
-  expect saved_season(tab) == before and read_out(tab, ".cart .purse b") == "398 crowns"
+  expect stored_season(tab) == before and read_out(tab, ".cart .purse b") == "398 crowns"
   pick(tab, ["Buy Copycat for 30 crowns", "Give up Somersault", "Close"])
   expect purse(tab) == "368 crowns" and sleeve(tab) == ["Hop", "Duck", "Copycat"]
   expect bill(tab) == ["1 in 49.8", "498 crowns", "91% with your cards"]
@@ -71,12 +71,12 @@ test "with a full sleeve, a card says that Buy shows the chances first, just whe
   )
   tab = open_with(staged(sleeve: [:hop, :somersault, :duck], shows: shows, stock: usual_stock))
   pick(tab, scraps + ["Pedlar"])
-  before = saved_season(tab)
+  before = stored_season(tab)
   expect read_out(tab, "#about-0 .prospect") == "You’d give up a card for it."
   expect tab.has_text(css("#about-0"), "Buy shows the chances before you pay.") == does_show
   tab.press_in("Buy Copycat for 30 crowns", "enter")
   expect tab.count(css(".make-way .prospect")) == if does_show { 3 } else { 0 }
-  expect saved_season(tab) == before
+  expect stored_season(tab) == before
 }
 
 test "the cart opens with an empty purse and no offer, and she says how much is lacking" {
@@ -86,7 +86,7 @@ test "the cart opens with an empty purse and no offer, and she says how much is 
   expect read_out(tab, "#about-0 .refusal") == "You’re 30 crowns short."
   tab.press_in("Buy Copycat for 30 crowns", "enter")
   expect read_out(tab, ".patter") == "You’re 30 crowns short."
-  expect saved_season(tab) == staged(stock: usual_stock)
+  expect stored_season(tab) == staged(stock: usual_stock)
 }
 
 test "she answers a swap of nothing, a boast, a change of mind and a sale" {
@@ -128,12 +128,13 @@ test "a tab that has missed another's save buys nothing, even by a double click"
   set_time_limit(120s)
   tab = with_398_to_spend()
   tab.click("Pedlar")
-  var newer = saved_season(tab)
+  var newer = stored_season(tab)
   has_announced = each(false, true)
   if has_announced { newer.announce() } else { newer.toggle(red_six) }
-  tab.store(:unsent, "season", json.encode(newer), is_heard: false)
+  store_season(tab, newer, is_heard: false)
   tab.double_click("Buy Copycat for 30 crowns")
-  expect saved_season(tab) == newer and tab.count(css(".cart")) == if has_announced { 0 } else { 1 }
+  expect stored_season(tab) == newer
+    and tab.count(css(".cart")) == if has_announced { 0 } else { 1 }
 }
 
 test "a choice of what to give up lapses when another tab buys that card" {
@@ -210,14 +211,14 @@ fn in_nippenham_with_92() -> BrowserTab {
 test "a boast replaces the one that's chosen, which comes off the bill" {
   tab = in_nippenham_with_92()
   expect read_out(tab, ".prize") == "648 crowns"
-  before = saved_season(tab)
+  before = stored_season(tab)
   tab.click("Pedlar")
   expect tab.texts(css(".buy")) == [120, 120, 120, 40, 40, 40, 400].map(cost => "Buy for {cost}")
   expect read_out(tab, "#about-0 .refusal") == "You’re 28 crowns short."
   tab.click("Buy there is a run of four for 40 crowns")
   expect tab.texts(css(".old-boast span")) == tab.texts(css(".scrap:not(.twist) .phrase"))
   tab.click("Cancel")
-  expect saved_season(tab) == before
+  expect stored_season(tab) == before
   pick(tab, ["Buy there is a run of four for 40 crowns", "Replace Red shows a 6", "Close"])
   expect purse(tab) == "52 crowns"
   expect tab.count(css(".scrap:not(.twist)")) == 6 and tab.count(css(".scrap.twist")) == 2

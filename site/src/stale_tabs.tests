@@ -1,29 +1,24 @@
 // A tab that was frozen, or kept for the Back button, can miss what another tab has saved.
-import json
-import test_tabs { BrowserTab, css, role, wait }
-import ./rules/season { Season }
+import test_tabs { css, role, wait }
 import ./rules/staging { different, flop, red_six, staged, thrown, won_60 }
 import ./rules/training { Nudge }
-import ./visitor { open_with, pick, pips, read_out, saved_season }
+import ./stored { store_record, store_season, stored_record, stored_season }
+import ./visitor { open_with, pick, pips, read_out }
 
 with test_tabs
-
-fn save_unheard(tab: BrowserTab, season: Season) {
-  tab.store(:unsent, "season", json.encode(season), is_heard: false)
-}
 
 test "a stale tab doesn't announce a sentence that it wasn't showing" {
   tab = open_with(staged())
   pick(tab, ["Sound", "Red shows a 6"])
   var newer = staged()
   newer.toggle(different)
-  save_unheard(tab, newer)
+  store_season(tab, newer, is_heard: false)
   tab.click("Announce it!")
-  expect saved_season(tab) == newer and read_out(tab, ".sentence") == "All five are different!"
+  expect stored_season(tab) == newer and read_out(tab, ".sentence") == "All five are different!"
 
   // Now that it has caught up, the same click works.
   tab.click("Announce it!")
-  expect saved_season(tab).phase is :performing(_)
+  expect stored_season(tab).phase is :performing(_)
 }
 
 test "a stale tab doesn't present a second roll that it hasn't shown" {
@@ -31,9 +26,9 @@ test "a stale tab doesn't present a second roll that it hasn't shown" {
   tab = open_with(season)
   tab.click("Sound")
   season.present()
-  save_unheard(tab, season)
+  store_season(tab, season, is_heard: false)
   tab.click("Now do it again!")
-  expect saved_season(tab) == season and read_out(tab, ".which-roll") == "Second roll"
+  expect stored_season(tab) == season and read_out(tab, ".which-roll") == "Second roll"
 }
 
 test "a stale tab doesn't play a card on fleas that have moved" {
@@ -41,24 +36,24 @@ test "a stale tab doesn't play a card on fleas that have moved" {
   tab = open_with(season)
   pick(tab, ["Sound", "Somersault"])
   season.play(Nudge { trick: :hop, flea: :red })
-  save_unheard(tab, season)
+  store_season(tab, season, is_heard: false)
   tab.click("Red, 1")
-  expect saved_season(tab) == season and pips(tab) == [2, 2, 6, 1, 3]
+  expect stored_season(tab) == season and pips(tab) == [2, 2, 6, 1, 3]
 }
 
 test "a stale finale doesn't throw away the season that has been started since" {
   tab = open_with(staged(shows: [flop(), flop(), flop()], phase: :curtain_call))
   newer = staged(seed: 2, shows: [won_60()])
-  save_unheard(tab, newer)
+  store_season(tab, newer, is_heard: false)
   pick(tab, ["Start a new season", "Start again"])
-  expect saved_season(tab) == newer and read_out(tab, "#bill h2") == "Itchfield, show 2 of 3"
+  expect stored_season(tab) == newer and read_out(tab, "#bill h2") == "Itchfield, show 2 of 3"
 }
 
 test "a stale tab doesn't lower the record" {
   tab = open_with(staged(shows: [won_60(), flop(), flop()], phase: :curtain_call))
-  tab.store(:unsent, "best_takings", "500", is_heard: false)
+  store_record(tab, 500, is_heard: false)
   pick(tab, ["Start a new season", "Start again"])
-  expect tab.stored(:unsent, "best_takings") == "500"
+  expect stored_record(tab) == "500"
 }
 
 test "a tab that can't save isn't taken for a stale one" {

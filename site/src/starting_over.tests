@@ -1,8 +1,8 @@
-import json
 import test_tabs { open_tab, wait }
 import ./rules/season { Season }
 import ./rules/staging { flop, staged, won_60 }
-import ./visitor { open_with, pick, saved_season }
+import ./stored { store_season, stored_record, stored_season }
+import ./visitor { open_with, pick }
 
 with test_tabs
 
@@ -13,7 +13,7 @@ fn finished() -> Season {
 test "one click beside See your poster doesn't throw the poster away" {
   tab = open_with(finished())
   tab.click("Start a new season")
-  expect saved_season(tab) == finished()
+  expect stored_season(tab) == finished()
   pick(tab, ["Cancel", "See your poster"])
   expect tab.is_visible("Red shows a 6!")
 }
@@ -23,10 +23,10 @@ test "a question that was left open doesn't end the season that another tab has 
   pick(tab, ["Poster", "New season"])
   other = open_tab("/")
   pick(other, ["Poster", "New season", "Start again", "Swap unused scraps"])
-  newer = saved_season(other)
+  newer = stored_season(other)
   wait(1s)
   tab.click("Start again")
-  expect saved_season(tab) == newer
+  expect stored_season(tab) == newer
 }
 
 test "a yes ends the season that was asked about, and no other" {
@@ -37,12 +37,12 @@ test "a yes ends the season that was asked about, and no other" {
   tab = open_with(finished())
   if way_in == "New season" { tab.click("Poster") }
   tab.click(way_in)
-  tab.store(:unsent, "season", json.encode(meanwhile), is_heard: is_heard)
+  store_season(tab, meanwhile, is_heard: is_heard)
   wait(1s)
   tab.click("Start again")
   if meanwhile == finished() {
-    expect saved_season(tab).shows.is_empty() and tab.stored(:unsent, "best_takings") == "60"
+    expect stored_season(tab).shows.is_empty() and stored_record(tab) == "60"
   } else {
-    expect saved_season(tab) == meanwhile and tab.stored(:unsent, "best_takings") is none
+    expect stored_season(tab) == meanwhile and stored_record(tab) is none
   }
 }

@@ -1,7 +1,8 @@
 import json
-import test_tabs { BrowserTab, TabStorageArea, css, open_tab, role, wait }
+import test_tabs { BrowserTab, css, open_tab, role, wait }
 import ./rules/staging { red_six, staged, thrown, won_60 }
-import ./visitor { pick, read_out, record_shown }
+import ./stored { Saver, store_text, stored_text }
+import ./visitor { open_saved, pick, read_out, record_shown }
 
 with test_tabs
 
@@ -14,14 +15,7 @@ fn good_save() -> Text {
 
 fn cut_short() -> Text { good_save().first_bytes(good_save().size - 40) }
 
-// Earlier pages saved in :local.
-fn open_saved(area: TabStorageArea, season: Str) -> BrowserTab {
-  tab = open_tab("/")
-  tab.store(area, "season", season)
-  tab.store(area, "best_takings", "648")
-  tab.reload()
-  tab
-}
+fn open_with_a_record(save: Str, by: Saver) -> BrowserTab { open_saved(save, by, record: 648) }
 
 fn alerts(tab: BrowserTab) -> List<Text> { tab.texts(role(:alert)) }
 
@@ -30,10 +24,7 @@ fn make_a_move(tab: BrowserTab) { tab.click(css(".scrap:first-child")) }
 test "the page says that a save couldn't be read until the first move, and keeps the record" {
   set_time_limit(120s)
   better_odds = good_save().replace(`"ways":10077696`, `"ways":1679616`)
-  tab = open_saved(
-    each(TabStorageArea.unsent, TabStorageArea.local),
-    each(cut_short(), better_odds),
-  )
+  tab = open_with_a_record(each(cut_short(), better_odds), each(Saver.all))
   expect alerts(tab) == [notice] and read_out(tab, "#bill h2") == "Itchfield, show 1 of 3"
 
   // None of these is a move.
@@ -76,38 +67,38 @@ fn damaged(save: Str, damage: Damage) -> Text {
 
 test "whatever is saved, the page either opens it or says that it couldn't" (
   damage: Damage,
-  is_old: Bool,
+  saver: Saver,
 ) {
   set_time_limit(5m)
   save = damaged(good_save(), damage)
-  tab = open_saved(if is_old { :local } else { :unsent }, save)
+  tab = open_with_a_record(save, saver)
   is_opened = read_out(tab, "#bill h2") == "Itchfield, show 2 of 3"
   expect alerts(tab) == if is_opened { [] } else { [notice] }
 }
 
 test "something that was never a season gets the notice too" {
   set_time_limit(120s)
-  tab = open_saved(each(TabStorageArea.unsent, TabStorageArea.local), each("", "null", "[]"))
+  tab = open_with_a_record(each("", "null", "[]"), each(Saver.all))
   expect alerts(tab) == [notice]
 }
 
 test "a tab with no season of its own says so before it saves over one that it can't read" {
   set_time_limit(120s)
   is_heard = each(true, false)
-  area = each(TabStorageArea.unsent, TabStorageArea.local)
+  saver = each(Saver.all)
   tab = open_tab("/")
-  tab.store(area, "season", cut_short(), is_heard: is_heard)
+  store_text(tab, cut_short(), by: saver, is_heard: is_heard)
   if not is_heard { make_a_move(tab) }
-  expect alerts(tab) == [notice] and tab.stored(area, "season") == cut_short()
+  expect alerts(tab) == [notice] and stored_text(tab, by: saver) == cut_short()
   make_a_move(tab)
   expect alerts(tab) == []
 }
 
 test "a tab that has the season already plays on when its save is damaged, and mends it" {
   set_time_limit(120s)
-  area = each(TabStorageArea.unsent, TabStorageArea.local)
-  tab = open_saved(area, good_save())
-  tab.store(area, "season", cut_short())
+  saver = each(Saver.all)
+  tab = open_with_a_record(good_save(), saver)
+  store_text(tab, cut_short(), by: saver)
   expect alerts(tab) == []
   pick(tab, ["Sound", "Hop", "Red, 3"])
   tab.reload()
@@ -116,7 +107,7 @@ test "a tab that has the season already plays on when its save is damaged, and m
 
 test "the notice goes with a new season, a move in another tab, or one that can't be saved" {
   set_time_limit(120s)
-  tab = open_saved(each(TabStorageArea.unsent, TabStorageArea.local), cut_short())
+  tab = open_with_a_record(cut_short(), each(Saver.all))
   expect alerts(tab) == [notice]
   match each("new season", "other tab", "full") {
     "new season" => pick(tab, ["Poster", "New season", "Start again"])
@@ -134,7 +125,7 @@ test "the notice goes with a new season, a move in another tab, or one that can'
 test "the notice can be read without scrolling, wherever a reload leaves the page" {
   set_time_limit(120s)
   (width, height) = each((1280, 800), (375, 740), (305, 200))
-  tab = open_saved(:unsent, cut_short())
+  tab = open_with_a_record(cut_short(), :this_page)
   tab.resize(width, height)
   for _ in 0..2 {
     box = tab.bounding_box(role(:alert))

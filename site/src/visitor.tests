@@ -1,8 +1,8 @@
 // Helpers for the page's tests.
-import json
 import test_tabs { BrowserTab, css, open_blank_tab, open_tab, wait }
 import ./rules/season { Season }
 import ./rules/staging { flop, staged }
+import ./stored { Saver, store_record, store_season, store_text }
 
 // Opens the page with this season saved in the browser.
 pub fn open_with(season: Season) -> BrowserTab {
@@ -12,21 +12,19 @@ pub fn open_with(season: Season) -> BrowserTab {
 }
 
 pub fn reopen_with(tab: BrowserTab, season: Season) {
-  tab.store(:unsent, "season", json.encode(season))
+  store_season(tab, season)
   tab.visit("/")
 }
 
-// Opens the page with this saved where earlier pages kept their season and their record.
-pub fn open_with_old(season: Str, record: Int? = none) -> BrowserTab {
-  tab = open_blank_tab()
-  tab.store(:local, "season", season)
-  if record is some(won) { tab.store(:local, "best_takings", "{won}") }
+// Opens the page with this text in the place of a season, and perhaps with a record.
+pub fn open_saved(save: Str, by: Saver, record: Int? = none) -> BrowserTab {
+  // A test can write this page's saves only once it's open. An earlier page's are there before
+  // that.
+  tab = if by == :this_page { open_tab("/") } else { open_blank_tab() }
+  store_text(tab, save, by: by)
+  if record is some(won) { store_record(tab, won, by: by) }
   tab.visit("/")
   tab
-}
-
-pub fn saved_season(tab: BrowserTab) -> Season {
-  json.decode<Season>(tab.stored(:unsent, "season") else panic("no season is saved"))
 }
 
 pub fn pick(tab: BrowserTab, scraps: [Str]) {
