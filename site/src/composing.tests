@@ -1,7 +1,7 @@
 import test_tabs { css, open_tab, wait }
 import ./rules/scraps { Scrap }
 import ./rules/staging { staged }
-import ./visitor { open_with, pick, read_out }
+import ./visitor { click_each, open_with, read_out }
 
 with test_tabs
 
@@ -15,7 +15,7 @@ test "each scrap changes the sentence, the odds and the prize" {
   tab.click("all five are different")
   expect read_out(tab, ".sentence") == "All five are different!"
   expect read_out(tab, ".odds") == "1 in 10.8" and read_out(tab, ".prize") == "108 crowns"
-  pick(tab, ["Red beats Blue", "twice in a row"])
+  click_each(tab, ["Red beats Blue", "twice in a row"])
   expect read_out(tab, ".sentence") == "Twice in a row: all five are different, and Red beats Blue!"
   expect read_out(tab, ".odds") == "1 in 466" and read_out(tab, ".prize") == "4,665 crowns"
   tab.click("Remove all five are different")
@@ -25,7 +25,7 @@ test "each scrap changes the sentence, the odds and the prize" {
 
 test "an impossible stunt is refused" {
   tab = open_with(staged())
-  pick(tab, ["all five are different", "Red matches Blue"])
+  click_each(tab, ["all five are different", "Red matches Blue"])
   expect read_out(tab, ".prize") == "Refused"
   tab.click("Clear")
   expect tab.is_visible("No offer yet") and tab.count(css(".slip")) == 0
@@ -33,7 +33,7 @@ test "an impossible stunt is refused" {
 
 test "a stray word is explained, and can be moved to where it makes sense" {
   tab = open_with(staged())
-  pick(tab, ["Red beats Blue", "not"])
+  click_each(tab, ["Red beats Blue", "not"])
   expect tab.is_visible("“Not” needs a boast right after it.")
   tab.focus("Move not")
   for key in ["space", "left", "space"] { tab.press(key) }
@@ -65,13 +65,13 @@ test "each twist does what its fine print says" {
 
   tab = open_with(staged(twists: twists))
   expect tab.attribute(twist, "aria-description") == fine_print
-  pick(tab, ["Red shows a 6", twist, "Red beats Blue"])
+  click_each(tab, ["Red shows a 6", twist, "Red beats Blue"])
   expect read_out(tab, ".sentence") == sentence
 }
 
 test "two counts of tries are explained, and can't be announced" {
   tab = open_with(staged(twists: [:twice_in_a_row, :within_two_tries]))
-  pick(tab, ["Red shows a 6", "twice in a row", "within two tries"])
+  click_each(tab, ["Red shows a 6", "twice in a row", "within two tries"])
   expect tab.is_visible("Choose “twice in a row” or “within two tries”, but not both.")
   expect tab.is_disabled("Announce it!")
 }
@@ -79,12 +79,12 @@ test "two counts of tries are explained, and can't be announced" {
 test "the free swap is kept while every scrap is on the bill" {
   tab = open_with(staged())
   dealt = tab.texts(css(".scrap .phrase"))
-  pick(tab, dealt.map(scrap => scrap[..]))
+  click_each(tab, dealt.map(scrap => scrap[..]))
   expect tab.is_disabled("Nothing to swap")
   tab.reload()
   expect tab.is_disabled("Nothing to swap")
 
-  pick(tab, [dealt[2], "Swap unused scraps"])
+  click_each(tab, [dealt[2], "Swap unused scraps"])
   swapped = tab.texts(css(".scrap .phrase"))
   for place, scrap in dealt { expect (swapped[place] == scrap) == (place != 2) }
 
@@ -95,7 +95,7 @@ test "the free swap is kept while every scrap is on the bill" {
 
 test "a swap keeps the bill, and a reload neither undoes it nor allows another" {
   tab = open_with(staged())
-  pick(tab, ["Red shows a 6", "Swap unused scraps"])
+  click_each(tab, ["Red shows a 6", "Swap unused scraps"])
   scraps = tab.texts(css(".scrap .phrase"))
   expect scraps[0] == "Red shows a 6" and not scraps.has("Red beats Blue")
   tab.reload()
@@ -114,7 +114,7 @@ test "the ringmaster names the prize that's on the bill, or says why he won't" {
 
 test "the rules can be read without losing the bill" {
   tab = open_with(staged())
-  pick(tab, ["Red shows a 6", "How to play"])
+  click_each(tab, ["Red shows a 6", "How to play"])
   expect tab.count(css("dialog li")) == 5 and tab.has_text(css("dialog"), "visit the pedlar")
   tab.click("On with the show")
   expect tab.count(css("dialog")) == 0 and read_out(tab, ".prize") == "60 crowns"
@@ -123,8 +123,8 @@ test "the rules can be read without losing the bill" {
 test "a long bill with a huge prize fits a small phone" {
   tab = open_with(staged(twists: [:or_else, :twice_in_a_row]))
   tab.resize(340, 700)
-  pick(tab, ["all five are different", "or", "at least four are alike", "Red beats Blue"])
-  pick(tab, ["all five are odd", "twice in a row"])
+  click_each(tab, ["all five are different", "or", "at least four are alike", "Red beats Blue"])
+  click_each(tab, ["all five are odd", "twice in a row"])
   expect read_out(tab, ".prize") == "16,796,160 crowns"
   expect not tab.overflows_horizontally(css("html"))
     and not tab.overflows_horizontally(css("#bill"))
@@ -136,7 +136,7 @@ test "a long bill with a huge prize fits a small phone" {
 
 test "a scrap can be dragged along the bill" {
   tab = open_with(staged(twists: [:or_else, :twice_in_a_row]))
-  pick(tab, ["Red shows a 6", "Red matches Blue", "or"])
+  click_each(tab, ["Red shows a 6", "Red matches Blue", "or"])
   expect tab.is_visible("“Or” needs a boast on each side.")
   tab.drag(css(".slip", text: "Red matches Blue"), css(".slip", text: "or"))
   wait(1s)
@@ -146,6 +146,6 @@ test "a scrap can be dragged along the bill" {
 
 test "a scrap has a seal for just as long as it's on the bill" {
   tab = open_with(staged())
-  pick(tab, ["Red shows a 6", "all five are odd", "not", "all five are odd"])
+  click_each(tab, ["Red shows a 6", "all five are odd", "not", "all five are odd"])
   expect tab.texts(css(".scrap:has(.seal) .phrase")) == ["Red shows a 6", "not"]
 }

@@ -4,7 +4,7 @@ import ./rules/playbook { Drills, Playbook }
 import ./rules/staging { four_alike, red_six, staged, thrown }
 import ./rules/training { Trick }
 import ./stored { store_season }
-import ./visitor { open_with, pick }
+import ./visitor { click_each, mute, open_with }
 
 with test_tabs
 
@@ -32,7 +32,7 @@ test "the ledger gives both his odds and the true ones, and lights a dot for eac
 
 test "better cards change the true odds, and never his" {
   tab = open_with(staged(sleeve: [:stand_tall]))
-  pick(tab, ["Red shows a 6", "twice in a row"])
+  click_each(tab, ["Red shows a 6", "twice in a row"])
 
   // One card covers everything but two misses, which leaves 11 of 36.
   expect tab.texts(css(".tally b")) == ["1 in 36", "1 in 3.2"]
@@ -41,7 +41,7 @@ test "better cards change the true odds, and never his" {
 
 test "the true odds count all three cards, on both of two tries" {
   tab = open_with(staged(twists: [:deny, :within_two_tries], sleeve: [:hop, :duck, :somersault]))
-  pick(tab, ["Red shows a 6", "within two tries"])
+  click_each(tab, ["Red shows a 6", "within two tries"])
 
   // It takes all three cards to save a 3, and none save a 4. So one pair of tries in 36 is lost.
   expect tab.texts(css(".tally b")) == ["1 in 3.2", "almost certain"]
@@ -52,7 +52,7 @@ test "the true odds count all three cards, on both of two tries" {
 
 test "an impossible stunt lights nothing" {
   tab = open_with(staged())
-  pick(tab, ["Red shows a 6", "all five are odd"])
+  click_each(tab, ["Red shows a 6", "all five are odd"])
   expect tab.texts(css(".tally b")) == ["impossible"] and tab.is_visible("0 of 7,776 rolls")
   expect dots_lit(tab, "path.honest") == 0 and dots_lit(tab, "path.savable") == 0
 }
@@ -60,13 +60,14 @@ test "an impossible stunt lights nothing" {
 test "the marker follows a nudge" {
   tab = open_with(staged(phase: thrown([red_six], [5, 1, 2, 1, 3])))
   expect tab.attribute(css(".marker"), "transform") == "translate(40 39)"
-  pick(tab, ["Hop", "Red, 5"])
+  click_each(tab, ["Hop", "Red, 5"])
   expect tab.attribute(css(".marker"), "transform") == "translate(78 39)"
 }
 
 test "a card that has been played lights no dots, until it's taken back" {
   tab = open_with(staged(sleeve: [:hop], phase: thrown([red_six], [4, 1, 2, 1, 3])))
-  pick(tab, ["Sound", "Hop", "Red, 4"])
+  mute(tab)
+  click_each(tab, ["Hop", "Red, 4"])
   expect tab.is_visible("No card can save this roll. You’ll keep them all.")
   expect dots_lit(tab, "path.savable") == 0
   tab.click("Take back")

@@ -1,6 +1,6 @@
 import test_tabs { BrowserTab, css }
 import ./rules/staging { staged, won_498 }
-import ./visitor { open_with, pick, purse, read_out }
+import ./visitor { click_each, open_with, purse, read_out }
 
 with test_tabs
 
@@ -19,7 +19,7 @@ test "a full sleeve is offered two lessons, and skipping them leaves it as it is
 test "a full sleeve gives up a card for a lesson, free, and can think better of it first" {
   tab = after_a_show_with_a_full_sleeve()
   lessons = tab.texts(css(".choices b"))
-  pick(tab, ["Learn {lessons[0]}", "Cancel", "Learn {lessons[1]}"])
+  click_each(tab, ["Learn {lessons[0]}", "Cancel", "Learn {lessons[1]}"])
   expect tab.is_focused(
     css("#lesson-prompt", text: "Which card will you give up for {lessons[1]}?")
   )

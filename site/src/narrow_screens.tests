@@ -3,7 +3,7 @@ import test_tabs { BoundingBox, BrowserTab, css, wait }
 import ./rules/season { Phase }
 import ./rules/staging { jackpot, staged }
 import ./rules/training { Trick }
-import ./visitor { finish, open_with, pick, read_out, reopen_with }
+import ./visitor { click_each, finish, open_with, read_out, reopen_with }
 
 with test_tabs
 
@@ -36,7 +36,7 @@ test "at 400% zoom the page doesn't scroll sideways, and the tour is whole" {
   tab.resize(305, 700)
   expect read_out(tab, "[aria-current] .rent") == winnings
   expect_it_fits(tab)
-  pick(tab, ["at least four are alike", "Announce it!"])
+  click_each(tab, ["at least four are alike", "Announce it!"])
   wait(2s)
   expect_it_fits(tab)
   finish(tab, "Accept the flop")
@@ -68,7 +68,7 @@ test "every screen fits at 400% zoom, with the largest figures and a full sleeve
     )
   )
   tab.resize(305, 700)
-  pick(tab, ["at least five are alike", "Red shows a 6", "twice in a row"])
+  click_each(tab, ["at least five are alike", "Red shows a 6", "twice in a row"])
   for press in [
     "How to play",
     "On with the show",

@@ -3,7 +3,7 @@ import ./rules/dice { Face }
 import ./rules/scraps { Scrap }
 import ./rules/staging { four_alike, red_six, staged, thrown }
 import ./rules/training { Trick }
-import ./visitor { finish, open_with, pick, pips, read_out }
+import ./visitor { click_each, finish, mute, open_with, pips, read_out }
 
 with test_tabs
 
@@ -30,9 +30,9 @@ test "a nudge lands the stunt at the old price, and uses up its card" {
 
 test "a trick for two fleas waits for both, and the first can be changed" {
   tab = after_throw([four_alike], [4, 4, 4, 1, 2], sleeve: [:copycat])
-  pick(tab, ["Copycat", "Red, 4"])
+  click_each(tab, ["Copycat", "Red, 4"])
   expect tab.is_visible("Pick the flea that Red copies.") and tab.is_disabled("Blue, 4")
-  pick(tab, ["Red, 4", "Green, 1"])
+  click_each(tab, ["Red, 4", "Green, 1"])
   expect pips(tab) == [4, 4, 4, 1, 2]
   tab.click("Gold, 4")
   expect pips(tab) == [4, 4, 4, 4, 2] and tab.is_visible("Take a bow!")
@@ -48,7 +48,8 @@ test "a card for one flea does what's printed on it" {
   )
   tab = after_throw([four_alike], [4, 2, 6, 1, 3], sleeve: [trick])
   expect read_out(tab, "#sleeve small") == words
-  pick(tab, ["Sound", trick.title, "Red, 4"])
+  mute(tab)
+  click_each(tab, [trick.title, "Red, 4"])
   expect pips(tab) == [red, 2, 6, 1, 3]
 }
 
@@ -81,7 +82,8 @@ test "a card for two fleas does what's printed on it, and what the trainer says 
   )
   tab = after_throw([four_alike], [4, 2, 6, 1, 3], sleeve: [trick])
   expect read_out(tab, "#sleeve small") == words
-  pick(tab, ["Sound", trick.title])
+  mute(tab)
+  tab.click(trick.title)
   expect read_out(tab, ".whisper p") == "Pick {first}."
   tab.click("Red, 4")
   expect read_out(tab, ".whisper p") == "Pick {second}."
@@ -91,13 +93,13 @@ test "a card for two fleas does what's printed on it, and what the trainer says 
 
 test "a card is put down by a second click, by Escape, or by the end of the roll" {
   tab = after_throw([red_six, :within_two_tries], [3, 2, 6, 1, 3])
-  pick(tab, ["Hop", "Hop"])
+  click_each(tab, ["Hop", "Hop"])
   expect tab.is_disabled("Red, 3")
   tab.click("Hop")
   expect not tab.is_disabled("Red, 3")
   tab.press("escape")
   expect tab.is_disabled("Red, 3")
-  pick(tab, ["Hop", "Try once more"])
+  click_each(tab, ["Hop", "Try once more"])
   expect tab.is_disabled("Hop")
   wait(2s)
   expect tab.count(css(".performer:enabled")) == 0 and not tab.is_disabled("Somersault")
@@ -107,7 +109,7 @@ test "a card that's half played lapses when another tab plays it" {
   tab = after_throw([red_six], [5, 2, 6, 1, 3])
   other = open_tab("/")
   tab.click("Hop")
-  pick(other, ["Hop", "Blue, 2"])
+  click_each(other, ["Hop", "Blue, 2"])
   wait(1s)
   expect pips(tab) == [5, 3, 6, 1, 3] and tab.is_disabled("Red, 5")
 }
@@ -115,7 +117,7 @@ test "a card that's half played lapses when another tab plays it" {
 test "a wrong nudge can be taken back, even after a reload" {
   tab = after_throw([red_six], [5, 2, 6, 1, 3])
   expect tab.is_disabled("Take back")
-  pick(tab, ["Hop", "Blue, 2"])
+  click_each(tab, ["Hop", "Blue, 2"])
   expect tab.is_visible("Not that way. Take it back, and try something else.")
   tab.reload()
   tab.click("Take back")
@@ -124,7 +126,7 @@ test "a wrong nudge can be taken back, even after a reload" {
 
 test "Take back undoes only the last nudge, and gives back only its card" {
   tab = after_throw([red_six], [2, 2, 6, 1, 3])
-  pick(tab, ["Somersault", "Red, 2", "Hop", "Blue, 2", "Take back"])
+  click_each(tab, ["Somersault", "Red, 2", "Hop", "Blue, 2", "Take back"])
   expect pips(tab) == [5, 2, 6, 1, 3]
   expect tab.is_disabled("Somersault") and not tab.is_disabled("Hop")
 }
@@ -137,7 +139,7 @@ test "the trainer's hints lead to a landing" {
   expect read_out(tab, ".whisper p") == "Play Somersault on Red."
   tab.click("Red, 2")
   expect read_out(tab, ".whisper p") == "Play Hop on Red."
-  pick(tab, ["Hop", "Red, 5"])
+  click_each(tab, ["Hop", "Red, 5"])
   expect read_out(tab, ".whisper p") == "That’s it! Now look innocent."
 }
 
@@ -151,13 +153,13 @@ test "the trainer doesn't waste the card that would make the second roll a sure 
 test "the trainer says when a roll is hopeless, and the cards are kept" {
   tab = after_throw([red_six], [3, 2, 6, 1, 3])
   expect read_out(tab, ".whisper p") == "No card can save this roll. You’ll keep them all."
-  pick(tab, ["Hop", "Red, 3", "Accept the flop"])
+  click_each(tab, ["Hop", "Red, 3", "Accept the flop"])
   expect tab.texts(css("#sleeve b")) == ["Hop", "Somersault"]
 }
 
 test "with an empty sleeve, the trainer has no hint, and the roll flops" {
   tab = after_throw([red_six], [5, 2, 6, 1, 3], sleeve: [])
-  tab.click("Sound")
+  mute(tab)
   expect read_out(tab, "#sleeve h2") == "Up your sleeve: 0 of 3"
   expect read_out(tab, "#sleeve .cards") == "Nothing but lint. You’ll learn a trick after the show."
   expect read_out(tab, ".whisper p") == "You have no cards to save this roll."
@@ -179,6 +181,6 @@ test "a lesson goes up the sleeve, and the next show begins" {
 test "the total is added up for a stunt that's about it" {
   tab = after_throw([:boast(:total_is(20))], [5, 2, 6, 1, 3])
   expect read_out(tab, ".total") == "The total is 17"
-  pick(tab, ["Somersault", "Blue, 2"])
+  click_each(tab, ["Somersault", "Blue, 2"])
   expect read_out(tab, ".total") == "The total is 20" and tab.is_visible("Take a bow!")
 }

@@ -4,7 +4,9 @@ import ./rules/dice { Face }
 import ./rules/season { Season }
 import ./rules/staging { flop, four_alike, red_six, staged }
 import ./stored { store_text, stored_record, stored_season, stored_text }
-import ./visitor { finish, open_saved, open_with, pick, pips, purse, read_out, record_shown }
+import ./visitor {
+  click_each, finish, mute, open_saved, open_with, pips, purse, read_out, record_shown,
+}
 
 // This is from before there was a purse. It's in the middle of Nippenham's second show, with 498
 // won in Itchfield and 648 in Nippenham.
@@ -45,7 +47,7 @@ const old_throws: List<([Face; 5], [Face; 5])> = [
 
 fn open_old_save() -> BrowserTab {
   tab = open_saved(old_save.utf8_lossy(), :earlier_page)
-  tab.click("Sound")
+  mute(tab)
   tab
 }
 
@@ -75,7 +77,7 @@ test "an old save opens at the same roll, and goes on to the same lessons, scrap
   tab.click("Swap unused scraps")
   expect tab.texts(css(".scrap .phrase"))[..3]
     == ["somebody shows a 1", "Red beats all the others", "Gold beats Blue"]
-  pick(tab, ["Gold beats Blue", "Announce it!"])
+  click_each(tab, ["Gold beats Blue", "Announce it!"])
   tab.reload()
   expect pips(tab) == [2, 3, 3, 4, 3]
 }
@@ -122,7 +124,7 @@ const nudged_save = concat([
 
 fn open_nudged_save() -> BrowserTab {
   tab = open_saved(nudged_save.utf8_lossy(), :earlier_page, record: 648)
-  tab.click("Sound")
+  mute(tab)
   tab
 }
 
@@ -134,7 +136,7 @@ test "an old save keeps its purchase, its nudge, its hand, its throws and its re
   expect tab.texts(css(".trick b")) == ["Hop", "Somersault", "Stand Tall"]
   tab.click("Take back")
   expect pips(tab) == [1, 2, 2, 5, 3] and stored_season(tab).hand.scraps == staged().hand.scraps
-  pick(tab, ["Somersault", "Red, 1", "Now do it again!"])
+  click_each(tab, ["Somersault", "Red, 1", "Now do it again!"])
   wait(2s)
   expect pips(tab) == [1, 1, 2, 3, 4]
   expect record_shown(tab) == "Your record is 648 crowns."
@@ -142,7 +144,7 @@ test "an old save keeps its purchase, its nudge, its hand, its throws and its re
 
 test "an old save never comes back in place of a later one" with test_tabs {
   tab = open_nudged_save()
-  pick(tab, ["Poster", "New season", "Start again"])
+  click_each(tab, ["Poster", "New season", "Start again"])
   tab.click(css(".scrap:first-child"))
   bill = tab.texts(css(".slip"))
 
@@ -160,7 +162,7 @@ test "an old save never comes back in place of a later one" with test_tabs {
 test "the record is the better of the old one and any since" with test_tabs {
   old_record = each(100, 648)
   tab = open_saved(nudged_save.utf8_lossy(), :earlier_page, record: old_record)
-  pick(tab, ["Poster", "New season", "Start again"])
+  click_each(tab, ["Poster", "New season", "Start again"])
   expect record_shown(tab) == "Your record is {max(old_record, 320)} crowns."
 }
 
@@ -223,11 +225,12 @@ test "a save keeps its Trapeze, its two swaps, its pocket and the pedlar's wares
 
 test "the moves that wrote that save still write it, letter for letter" with test_tabs {
   tab = open_with(Season(310))
-  pick(tab, ["Sound", "at least four are alike", "Announce it!"])
+  mute(tab)
+  click_each(tab, ["at least four are alike", "Announce it!"])
   wait(2s)
-  pick(tab, ["Somersault", "Blue, 2"])
+  click_each(tab, ["Somersault", "Blue, 2"])
   finish(tab, "Take a bow!")
-  pick(tab, ["Learn Trapeze", "Swap unused scraps", "Pedlar"])
-  pick(tab, ["Buy a second swap for 10 crowns", "Buy a fourth pocket for 100 crowns"])
+  click_each(tab, ["Learn Trapeze", "Swap unused scraps", "Pedlar"])
+  click_each(tab, ["Buy a second swap for 10 crowns", "Buy a fourth pocket for 100 crowns"])
   expect stored_text(tab) == swapped_save.utf8_lossy()
 }

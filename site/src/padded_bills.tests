@@ -4,7 +4,7 @@ import ./rules/staging {
   all_odd, different, four_alike, red_beats_blue, red_matches_blue, red_six, staged, thrown,
 }
 import ./rules/wording { scrap_words }
-import ./visitor { finish, open_with, pick, read_out, reopen_with }
+import ./visitor { click_each, finish, mute, open_with, read_out, reopen_with }
 
 with test_tabs
 
@@ -22,13 +22,14 @@ test "padding is left out from the bill to the poster, and its scraps are still 
 
   // This seed's first throw is all odd.
   tab = open_with(staged(seed: 317))
-  pick(tab, ["Sound", "all five are odd", "not", "Red shows a 6"])
+  mute(tab)
+  click_each(tab, ["all five are odd", "not", "Red shows a 6"])
   expect bill(tab) == ["All five are odd!", "320 crowns"]
     and marked(tab) == ["not", "Red shows a 6"]
   tab.click("Pedlar")
   expect read_out(tab, ".current-offer b") == "All five are odd!"
   expect read_out(tab, ".current-offer").contains("! 320 crowns, ")
-  pick(tab, ["Close", "Swap unused scraps"])
+  click_each(tab, ["Close", "Swap unused scraps"])
   expect tab.texts(css(".slip")) == scraps and scraps.all(scrap => hand(tab).has(scrap))
 
   tab.click("Announce it!")
@@ -39,13 +40,13 @@ test "padding is left out from the bill to the poster, and its scraps are still 
   tab.click("Poster")
   expect read_out(tab, ".feat-line") == "All five are odd!"
   expect read_out(tab, ".feat-odds") == "1 in 32 · 320 crowns"
-  pick(tab, ["Close", css(".choices button:first-child")])
+  click_each(tab, ["Close", css(".choices button:first-child")])
   expect hand(tab).size == 8 and not scraps.any(scrap => hand(tab).has(scrap))
 }
 
 test "the marks follow each change, for screen readers too" {
   tab = open_with(staged())
-  pick(tab, ["all five are odd", "not", "Red shows a 6"])
+  click_each(tab, ["all five are odd", "not", "Red shows a 6"])
   expect tab.texts(css(".padding-mark")) == ["adds nothing", "adds nothing"]
   expect tab.attribute("Remove not", "aria-description") == "adds nothing"
   expect tab.attribute("Remove all five are odd", "aria-description") is none
@@ -56,14 +57,14 @@ test "the marks follow each change, for screen readers too" {
 
 test "a marked scrap can be removed, and gibberish gets no marks" {
   tab = open_with(staged())
-  pick(tab, ["all five are odd", "not", "Red shows a 6", "Remove Red shows a 6"])
+  click_each(tab, ["all five are odd", "not", "Red shows a 6", "Remove Red shows a 6"])
   expect tab.is_visible("“Not” needs a boast right after it.") and marked(tab).is_empty()
   expect tab.texts(css(".slip")) == ["all five are odd", "not"]
 }
 
 test "a bill with no padding gets no marks" {
   tab = open_with(staged())
-  pick(tab, ["Red shows a 6", "all five are different"])
+  click_each(tab, ["Red shows a 6", "all five are different"])
   expect bill(tab) == ["Red shows a 6, and all five are different!", "648 crowns"]
   expect marked(tab).is_empty()
 }
@@ -87,7 +88,7 @@ fn open_and_pick(scraps: [Str]) -> BrowserTab {
       :or_else, :twice_in_a_row,
     ])
   )
-  pick(tab, scraps)
+  click_each(tab, scraps)
   tab
 }
 
@@ -123,14 +124,14 @@ test "an either is marked whole, or not at all" {
   tab = open_and_pick(["all five are odd", "Red is odd", "or", "Red beats Blue"])
   expect bill(tab) == ["All five are odd!", "320 crowns"]
   expect marked(tab) == ["Red is odd", "or", "Red beats Blue"]
-  pick(tab, ["Clear", "all five are odd", "or", "Red is odd"])
+  click_each(tab, ["Clear", "all five are odd", "or", "Red is odd"])
   expect bill(tab) == ["Either all five are odd or Red is odd (or both)!", "20 crowns"]
   expect marked(tab).is_empty()
 }
 
 test "a refused sentence is shown whole, with no marks" {
   tab = open_with(staged())
-  pick(tab, ["all five are odd", "Red shows a 6", "Red beats Blue"])
+  click_each(tab, ["all five are odd", "Red shows a 6", "Red beats Blue"])
   expect read_out(tab, ".struck") == "All five are odd, and Red shows a 6, and Red beats Blue!"
   expect read_out(tab, ".prize") == "Refused" and marked(tab).is_empty()
   tab.click("Remove Red shows a 6")
@@ -146,7 +147,7 @@ test "the checklist gives the total only if what's shown mentions it" {
 
 test "a part that flops the stunt is shown, though the prize is the same without it" {
   tab = open_with(staged())
-  pick(tab, ["Red beats Blue", "not", "at least four are alike"])
+  click_each(tab, ["Red beats Blue", "not", "at least four are alike"])
   expect marked(tab).is_empty()
   reopen_with(tab, staged(phase: thrown([red_beats_blue, :deny, four_alike], [6, 1, 1, 1, 1])))
   expect bill(tab) == ["Red beats Blue, and no four are alike!", "24 crowns"]

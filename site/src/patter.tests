@@ -1,7 +1,7 @@
 // What the ringmaster says, as it's read off the page.
 import test_tabs
 import ./rules/staging { red_six, staged, thrown }
-import ./visitor { finish, open_with, pick, read_out }
+import ./visitor { click_each, finish, mute, open_with, read_out }
 
 with test_tabs
 
@@ -34,17 +34,17 @@ test "the ringmaster warms to longer odds" {
     ),
   )
   tab = open_with(staged())
-  pick(tab, scraps)
+  click_each(tab, scraps)
   expect read_out(tab, ".sentence") == sentence and read_out(tab, ".speech") == speech
 }
 
 test "the ringmaster watches the fleas as they're nudged" {
   tab = open_with(staged(phase: thrown([red_six], [5, 2, 6, 1, 3])))
-  tab.click("Sound")
+  mute(tab)
   expect read_out(tab, ".speech") == "Oh dear. Excuse me while I polish my monocle…"
-  pick(tab, ["Hop", "Blue, 2"])
+  click_each(tab, ["Hop", "Blue, 2"])
   expect read_out(tab, ".speech") == "Did one of those fleas just move?"
-  pick(tab, ["Take back", "Hop", "Red, 5"])
+  click_each(tab, ["Take back", "Hop", "Red, 5"])
   expect read_out(tab, ".speech") == "I could have sworn… but there it is, plain as day."
   finish(tab, "Take a bow!")
   expect read_out(tab, ".speech") == "Nicely done. Here are your 60 crowns."

@@ -4,7 +4,7 @@ import ./rules/staging {
   different, red_beats_blue, red_six, show_of, show_of_two_rolls, staged, thrown,
 }
 import ./rules/training { Trick }
-import ./visitor { open_with, pick, pips, read_out, reopen_with }
+import ./visitor { click_each, mute, open_with, pips, read_out, reopen_with }
 
 with test_tabs
 
@@ -23,7 +23,7 @@ test "the pips that are drawn decide the stunt that was printed" {
   tab = open_with(staged())
   for seed in 1..=8 {
     reopen_with(tab, staged(seed: seed))
-    pick(tab, ["Red beats Blue", "not", "all five are different", "Announce it!"])
+    click_each(tab, ["Red beats Blue", "not", "all five are different", "Announce it!"])
     expect tab.is_disabled("Drum roll…") and tab.count(css(".true, .false")) == 0
     wait(2s)
     is_true = heckler_agrees(read_out(tab, ".sentence"), pips(tab), pips(tab))
@@ -60,11 +60,11 @@ test "after the curtain, the page shows this show's sentence, last roll and priz
 
 test "a reload in midair doesn't give a new throw" {
   tab = open_with(staged())
-  pick(tab, ["Red shows a 6", "Announce it!"])
+  click_each(tab, ["Red shows a 6", "Announce it!"])
   wait(2s)
   landed = pips(tab)
   reopen_with(tab, staged())
-  pick(tab, ["all five are odd", "Announce it!"])
+  click_each(tab, ["all five are odd", "Announce it!"])
   tab.reload()
   expect pips(tab) == landed and read_out(tab, ".sentence") == "All five are odd!"
 }
@@ -88,7 +88,7 @@ test "a miss within two tries gets one more throw" {
 test "two tabs play one season" {
   tab = open_with(staged())
   other = open_tab("/")
-  pick(tab, ["Red shows a 6", "Announce it!"])
+  click_each(tab, ["Red shows a 6", "Announce it!"])
   wait(2s)
   expect read_out(other, ".sentence") == "Red shows a 6!" and pips(other) == pips(tab)
   expect not other.is_visible("Announce it!")
@@ -124,8 +124,9 @@ test "on a phone, a long sentence leaves the fleas and the button that presents 
   sleeve = each<List<Trick>>([:hop, :somersault], [:hop, :somersault, :seesaw, :copycat])
   tab = open_with(staged(twists: [:or_else, :twice_in_a_row], sleeve: sleeve, has_pocket: true))
   tab.resize(390, 844)
-  pick(tab, ["Sound", "all five are different", "or", "at least four are alike", "Red beats Blue"])
-  pick(tab, ["all five are odd", "twice in a row", "Announce it!"])
+  mute(tab)
+  click_each(tab, ["all five are different", "or", "at least four are alike", "Red beats Blue"])
+  click_each(tab, ["all five are odd", "twice in a row", "Announce it!"])
   wait(2s)
   for _ in 0..2 {
     for part in ["#flea-red", "#sleeve", "#present"] {

@@ -3,7 +3,7 @@ import test_tabs { BrowserTab, css, open_tab, wait }
 import ./rules/heckler { heckler_agrees }
 import ./rules/season { Season }
 import ./rules/staging { staged }
-import ./visitor { finish, open_saved, open_with, pick, pips, read_out, reopen_with }
+import ./visitor { click_each, finish, mute, open_saved, open_with, pips, read_out, reopen_with }
 
 with test_tabs
 
@@ -58,7 +58,7 @@ fn play_a_show(tab: BrowserTab) -> Int {
 test "through a whole season, a heckler agrees with every price, every verdict and the total" {
   set_time_limit(5m)
   tab = open_with(Season(3))
-  tab.click("Sound")
+  mute(tab)
   var prizes = List<Int>()
   loop {
     prizes.push(play_a_show(tab))
@@ -86,11 +86,11 @@ test "a heckler agrees with each way that a stunt of two rolls can go" {
   (tries, again, prize) =
     each(("twice in a row", "Now do it again!", 57), ("within two tries", "Try once more", 15))
   tab = open_with(staged())
-  tab.click("Sound")
+  mute(tab)
   var outcomes = Set<(Int, Bool)>()
   for seed in 1..=12 {
     reopen_with(tab, staged(seed: seed, twists: [:twice_in_a_row, :within_two_tries]))
-    pick(tab, ["Red beats Blue", tries])
+    click_each(tab, ["Red beats Blue", tries])
     sentence = read_out(tab, ".sentence")
     tab.click("Announce it!")
     wait(2s)

@@ -2,7 +2,7 @@ import test_tabs { BrowserTab, css }
 import ./rules/staging {
   different, flop, red_beats_blue, red_six, show_of, show_of_two_rolls, staged, thrown, won_12960,
 }
-import ./visitor { finish, open_with, pick, read_out }
+import ./visitor { click_each, finish, open_with, read_out }
 
 with test_tabs
 
@@ -57,7 +57,7 @@ test "a flop isn't said to be on the poster" {
 
 test "the poster is saved as an SVG file" {
   tab = midseason()
-  pick(tab, ["Poster", "Save as a picture"])
+  click_each(tab, ["Poster", "Save as a picture"])
   [file] = tab.downloads() else panic("there should be one download")
   expect file.name == "flea-circus-poster.svg"
   expect file.body.contains("http://www.w3.org/2000/svg")
@@ -66,9 +66,9 @@ test "the poster is saved as an SVG file" {
 
 test "a season is only abandoned after a question" {
   tab = midseason()
-  pick(tab, ["Poster", "New season", "Cancel"])
+  click_each(tab, ["Poster", "New season", "Cancel"])
   expect tab.count(css(".feat")) == 3
-  pick(tab, ["New season", "Start again"])
+  click_each(tab, ["New season", "Start again"])
   expect read_out(tab, "#bill h2") == "Itchfield, show 1 of 3" and tab.count(css("dialog")) == 0
 }
 

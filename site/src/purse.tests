@@ -1,13 +1,14 @@
 import test_tabs { css }
 import ./rules/staging { different, red_beats_blue, show_of, staged, thrown, won_60 }
-import ./visitor { finish, open_with, pick, purse, read_out, reopen_with }
+import ./visitor { click_each, finish, mute, open_with, purse, read_out, reopen_with }
 
 with test_tabs
 
 test "the purse fills with what's won beyond the rent, as each offer says, and travels on" {
   won_108 = show_of([different], [6, 1, 2, 3, 4])
   tab = open_with(staged())
-  pick(tab, ["Sound", "Red shows a 6"])
+  mute(tab)
+  tab.click("Red shows a 6")
   expect purse(tab) == "0 crowns" and read_out(tab, ".purse-share") == "Nothing for the purse"
 
   reopen_with(tab, staged(shows: [won_60()]))
@@ -26,6 +27,6 @@ test "the purse fills with what's won beyond the rent, as each offer says, and t
   expect tab.texts(css(".rent"))[..2] == ["Paid, won 192", "Won 0 of 400"]
   expect purse(tab) == "92 crowns"
 
-  pick(tab, ["Poster", "New season", "Start again"])
+  click_each(tab, ["Poster", "New season", "Start again"])
   expect purse(tab) == "0 crowns"
 }

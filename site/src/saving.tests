@@ -1,6 +1,6 @@
 // What's kept in the browser. The scripts in ../test kill a real one.
 import test_tabs { TabStorageArea, open_tab }
-import ./visitor { pick }
+import ./visitor { click_each }
 
 with test_tabs
 
@@ -9,7 +9,7 @@ test "whatever is pressed, only the choice of sound is kept where a crash could 
   tab = open_tab("/")
   tab.run_random_steps(40)
   tab.reload()
-  pick(tab, ["Poster", "New season", "Start again"])
+  click_each(tab, ["Poster", "New season", "Start again"])
   for area in TabStorageArea.all {
     if area == :unsent { continue }
     expect tab.stored_keys(area).filter(key => key != "muted") == []

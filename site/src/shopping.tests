@@ -8,13 +8,14 @@ import ./rules/staging {
 }
 import ./rules/training { Trick }
 import ./stored { store_season, stored_season }
-import ./visitor { finish, open_with, pick, purse, read_out }
+import ./visitor { click_each, finish, mute, open_with, purse, read_out }
 
 with test_tabs
 
 fn with_398_to_spend(sleeve: List<Trick> = [:hop, :somersault]) -> BrowserTab {
   tab = open_with(staged(sleeve: sleeve, shows: [won_498()], stock: usual_stock))
-  pick(tab, ["Sound", "at least four are alike"])
+  mute(tab)
+  tab.click("at least four are alike")
   tab
 }
 
@@ -57,7 +58,7 @@ test "a full sleeve is shown the chance for each card that it could give up, and
     == [100, 91, 100].map(chance => "Give it up: {chance}% with your cards")
   tab.click("Cancel")
   expect stored_season(tab) == before and read_out(tab, ".cart .purse b") == "398 crowns"
-  pick(tab, ["Buy Copycat for 30 crowns", "Give up Somersault", "Close"])
+  click_each(tab, ["Buy Copycat for 30 crowns", "Give up Somersault", "Close"])
   expect purse(tab) == "368 crowns" and sleeve(tab) == ["Hop", "Duck", "Copycat"]
   expect bill(tab) == ["1 in 49.8", "498 crowns", "91% with your cards"]
 }
@@ -70,7 +71,7 @@ test "with a full sleeve, a card says that Buy shows the chances first, just whe
     ([], ["Red shows a 6"], false),
   )
   tab = open_with(staged(sleeve: [:hop, :somersault, :duck], shows: shows, stock: usual_stock))
-  pick(tab, scraps + ["Pedlar"])
+  click_each(tab, scraps + ["Pedlar"])
   before = stored_season(tab)
   expect read_out(tab, "#about-0 .prospect") == "You’d give up a card for it."
   expect tab.has_text(css("#about-0"), "Buy shows the chances before you pay.") == does_show
@@ -91,7 +92,7 @@ test "the cart opens with an empty purse and no offer, and she says how much is 
 
 test "she answers a swap of nothing, a boast, a change of mind and a sale" {
   tab = with_398_to_spend()
-  pick(tab, ["Swap unused scraps", "Remove at least four are alike"])
+  click_each(tab, ["Swap unused scraps", "Remove at least four are alike"])
   for scrap in tab.texts(css(".scrap .phrase")) { tab.click(scrap) }
 
   tab.click("Pedlar")
@@ -140,7 +141,9 @@ test "a tab that has missed another's save buys nothing, even by a double click"
 test "a choice of what to give up lapses when another tab buys that card" {
   tab = with_398_to_spend(sleeve: [:hop, :somersault, :duck])
   other = open_tab("/")
-  for each_tab in [tab, other] { pick(each_tab, ["Pedlar", "Buy Copycat for 30 crowns"]) }
+  for each_tab in [tab, other] {
+    click_each(each_tab, ["Pedlar", "Buy Copycat for 30 crowns"])
+  }
 
   other.click("Give up Hop")
   wait(1s)
@@ -151,11 +154,12 @@ test "a choice of what to give up lapses when another tab buys that card" {
 test "the pocket makes room for a fourth card, is sold once, and lasts until the season ends" {
   won_320 = show_of([all_odd], [1, 3, 5, 1, 3])
   tab = open_with(staged(sleeve: [:hop, :somersault, :duck], shows: [won_320], stock: usual_stock))
-  pick(tab, ["Sound", "all five are odd"])
+  mute(tab)
+  tab.click("all five are odd")
   expect purse(tab) == "220 crowns" and bill(tab)[1..] == ["320 crowns", "80% with your cards"]
-  pick(tab, ["Pedlar", "Buy a fourth pocket for 100 crowns"])
+  click_each(tab, ["Pedlar", "Buy a fourth pocket for 100 crowns"])
   expect read_out(tab, "#about-1 .prospect") == "97% with your cards"
-  pick(tab, ["Buy Play Dead for 30 crowns", "Close"])
+  click_each(tab, ["Buy Play Dead for 30 crowns", "Close"])
   tab.reload()
   expect purse(tab) == "90 crowns" and read_out(tab, "#sleeve h2") == "Up your sleeve: 4 of 4"
   expect bill(tab)[1..] == ["320 crowns", "97% with your cards"]
@@ -163,15 +167,15 @@ test "the pocket makes room for a fourth card, is sold once, and lasts until the
   tab.click("Announce it!")
   wait(2s)
   finish(tab, css("#present"))
-  pick(tab, ["Skip the lessons", "Pedlar"])
+  click_each(tab, ["Skip the lessons", "Pedlar"])
   expect read_out(tab, "#about-6 .refusal") == "You already hold that."
-  pick(tab, ["Close", "Poster", "New season", "Start again"])
+  click_each(tab, ["Close", "Poster", "New season", "Start again"])
   expect purse(tab) == "0 crowns" and read_out(tab, "#sleeve h2") == "Up your sleeve: 2 of 3"
 }
 
 test "with the pocket, a fourth card can be learned with nothing given up" {
   tab = with_398_to_spend(sleeve: [:hop, :somersault, :duck])
-  pick(tab, ["Pedlar", "Buy a fourth pocket for 100 crowns", "Close", "Announce it!"])
+  click_each(tab, ["Pedlar", "Buy a fourth pocket for 100 crowns", "Close", "Announce it!"])
   wait(2s)
   finish(tab, "Take a bow!")
   tab.click(css(".choices button:first-child"))
@@ -190,7 +194,8 @@ test "the hints and the map use all four cards" {
   )
   expect tab.attribute(css("path.savable"), "d")
     == roll_map.outline(number => can_be_made_odd(roll_at(number)))
-  pick(tab, ["Sound", "Tell me how"])
+  mute(tab)
+  tab.click("Tell me how")
   for _ in 0..4 {
     hint = read_out(tab, ".whisper p")
     (card, flea) = hint["Play ".size..].cut_text(" on ")
@@ -204,7 +209,7 @@ test "the hints and the map use all four cards" {
 fn in_nippenham_with_92() -> BrowserTab {
   shows = [red_six, different, red_beats_blue].map(boast => show_of([boast], [6, 1, 2, 3, 4]))
   tab = open_with(staged(shows: shows, stock: usual_stock))
-  pick(tab, ["Red shows a 6", "all five are different"])
+  click_each(tab, ["Red shows a 6", "all five are different"])
   tab
 }
 
@@ -219,7 +224,7 @@ test "a boast replaces the one that's chosen, which comes off the bill" {
   expect tab.texts(css(".old-boast span")) == tab.texts(css(".scrap:not(.twist) .phrase"))
   tab.click("Cancel")
   expect stored_season(tab) == before
-  pick(tab, ["Buy there is a run of four for 40 crowns", "Replace Red shows a 6", "Close"])
+  click_each(tab, ["Buy there is a run of four for 40 crowns", "Replace Red shows a 6", "Close"])
   expect purse(tab) == "52 crowns"
   expect tab.count(css(".scrap:not(.twist)")) == 6 and tab.count(css(".scrap.twist")) == 2
   expect read_out(tab, ".sentence") == "All five are different!"
@@ -230,14 +235,14 @@ test "a boast replaces the one that's chosen, which comes off the bill" {
 
 test "the second swap is on sale once the free one is used, and there's no third" {
   tab = in_nippenham_with_92()
-  pick(tab, ["Pedlar", "Buy there is a run of four for 40 crowns", "Replace Red shows a 6"])
+  click_each(tab, ["Pedlar", "Buy there is a run of four for 40 crowns", "Replace Red shows a 6"])
   tab.press_in("Buy a second swap for 40 crowns", "enter")
   expect read_out(tab, ".patter") == "Use your free swap first."
   tab.click("Close")
   tab.double_click("Swap unused scraps")
   expect purse(tab) == "52 crowns"
   swapped = tab.texts(css(".scrap .phrase"))
-  pick(tab, ["Pedlar", "Buy a second swap for 40 crowns"])
+  click_each(tab, ["Pedlar", "Buy a second swap for 40 crowns"])
   expect read_out(tab, "#ware-5") == "Sold"
   tab.click("Close")
   expect purse(tab) == "12 crowns" and read_out(tab, ".sentence") == "All five are different!"
@@ -252,7 +257,7 @@ test "a boast that a swap has dealt can't be bought from her while it's held" {
   var stock = usual_stock
   stock[3] = :boast(dealt)
   tab = open_with(staged(shows: [won_498()], stock: stock))
-  pick(tab, ["Swap unused scraps", "Pedlar"])
+  click_each(tab, ["Swap unused scraps", "Pedlar"])
   tab.press_in(css("#ware-3"), "enter")
   expect read_out(tab, ".patter") == "You already hold that."
   tab.click("Buy a second swap for 10 crowns")

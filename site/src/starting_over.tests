@@ -2,7 +2,7 @@ import test_tabs { open_tab, wait }
 import ./rules/season { Season }
 import ./rules/staging { flop, staged, won_60 }
 import ./stored { store_season, stored_record, stored_season }
-import ./visitor { open_with, pick }
+import ./visitor { click_each, open_with }
 
 with test_tabs
 
@@ -14,15 +14,15 @@ test "one click beside See your poster doesn't throw the poster away" {
   tab = open_with(finished())
   tab.click("Start a new season")
   expect stored_season(tab) == finished()
-  pick(tab, ["Cancel", "See your poster"])
+  click_each(tab, ["Cancel", "See your poster"])
   expect tab.is_visible("Red shows a 6!")
 }
 
 test "a question that was left open doesn't end the season that another tab has started since" {
   tab = open_with(finished())
-  pick(tab, ["Poster", "New season"])
+  click_each(tab, ["Poster", "New season"])
   other = open_tab("/")
-  pick(other, ["Poster", "New season", "Start again", "Swap unused scraps"])
+  click_each(other, ["Poster", "New season", "Start again", "Swap unused scraps"])
   newer = stored_season(other)
   wait(1s)
   tab.click("Start again")

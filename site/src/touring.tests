@@ -1,7 +1,7 @@
 import test_tabs { BrowserTab, css, open_tab, wait }
 import ./rules/staging { flop, red_six, show_of, staged, thrown, won_12960, won_498, won_60 }
 import ./rules/training { Trick }
-import ./visitor { finish, open_with, pick, pips, read_out, reopen_with }
+import ./visitor { click_each, finish, mute, open_with, pips, read_out, reopen_with }
 
 with test_tabs
 
@@ -19,7 +19,7 @@ test "the bill says whether the prize would pay what's left of the rent" {
   expect read_out(tab, ".outlook") == "Rent owed: 40 crowns"
   tab.click("Red beats Blue")
   expect read_out(tab, ".outlook") == "16 short of the rent"
-  pick(tab, ["Red beats Blue", "Red shows a 6"])
+  click_each(tab, ["Red beats Blue", "Red shows a 6"])
   expect read_out(tab, ".outlook") == "Enough to pay the rent"
 }
 
@@ -48,7 +48,7 @@ test "an unpaid rent ends the season, and a new one starts clean" {
   finish(tab, "Accept the flop")
   expect tab.is_visible("Run out of Itchfield, 40 crowns short of the rent.")
   expect read_out(tab, ".summary") == "You landed 1 of 3 stunts, and won 60 crowns."
-  pick(tab, ["Start a new season", "Start again"])
+  click_each(tab, ["Start a new season", "Start again"])
   expect read_out(tab, "#bill h2") == "Itchfield, show 1 of 3"
     and tab.count(css(".lamp.unplayed")) == 12
   expect tab.is_focused(css("#bill"))
@@ -68,11 +68,11 @@ test "the best season is remembered, and a worse one doesn't replace it" {
     staged(shows: [won_60(), won_60(), won_60(), flop(), flop(), flop()], phase: :curtain_call)
   tab = open_with(poor)
   expect tab.count(css(".record")) == 0
-  pick(tab, ["Start a new season", "Start again"])
+  click_each(tab, ["Start a new season", "Start again"])
   reopen_with(tab, better)
   expect read_out(tab, ".record") == "That beats your record of 60 crowns."
   for _ in 0..2 {
-    pick(tab, ["Start a new season", "Start again"])
+    click_each(tab, ["Start a new season", "Start again"])
     reopen_with(tab, poor)
     expect read_out(tab, ".record") == "Your record is 180 crowns."
   }
@@ -80,7 +80,8 @@ test "the best season is remembered, and a worse one doesn't replace it" {
 
 test "a tie doesn't beat the record" {
   tab = open_with(staged(shows: [won_60(), flop(), flop()], phase: :curtain_call))
-  pick(tab, ["Sound", "Start a new season", "Start again"])
+  mute(tab)
+  click_each(tab, ["Start a new season", "Start again"])
   reopen_with(tab, staged(shows: [flop(), flop()], phase: thrown([red_six], [6, 1, 1, 1, 1])))
   finish(tab, "Take a bow!")
   expect read_out(tab, ".summary") == "You landed 1 of 3 stunts, and won 60 crowns."
@@ -99,7 +100,7 @@ test "a prize of exactly what's owed pays the rent" {
 // Returns the hand that was dealt, and the first throw.
 fn open_the_season(tab: BrowserTab) -> (List<Text>, List<Int>) {
   hand = tab.texts(css(".scrap .phrase"))
-  pick(tab, [hand[0], "Announce it!"])
+  click_each(tab, [hand[0], "Announce it!"])
   wait(2s)
   (hand, pips(tab))
 }
@@ -112,7 +113,7 @@ test "each visitor, and each new season, gets another hand and other dice" {
     open_the_season(open_tab("/", browser: "phone")),
   ]
   for _ in 0..2 {
-    pick(tab, ["Poster", "New season", "Start again"])
+    click_each(tab, ["Poster", "New season", "Start again"])
     openings.push(open_the_season(tab))
   }
 

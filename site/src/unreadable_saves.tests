@@ -2,7 +2,7 @@ import json
 import test_tabs { BrowserTab, css, open_tab, role, wait }
 import ./rules/staging { red_six, staged, thrown, won_60 }
 import ./stored { Saver, store_text, stored_text }
-import ./visitor { open_saved, pick, read_out, record_shown }
+import ./visitor { click_each, mute, open_saved, read_out, record_shown }
 
 with test_tabs
 
@@ -28,7 +28,7 @@ test "the page says that a save couldn't be read until the first move, and keeps
   expect alerts(tab) == [notice] and read_out(tab, "#bill h2") == "Itchfield, show 1 of 3"
 
   // None of these is a move.
-  pick(tab, ["Sound", "Pedlar", "Close"])
+  click_each(tab, ["Sound", "Pedlar", "Close"])
   wait(10m)
   expect alerts(tab) == [notice]
   tab.reload()
@@ -47,7 +47,7 @@ test "a first visit has no notice, and nor has a reload or a season that was ask
   expect alerts(tab) == []
   tab.reload()
   expect alerts(tab) == []
-  pick(tab, ["Poster", "New season", "Start again"])
+  click_each(tab, ["Poster", "New season", "Start again"])
   expect alerts(tab) == []
   tab.reload()
   expect alerts(tab) == []
@@ -100,7 +100,8 @@ test "a tab that has the season already plays on when its save is damaged, and m
   tab = open_with_a_record(good_save(), saver)
   store_text(tab, cut_short(), by: saver)
   expect alerts(tab) == []
-  pick(tab, ["Sound", "Hop", "Red, 3"])
+  mute(tab)
+  click_each(tab, ["Hop", "Red, 3"])
   tab.reload()
   expect alerts(tab) == [] and tab.is_visible("Red, 4")
 }
@@ -110,7 +111,7 @@ test "the notice goes with a new season, a move in another tab, or one that can'
   tab = open_with_a_record(cut_short(), each(Saver.all))
   expect alerts(tab) == [notice]
   match each("new season", "other tab", "full") {
-    "new season" => pick(tab, ["Poster", "New season", "Start again"])
+    "new season" => click_each(tab, ["Poster", "New season", "Start again"])
     "other tab" => make_a_move(open_tab("/"))
     else => {
       tab.set_storage_full(true)

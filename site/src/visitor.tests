@@ -27,8 +27,12 @@ pub fn open_saved(save: Str, by: Saver, record: Int? = none) -> BrowserTab {
   tab
 }
 
-pub fn pick(tab: BrowserTab, scraps: [Str]) {
-  for scrap in scraps { tab.click(scrap) }
+// The simulated browser can't play a note, so a test that strikes up the band is moved to Chromium,
+// which is far slower. A test that throws, nudges or presents the fleas can mute it first.
+pub fn mute(tab: BrowserTab) { tab.click("Sound") }
+
+pub fn click_each(tab: BrowserTab, targets: [Str]) {
+  for target in targets { tab.click(target) }
 }
 
 // The text of the one element that matches.
