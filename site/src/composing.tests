@@ -1,7 +1,7 @@
 import test_tabs { css, open_tab, wait }
 import ./rules/scraps { Scrap }
 import ./rules/staging { staged }
-import ./visitor { click_each, open_with, read_out }
+import ./visitor { click_each, hand, open_with, read_out }
 
 with test_tabs
 
@@ -78,14 +78,14 @@ test "two counts of tries are explained, and can't be announced" {
 
 test "the free swap is kept while every scrap is on the bill" {
   tab = open_with(staged())
-  dealt = tab.texts(css(".scrap .phrase"))
+  dealt = hand(tab)
   click_each(tab, dealt.map(scrap => scrap[..]))
   expect tab.is_disabled("Nothing to swap")
   tab.reload()
   expect tab.is_disabled("Nothing to swap")
 
   click_each(tab, [dealt[2], "Swap unused scraps"])
-  swapped = tab.texts(css(".scrap .phrase"))
+  swapped = hand(tab)
   for place, scrap in dealt { expect (swapped[place] == scrap) == (place != 2) }
 
   expect tab.is_disabled("Free swap used")
@@ -96,10 +96,10 @@ test "the free swap is kept while every scrap is on the bill" {
 test "a swap keeps the bill, and a reload neither undoes it nor allows another" {
   tab = open_with(staged())
   click_each(tab, ["Red shows a 6", "Swap unused scraps"])
-  scraps = tab.texts(css(".scrap .phrase"))
+  scraps = hand(tab)
   expect scraps[0] == "Red shows a 6" and not scraps.has("Red beats Blue")
   tab.reload()
-  expect tab.texts(css(".scrap .phrase")) == scraps and tab.is_disabled("Free swap used")
+  expect hand(tab) == scraps and tab.is_disabled("Free swap used")
   expect read_out(tab, ".sentence") == "Red shows a 6!"
 }
 

@@ -1,6 +1,6 @@
 import test_tabs { BrowserTab, css }
 import ./rules/staging { staged, won_498 }
-import ./visitor { click_each, open_with, purse, read_out }
+import ./visitor { click_each, open_with, purse, read_out, sleeve }
 
 with test_tabs
 
@@ -12,7 +12,7 @@ test "a full sleeve is offered two lessons, and skipping them leaves it as it is
   tab = after_a_show_with_a_full_sleeve()
   expect tab.count(css(".choices button")) == 2
   tab.click("Skip the lessons")
-  expect tab.texts(css("#sleeve b")) == ["Hop", "Somersault", "Duck"]
+  expect sleeve(tab) == ["Hop", "Somersault", "Duck"]
   expect read_out(tab, "#bill h2") == "Itchfield, show 2 of 3"
 }
 
@@ -24,7 +24,7 @@ test "a full sleeve gives up a card for a lesson, free, and can think better of 
     css("#lesson-prompt", text: "Which card will you give up for {lessons[1]}?")
   )
   tab.click("Give up Somersault")
-  expect tab.texts(css("#sleeve b")) == ["Hop", "Duck", lessons[1]]
+  expect sleeve(tab) == ["Hop", "Duck", lessons[1]]
   expect purse(tab) == "398 crowns" and tab.is_visible("No offer yet")
 }
 

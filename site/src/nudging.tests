@@ -3,7 +3,7 @@ import ./rules/dice { Face }
 import ./rules/scraps { Scrap }
 import ./rules/staging { four_alike, red_six, staged, thrown }
 import ./rules/training { Trick }
-import ./visitor { click_each, finish, mute, open_with, pips, read_out }
+import ./visitor { click_each, finish, mute, open_with, pips, read_out, sleeve }
 
 with test_tabs
 
@@ -25,7 +25,7 @@ test "a nudge lands the stunt at the old price, and uses up its card" {
   expect read_out(tab, ".prize") == "60 crowns" and tab.is_focused("Take a bow!")
   tab.click("Take a bow!")
   expect read_out(tab, ".payout") == "You win 60 crowns"
-  expect tab.texts(css("#sleeve b")) == ["Somersault"]
+  expect sleeve(tab) == ["Somersault"]
 }
 
 test "a trick for two fleas waits for both, and the first can be changed" {
@@ -154,7 +154,7 @@ test "the trainer says when a roll is hopeless, and the cards are kept" {
   tab = after_throw([red_six], [3, 2, 6, 1, 3])
   expect read_out(tab, ".whisper p") == "No card can save this roll. You’ll keep them all."
   click_each(tab, ["Hop", "Red, 3", "Accept the flop"])
-  expect tab.texts(css("#sleeve b")) == ["Hop", "Somersault"]
+  expect sleeve(tab) == ["Hop", "Somersault"]
 }
 
 test "with an empty sleeve, the trainer has no hint, and the roll flops" {
@@ -174,7 +174,7 @@ test "a lesson goes up the sleeve, and the next show begins" {
   lessons = tab.texts(css(".choices b"))
   expect lessons.size == 2 and not tab.is_visible("Skip the lessons")
   tab.click("Learn {lessons[1]}")
-  expect tab.texts(css("#sleeve b")) == ["Hop", "Somersault", lessons[1]]
+  expect sleeve(tab) == ["Hop", "Somersault", lessons[1]]
   expect tab.is_visible("No offer yet")
 }
 

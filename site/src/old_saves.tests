@@ -5,7 +5,8 @@ import ./rules/season { Season }
 import ./rules/staging { flop, four_alike, red_six, staged }
 import ./stored { store_text, stored_record, stored_season, stored_text }
 import ./visitor {
-  click_each, finish, mute, open_saved, open_with, pips, purse, read_out, record_shown,
+  click_each, finish, hand, mute, open_saved, open_with, pips, purse, read_out, record_shown,
+  sleeve,
 }
 
 // This is from before there was a purse. It's in the middle of Nippenham's second show, with 498
@@ -73,10 +74,9 @@ test "an old save opens at the same roll, and goes on to the same lessons, scrap
   finish(tab, "Accept the flop")
   expect tab.texts(css(".choices b")) == ["Trapeze", "Copycat"]
   tab.click("Learn Copycat")
-  expect tab.texts(css(".scrap .phrase"))[0] == "nobody shows a 3"
+  expect hand(tab)[0] == "nobody shows a 3"
   tab.click("Swap unused scraps")
-  expect tab.texts(css(".scrap .phrase"))[..3]
-    == ["somebody shows a 1", "Red beats all the others", "Gold beats Blue"]
+  expect hand(tab)[..3] == ["somebody shows a 1", "Red beats all the others", "Gold beats Blue"]
   click_each(tab, ["Gold beats Blue", "Announce it!"])
   tab.reload()
   expect pips(tab) == [2, 3, 3, 4, 3]
@@ -196,7 +196,7 @@ const swapped_save = concat([
 test "a save keeps its Trapeze, its two swaps, its pocket and the pedlar's wares" with test_tabs {
   tab = open_saved(swapped_save.utf8_lossy(), :this_page)
   expect tab.count(role(:alert)) == 0 and read_out(tab, "#bill h2") == "Itchfield, show 2 of 3"
-  expect tab.texts(css(".scrap .phrase")) == [
+  expect hand(tab) == [
     "the total is at least 18",
     "Violet beats Gold",
     "at least two are alike",
@@ -207,7 +207,7 @@ test "a save keeps its Trapeze, its two swaps, its pocket and the pedlar's wares
     "not",
   ]
   expect read_out(tab, "#sleeve h2") == "Up your sleeve: 2 of 4"
-  expect tab.texts(css("#sleeve b")) == ["Hop", "Trapeze"]
+  expect sleeve(tab) == ["Hop", "Trapeze"]
   expect tab.is_disabled("Free swap used") and purse(tab) == "288 crowns"
   tab.click("Pedlar")
   expect tab.texts(css(".about > :first-child")) == [

@@ -4,18 +4,17 @@ import ./rules/staging {
   all_odd, different, four_alike, red_beats_blue, red_matches_blue, red_six, staged, thrown,
 }
 import ./rules/wording { scrap_words }
-import ./visitor { click_each, finish, mute, open_with, read_out, reopen_with }
+import ./visitor { click_each, finish, hand, mute, open_with, read_out, reopen_with }
 
 with test_tabs
 
-// The sentence and the prize.
-fn bill(tab: BrowserTab) -> List<Text> { [read_out(tab, ".sentence"), read_out(tab, ".prize")] }
+fn sentence_and_prize(tab: BrowserTab) -> List<Text> {
+  [read_out(tab, ".sentence"), read_out(tab, ".prize")]
+}
 
 fn marked(tab: BrowserTab) -> List<Text> { tab.texts(css("li:has(.padding-mark) .slip")) }
 
 fn checklist(tab: BrowserTab) -> List<Text> { tab.texts(css(".checklist li")) }
-
-fn hand(tab: BrowserTab) -> List<Text> { tab.texts(css(".scrap .phrase")) }
 
 test "padding is left out from the bill to the poster, and its scraps are still on the bill" {
   scraps: List<Text> = ["all five are odd", "not", "Red shows a 6"]
@@ -24,7 +23,7 @@ test "padding is left out from the bill to the poster, and its scraps are still 
   tab = open_with(staged(seed: 317))
   mute(tab)
   click_each(tab, ["all five are odd", "not", "Red shows a 6"])
-  expect bill(tab) == ["All five are odd!", "320 crowns"]
+  expect sentence_and_prize(tab) == ["All five are odd!", "320 crowns"]
     and marked(tab) == ["not", "Red shows a 6"]
   tab.click("Pedlar")
   expect read_out(tab, ".current-offer b") == "All five are odd!"
@@ -34,7 +33,8 @@ test "padding is left out from the bill to the poster, and its scraps are still 
 
   tab.click("Announce it!")
   wait(2s)
-  expect bill(tab) == ["All five are odd!", "320 crowns"] and checklist(tab) == ["all five are odd"]
+  expect sentence_and_prize(tab) == ["All five are odd!", "320 crowns"]
+    and checklist(tab) == ["all five are odd"]
   finish(tab, "Take a bow!")
   expect checklist(tab) == ["all five are odd"] and not tab.is_visible("adds nothing")
   tab.click("Poster")
@@ -51,7 +51,8 @@ test "the marks follow each change, for screen readers too" {
   expect tab.attribute("Remove not", "aria-description") == "adds nothing"
   expect tab.attribute("Remove all five are odd", "aria-description") is none
   tab.click("Remove all five are odd")
-  expect bill(tab) == ["Red does not show a 6!", "12 crowns"] and marked(tab).is_empty()
+  expect sentence_and_prize(tab) == ["Red does not show a 6!", "12 crowns"]
+    and marked(tab).is_empty()
   expect tab.attribute("Remove not", "aria-description") is none
 }
 
@@ -65,7 +66,7 @@ test "a marked scrap can be removed, and gibberish gets no marks" {
 test "a bill with no padding gets no marks" {
   tab = open_with(staged())
   click_each(tab, ["Red shows a 6", "all five are different"])
-  expect bill(tab) == ["Red shows a 6, and all five are different!", "648 crowns"]
+  expect sentence_and_prize(tab) == ["Red shows a 6, and all five are different!", "648 crowns"]
   expect marked(tab).is_empty()
 }
 
@@ -94,11 +95,11 @@ fn open_and_pick(scraps: [Str]) -> BrowserTab {
 
 test "a marked scrap that's dragged to the front passes its mark to the last part" {
   tab = open_and_pick(["Red shows a 6", "Blue shows a 6", "Red matches Blue"])
-  expect bill(tab) == ["Red shows a 6, and Blue shows a 6!", "360 crowns"]
+  expect sentence_and_prize(tab) == ["Red shows a 6, and Blue shows a 6!", "360 crowns"]
   expect marked(tab) == ["Red matches Blue"]
   tab.drag(css(".slip", text: "Red matches Blue"), css(".slip", text: "Red shows a 6"))
   wait(1s)
-  expect bill(tab) == ["Red matches Blue, and Red shows a 6!", "360 crowns"]
+  expect sentence_and_prize(tab) == ["Red matches Blue, and Red shows a 6!", "360 crowns"]
   expect marked(tab) == ["Blue shows a 6"]
 }
 
@@ -108,7 +109,7 @@ test "two parts can be marked at once" {
     "there is a run of five",
     "all five are different",
   ])
-  expect bill(tab) == ["There is a run of five!", "324 crowns"]
+  expect sentence_and_prize(tab) == ["There is a run of five!", "324 crowns"]
   expect marked(tab) == ["there is a run of three", "all five are different"]
 }
 
@@ -116,16 +117,17 @@ test "a count of tries isn't marked, wherever it stands" {
   var scraps: List<Str> = ["Red beats Blue", "Red beats all the others"]
   scraps.insert(each(0..=2), "twice in a row")
   tab = open_and_pick(scraps)
-  expect bill(tab) == ["Twice in a row: Red beats all the others!", "630 crowns"]
+  expect sentence_and_prize(tab) == ["Twice in a row: Red beats all the others!", "630 crowns"]
   expect marked(tab) == ["Red beats Blue"]
 }
 
 test "an either is marked whole, or not at all" {
   tab = open_and_pick(["all five are odd", "Red is odd", "or", "Red beats Blue"])
-  expect bill(tab) == ["All five are odd!", "320 crowns"]
+  expect sentence_and_prize(tab) == ["All five are odd!", "320 crowns"]
   expect marked(tab) == ["Red is odd", "or", "Red beats Blue"]
   click_each(tab, ["Clear", "all five are odd", "or", "Red is odd"])
-  expect bill(tab) == ["Either all five are odd or Red is odd (or both)!", "20 crowns"]
+  expect sentence_and_prize(tab)
+    == ["Either all five are odd or Red is odd (or both)!", "20 crowns"]
   expect marked(tab).is_empty()
 }
 
@@ -150,7 +152,7 @@ test "a part that flops the stunt is shown, though the prize is the same without
   click_each(tab, ["Red beats Blue", "not", "at least four are alike"])
   expect marked(tab).is_empty()
   reopen_with(tab, staged(phase: thrown([red_beats_blue, :deny, four_alike], [6, 1, 1, 1, 1])))
-  expect bill(tab) == ["Red beats Blue, and no four are alike!", "24 crowns"]
+  expect sentence_and_prize(tab) == ["Red beats Blue, and no four are alike!", "24 crowns"]
   expect tab.texts(css(".checklist .false")) == ["no four are alike"]
   expect tab.is_visible("Accept the flop")
 }

@@ -1,9 +1,11 @@
 // Whole sessions, played by looking only at the page.
 import test_tabs { BrowserTab, css, open_tab, wait }
-import ./rules/heckler { heckler_agrees }
+import ./rules/heckler { heckler_agrees, heckler_count }
 import ./rules/season { Season }
 import ./rules/staging { staged }
-import ./visitor { click_each, finish, mute, open_saved, open_with, pips, read_out, reopen_with }
+import ./visitor {
+  click_each, finish, follow_hints, mute, open_saved, open_with, pips, read_out, reopen_with,
+}
 
 with test_tabs
 
@@ -16,36 +18,11 @@ fn compose_a_stunt(tab: BrowserTab) {
   }
 }
 
-// A hint is such as "Play Stand Tall on Red." or "Play Copycat on Red, then Blue."
-fn follow_hints(tab: BrowserTab) {
-  if not tab.is_visible("Tell me how") { return }
-  tab.click("Tell me how")
-  while read_out(tab, ".whisper p").strip_prefix("Play ") is some(hint) {
-    (card, fleas) = hint.replace(".", "").cut_text(" on ")
-    tab.click(card)
-    for flea in (fleas else "").split_text(", then ") {
-      tab.click(css("#flea-{flea.lower_ascii()}"))
-    }
-  }
-
-  expect tab.is_visible("Take a bow!")
-}
-
-fn heckler_price(sentence: Str) -> Int {
-  var hits = 0
-  for number in 0..7776 {
-    roll = [1, 6, 36, 216, 1296].map(place => number / place % 6 + 1)
-    if heckler_agrees(sentence, roll, roll) { hits += 1 }
-  }
-
-  77_760 / hits
-}
-
 // Returns what the heckler says was won.
 fn play_a_show(tab: BrowserTab) -> Int {
   compose_a_stunt(tab)
   sentence = read_out(tab, ".sentence")
-  price = heckler_price(sentence)
+  price = 10 * 7776 / heckler_count(sentence)
   expect read_out(tab, ".prize") == "{price.with_commas()} crowns"
   tab.click("Announce it!")
   wait(2s)

@@ -8,7 +8,9 @@ import ./rules/staging {
 }
 import ./rules/training { Trick }
 import ./stored { store_season, stored_season }
-import ./visitor { click_each, finish, mute, open_with, purse, read_out }
+import ./visitor {
+  click_each, finish, follow_hints, hand, mute, open_with, purse, read_out, sleeve,
+}
 
 with test_tabs
 
@@ -20,15 +22,13 @@ fn with_398_to_spend(sleeve: List<Trick> = [:hop, :somersault]) -> BrowserTab {
 }
 
 // The odds, the prize and the chance with cards.
-fn bill(tab: BrowserTab) -> List<Text> {
+fn figures(tab: BrowserTab) -> List<Text> {
   ["#bill .odds", "#bill .prize", "#bill .true-chance"].map(part => read_out(tab, part))
 }
 
-fn sleeve(tab: BrowserTab) -> List<Text> { tab.texts(css("#sleeve b")) }
-
 test "a card is paid for once by a double click, does what she showed, and survives a reload" {
   tab = with_398_to_spend()
-  expect bill(tab) == ["1 in 49.8", "498 crowns", "31% with your cards"]
+  expect figures(tab) == ["1 in 49.8", "498 crowns", "31% with your cards"]
   tab.click("Pedlar")
   expect read_out(tab, ".current-offer")
     == "At least four are alike! 498 crowns, 31% with your cards."
@@ -39,7 +39,7 @@ test "a card is paid for once by a double click, does what she showed, and survi
     expect read_out(tab, ".cart .purse b") == "368 crowns" and read_out(tab, "#ware-0") == "Sold"
     tab.click("Close")
     expect purse(tab) == "368 crowns" and sleeve(tab) == ["Hop", "Somersault", "Copycat"]
-    expect bill(tab) == ["1 in 49.8", "498 crowns", "100% with your cards"]
+    expect figures(tab) == ["1 in 49.8", "498 crowns", "100% with your cards"]
     expect tab.texts(css(".rent"))[0] == "Paid, won 498"
     tab.reload()
     tab.click("Pedlar")
@@ -48,7 +48,7 @@ test "a card is paid for once by a double click, does what she showed, and survi
 
 test "a full sleeve is shown the chance for each card that it could give up, and can cancel" {
   tab = with_398_to_spend(sleeve: [:hop, :somersault, :duck])
-  expect bill(tab)[2] == "76% with your cards"
+  expect figures(tab)[2] == "76% with your cards"
   before = stored_season(tab)
   tab.click("Pedlar")
   expect tab.count(css(".assurance")) == 3
@@ -60,7 +60,7 @@ test "a full sleeve is shown the chance for each card that it could give up, and
   expect stored_season(tab) == before and read_out(tab, ".cart .purse b") == "398 crowns"
   click_each(tab, ["Buy Copycat for 30 crowns", "Give up Somersault", "Close"])
   expect purse(tab) == "368 crowns" and sleeve(tab) == ["Hop", "Duck", "Copycat"]
-  expect bill(tab) == ["1 in 49.8", "498 crowns", "91% with your cards"]
+  expect figures(tab) == ["1 in 49.8", "498 crowns", "91% with your cards"]
 }
 
 test "with a full sleeve, a card says that Buy shows the chances first, just where it does" {
@@ -93,7 +93,7 @@ test "the cart opens with an empty purse and no offer, and she says how much is 
 test "she answers a swap of nothing, a boast, a change of mind and a sale" {
   tab = with_398_to_spend()
   click_each(tab, ["Swap unused scraps", "Remove at least four are alike"])
-  for scrap in tab.texts(css(".scrap .phrase")) { tab.click(scrap) }
+  for scrap in hand(tab) { tab.click(scrap) }
 
   tab.click("Pedlar")
   tab.press_in("Buy a second swap for 10 crowns", "enter")
@@ -156,13 +156,13 @@ test "the pocket makes room for a fourth card, is sold once, and lasts until the
   tab = open_with(staged(sleeve: [:hop, :somersault, :duck], shows: [won_320], stock: usual_stock))
   mute(tab)
   tab.click("all five are odd")
-  expect purse(tab) == "220 crowns" and bill(tab)[1..] == ["320 crowns", "80% with your cards"]
+  expect purse(tab) == "220 crowns" and figures(tab)[1..] == ["320 crowns", "80% with your cards"]
   click_each(tab, ["Pedlar", "Buy a fourth pocket for 100 crowns"])
   expect read_out(tab, "#about-1 .prospect") == "97% with your cards"
   click_each(tab, ["Buy Play Dead for 30 crowns", "Close"])
   tab.reload()
   expect purse(tab) == "90 crowns" and read_out(tab, "#sleeve h2") == "Up your sleeve: 4 of 4"
-  expect bill(tab)[1..] == ["320 crowns", "97% with your cards"]
+  expect figures(tab)[1..] == ["320 crowns", "97% with your cards"]
 
   tab.click("Announce it!")
   wait(2s)
@@ -195,15 +195,7 @@ test "the hints and the map use all four cards" {
   expect tab.attribute(css("path.savable"), "d")
     == roll_map.outline(number => can_be_made_odd(roll_at(number)))
   mute(tab)
-  tab.click("Tell me how")
-  for _ in 0..4 {
-    hint = read_out(tab, ".whisper p")
-    (card, flea) = hint["Play ".size..].cut_text(" on ")
-    tab.click(card)
-    tab.click(css("#flea-{(flea else "").replace(".", "").lower_ascii()}"))
-  }
-
-  expect tab.is_visible("Take a bow!")
+  expect follow_hints(tab) == 4
 }
 
 fn in_nippenham_with_92() -> BrowserTab {
@@ -241,13 +233,12 @@ test "the second swap is on sale once the free one is used, and there's no third
   tab.click("Close")
   tab.double_click("Swap unused scraps")
   expect purse(tab) == "52 crowns"
-  swapped = tab.texts(css(".scrap .phrase"))
+  swapped = hand(tab)
   click_each(tab, ["Pedlar", "Buy a second swap for 40 crowns"])
   expect read_out(tab, "#ware-5") == "Sold"
   tab.click("Close")
   expect purse(tab) == "12 crowns" and read_out(tab, ".sentence") == "All five are different!"
-  expect tab.texts(css(".scrap .phrase")).filter(scrap => swapped.has(scrap))
-    == ["all five are different"]
+  expect hand(tab).filter(scrap => swapped.has(scrap)) == ["all five are different"]
 }
 
 test "a boast that a swap has dealt can't be bought from her while it's held" {

@@ -1,7 +1,7 @@
 import test_tabs { BrowserTab, css, open_tab, wait }
 import ./rules/staging { flop, red_six, show_of, staged, thrown, won_12960, won_498, won_60 }
 import ./rules/training { Trick }
-import ./visitor { click_each, finish, mute, open_with, pips, read_out, reopen_with }
+import ./visitor { click_each, finish, hand, mute, open_with, pips, read_out, reopen_with }
 
 with test_tabs
 
@@ -99,10 +99,10 @@ test "a prize of exactly what's owed pays the rent" {
 
 // Returns the hand that was dealt, and the first throw.
 fn open_the_season(tab: BrowserTab) -> (List<Text>, List<Int>) {
-  hand = tab.texts(css(".scrap .phrase"))
-  click_each(tab, [hand[0], "Announce it!"])
+  dealt = hand(tab)
+  click_each(tab, [dealt[0], "Announce it!"])
   wait(2s)
-  (hand, pips(tab))
+  (dealt, pips(tab))
 }
 
 test "each visitor, and each new season, gets another hand and other dice" {

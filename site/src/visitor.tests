@@ -43,6 +43,10 @@ pub fn read_out(tab: BrowserTab, selector: Str) -> Text {
 
 pub fn purse(tab: BrowserTab) -> Text { read_out(tab, "#stage .purse b") }
 
+pub fn hand(tab: BrowserTab) -> List<Text> { tab.texts(css(".scrap .phrase")) }
+
+pub fn sleeve(tab: BrowserTab) -> List<Text> { tab.texts(css("#sleeve b")) }
+
 // Counts the pips that are drawn on each flea.
 pub fn pips(tab: BrowserTab) -> List<Int> {
   ["red", "blue", "gold", "green", "violet"].map(name => tab.count(css(".seat-{name} .pip")))
@@ -58,4 +62,24 @@ pub fn record_shown(tab: BrowserTab) -> Text {
 pub fn finish(tab: BrowserTab, button: Str) {
   tab.click(button)
   wait(1s)
+}
+
+// Does all that the trainer says, if there's a hint to be had, and returns how many cards that
+// took. A hint is such as "Play Stand Tall on Red." or "Play Copycat on Red, then Blue."
+pub fn follow_hints(tab: BrowserTab) -> ignorable Int {
+  if not tab.is_visible("Tell me how") { return 0 }
+  tab.click("Tell me how")
+  var played = 0
+  while read_out(tab, ".whisper p").strip_prefix("Play ") is some(hint) {
+    (card, fleas) = hint.replace(".", "").cut_text(" on ")
+    tab.click(card)
+    for flea in (fleas else "").split_text(", then ") {
+      tab.click(css("#flea-{flea.lower_ascii()}"))
+    }
+
+    played += 1
+  }
+
+  expect tab.is_visible("Take a bow!")
+  played
 }

@@ -14,6 +14,17 @@ pub fn heckler_agrees(sentence: Str, first: [Int], second: [Int]) -> Bool {
   is_so(said, first)
 }
 
+// How many of the 7,776 rolls he would accept, for a stunt of one roll.
+pub fn heckler_count(sentence: Str) -> Int {
+  var hits = 0
+  for roll_number in 0..7776 {
+    roll = [1, 6, 36, 216, 1296].map(place => roll_number / place % 6 + 1)
+    if heckler_agrees(sentence, roll, roll) { hits += 1 }
+  }
+
+  hits
+}
+
 fn is_so(body: Str, pips: [Int]) -> Bool {
   for part in body.split_text(", and ") {
     choices = part.replace("either ", "").replace(" (or both)", "")

@@ -1,6 +1,6 @@
 import random
 import ./hand { Hand }
-import ./heckler { heckler_agrees }
+import ./heckler { heckler_count }
 import ./odds { make_offer }
 import ./scraps { Scrap, compose }
 import ./staging { all_odd, different, four_alike, red_beats_blue, red_matches_blue, red_six }
@@ -59,17 +59,7 @@ test "a part that can flop the stunt stays, though the prize is the same without
     == ("Red beats Blue, and no four are alike!", 24)
 }
 
-// How many rolls the heckler would accept for these parts.
-fn heard_count(parts: [Text]) -> Int {
-  said = parts.join(", and ")
-  var hits = 0
-  for number in 0..7776 {
-    roll = [1, 6, 36, 216, 1296].map(place => number / place % 6 + 1)
-    if heckler_agrees(said, roll, roll) { hits += 1 }
-  }
-
-  hits
-}
+fn heard_count(parts: [Text]) -> Int { heckler_count(parts.join(", and ")) }
 
 // A plain model, which hears only the English, and strikes out a part if the odds stay the same.
 fn struck_out(parts: [Text]) -> List<Text> {
