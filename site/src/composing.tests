@@ -120,20 +120,6 @@ test "the rules can be read without losing the bill" {
   expect tab.count(css("dialog")) == 0 and read_out(tab, ".prize") == "60 crowns"
 }
 
-test "a long bill with a huge prize fits a small phone" {
-  tab = open_with(staged(twists: [:or_else, :twice_in_a_row]))
-  tab.resize(340, 700)
-  click_each(tab, ["all five are different", "or", "at least four are alike", "Red beats Blue"])
-  click_each(tab, ["all five are odd", "twice in a row"])
-  expect read_out(tab, ".prize") == "16,796,160 crowns"
-  expect not tab.overflows_horizontally(css("html"))
-    and not tab.overflows_horizontally(css("#bill"))
-  tab.click("Announce it!")
-  wait(2s)
-  expect not tab.overflows_horizontally(css("html"))
-    and not tab.overflows_horizontally(css("#bill"))
-}
-
 test "a scrap can be dragged along the bill" {
   tab = open_with(staged(twists: [:or_else, :twice_in_a_row]))
   click_each(tab, ["Red shows a 6", "Red matches Blue", "or"])

@@ -1,7 +1,8 @@
 import test_tabs { BrowserTab, css }
 import ./roll_map
+import ./rules/dice { Roll, roll_at }
 import ./rules/playbook { Drills, Playbook }
-import ./rules/staging { four_alike, red_six, staged, thrown }
+import ./rules/staging { all_odd, four_alike, red_six, staged, thrown }
 import ./rules/training { Trick }
 import ./stored { store_season }
 import ./visitor { click_each, mute, open_with }
@@ -48,6 +49,20 @@ test "the true odds count all three cards, on both of two tries" {
   expect tab.texts(css(".rolls"))
     == ["1,296 of 7,776 rolls, with two tries", "5,184 more rolls can be nudged there"]
   expect tab.texts(css(".true-chance")) == ["97% with your cards"]
+}
+
+// It takes one card to make each even flea odd, and Hop can't move a 6.
+fn can_be_made_odd(roll: Roll) -> Bool {
+  1 <= roll.faces.count(face => face % 2 == 0) <= 4 and roll.showing(6) < 4
+}
+
+test "the map uses all four cards" {
+  cards: List<Trick> = [:hop, :somersault, :duck, :play_dead]
+  tab = open_with(
+    staged(sleeve: cards, phase: thrown([all_odd], [2, 4, 6, 2, 1]), has_pocket: true)
+  )
+  expect tab.attribute(css("path.savable"), "d")
+    == roll_map.outline(number => can_be_made_odd(roll_at(number)))
 }
 
 test "an impossible stunt lights nothing" {

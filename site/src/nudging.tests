@@ -1,9 +1,9 @@
 import test_tabs { BrowserTab, css, open_tab, wait }
 import ./rules/dice { Face }
 import ./rules/scraps { Scrap }
-import ./rules/staging { four_alike, red_six, staged, thrown }
+import ./rules/staging { all_odd, four_alike, red_six, staged, thrown }
 import ./rules/training { Trick }
-import ./visitor { click_each, finish, mute, open_with, pips, read_out, sleeve }
+import ./visitor { click_each, finish, follow_hints, mute, open_with, pips, read_out, sleeve }
 
 with test_tabs
 
@@ -141,6 +141,15 @@ test "the trainer's hints lead to a landing" {
   expect read_out(tab, ".whisper p") == "Play Hop on Red."
   click_each(tab, ["Hop", "Red, 5"])
   expect read_out(tab, ".whisper p") == "That’s it! Now look innocent."
+}
+
+test "the hints use all four cards" {
+  cards: List<Trick> = [:hop, :somersault, :duck, :play_dead]
+  tab = open_with(
+    staged(sleeve: cards, phase: thrown([all_odd], [2, 4, 6, 2, 1]), has_pocket: true)
+  )
+  mute(tab)
+  expect follow_hints(tab) == 4
 }
 
 test "the trainer doesn't waste the card that would make the second roll a sure thing" {

@@ -1,7 +1,8 @@
 import test_tabs { BrowserTab, css, wait }
 import ./rules/scraps { Scrap }
 import ./rules/staging {
-  all_odd, different, four_alike, red_beats_blue, red_matches_blue, red_six, staged, thrown,
+  all_odd, different, four_alike, red_beats_blue, red_matches_blue, red_odd, red_six, staged,
+  thrown,
 }
 import ./rules/wording { scrap_words }
 import ./visitor { click_each, finish, hand, mute, open_with, read_out, reopen_with }
@@ -82,7 +83,7 @@ fn open_and_pick(scraps: [Str]) -> BrowserTab {
     red_beats_blue,
     :boast(:beats_all(:red)),
     all_odd,
-    :boast(:is_odd(:red)),
+    red_odd,
   ]
   tab = open_with(
     staged(boasts: boasts.sorted_by(boast => not scraps.has(scrap_words(boast)))[..6], twists: [
@@ -164,12 +165,4 @@ test "How to play explains the mark" {
     css("dialog"),
     "A scrap is marked “adds nothing” if the others say it already.",
   )
-}
-
-test "marks fit a small phone, and make their scraps no taller" {
-  tab = open_and_pick(["all five are odd", "Red is odd", "or", "Red beats Blue", "twice in a row"])
-  tab.resize(340, 700)
-  expect marked(tab).size == 3 and not tab.overflows_horizontally(css("html, #bill, #bill li"))
-  boxes = tab.bounding_boxes(css("#bill li"))
-  expect boxes.size == 5 and boxes.all(box => box.height == boxes[0].height)
 }

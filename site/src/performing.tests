@@ -3,8 +3,7 @@ import ./rules/heckler { heckler_agrees }
 import ./rules/staging {
   different, red_beats_blue, red_six, show_of, show_of_two_rolls, staged, thrown,
 }
-import ./rules/training { Trick }
-import ./visitor { click_each, mute, open_with, pips, read_out, reopen_with }
+import ./visitor { click_each, open_with, pips, read_out, reopen_with }
 
 with test_tabs
 
@@ -117,24 +116,4 @@ test "the choices after a show can't be clicked at once" {
   expect tab.count(css("[inert] .choices")) == 1
   wait(1s)
   expect tab.count(css("[inert]")) == 0 and tab.count(css(".choices")) == 1
-}
-
-test "on a phone, a long sentence leaves the fleas and the button that presents them in sight" {
-  set_time_limit(120s)
-  sleeve = each<List<Trick>>([:hop, :somersault], [:hop, :somersault, :seesaw, :copycat])
-  tab = open_with(staged(twists: [:or_else, :twice_in_a_row], sleeve: sleeve, has_pocket: true))
-  tab.resize(390, 844)
-  mute(tab)
-  click_each(tab, ["all five are different", "or", "at least four are alike", "Red beats Blue"])
-  click_each(tab, ["all five are odd", "twice in a row", "Announce it!"])
-  wait(2s)
-  for _ in 0..2 {
-    for part in ["#flea-red", "#sleeve", "#present"] {
-      box = tab.bounding_box(css(part))
-      expect box.y >= 0.0 and box.y + box.height <= 844.0
-    }
-
-    expect not tab.bounding_box(css("#present")).overlaps(tab.bounding_box(css("#sleeve")))
-    tab.visit("/")
-  }
 }

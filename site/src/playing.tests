@@ -3,9 +3,7 @@ import test_tabs { BrowserTab, css, open_tab, wait }
 import ./rules/heckler { heckler_agrees, heckler_count }
 import ./rules/season { Season }
 import ./rules/staging { staged }
-import ./visitor {
-  click_each, finish, follow_hints, mute, open_saved, open_with, pips, read_out, reopen_with,
-}
+import ./visitor { click_each, finish, follow_hints, mute, open_with, pips, read_out, reopen_with }
 
 with test_tabs
 
@@ -88,12 +86,6 @@ test "a heckler agrees with each way that a stunt of two rolls can go" {
 
   // The first roll settled some, and the second both landed and flopped.
   expect outcomes.size == 3
-}
-
-test "a saved season that can't be read gives way to a new one" {
-  tab = open_saved(`{"seed": "fleas"}`, :earlier_page)
-  tab.click(css(".scrap:first-child"))
-  expect not tab.is_disabled("Announce it!")
 }
 
 test "random clicks and reloads never break the page" {

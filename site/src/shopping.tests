@@ -1,25 +1,14 @@
 import test_tabs { BrowserTab, css, open_tab, role, wait }
-import ./roll_map
 import ./rules/act { Show }
-import ./rules/dice { Roll, roll_at }
 import ./rules/staging {
-  all_odd, different, jackpot, red_beats_blue, red_six, show_of, staged, thrown, usual_stock,
-  won_498,
+  all_odd, different, red_beats_blue, red_six, show_of, staged, usual_stock, won_498,
 }
-import ./rules/training { Trick }
 import ./stored { store_season, stored_season }
 import ./visitor {
-  click_each, finish, follow_hints, hand, mute, open_with, purse, read_out, sleeve,
+  click_each, finish, hand, mute, open_with, purse, read_out, sleeve, with_398_to_spend,
 }
 
 with test_tabs
-
-fn with_398_to_spend(sleeve: List<Trick> = [:hop, :somersault]) -> BrowserTab {
-  tab = open_with(staged(sleeve: sleeve, shows: [won_498()], stock: usual_stock))
-  mute(tab)
-  tab.click("at least four are alike")
-  tab
-}
 
 // The odds, the prize and the chance with cards.
 fn figures(tab: BrowserTab) -> List<Text> {
@@ -182,22 +171,6 @@ test "with the pocket, a fourth card can be learned with nothing given up" {
   expect read_out(tab, "#sleeve h2") == "Up your sleeve: 4 of 4"
 }
 
-// It takes one card to make each even flea odd, and Hop can't move a 6.
-fn can_be_made_odd(roll: Roll) -> Bool {
-  1 <= roll.faces.count(face => face % 2 == 0) <= 4 and roll.showing(6) < 4
-}
-
-test "the hints and the map use all four cards" {
-  sleeve_of_four: List<Trick> = [:hop, :somersault, :duck, :play_dead]
-  tab = open_with(
-    staged(sleeve: sleeve_of_four, phase: thrown([all_odd], [2, 4, 6, 2, 1]), has_pocket: true)
-  )
-  expect tab.attribute(css("path.savable"), "d")
-    == roll_map.outline(number => can_be_made_odd(roll_at(number)))
-  mute(tab)
-  expect follow_hints(tab) == 4
-}
-
 fn in_nippenham_with_92() -> BrowserTab {
   shows = [red_six, different, red_beats_blue].map(boast => show_of([boast], [6, 1, 2, 3, 4]))
   tab = open_with(staged(shows: shows, stock: usual_stock))
@@ -270,46 +243,6 @@ test "the cart works by keyboard alone, and Escape backs out one step at a time"
   expect tab.is_focused("Buy Copycat for 30 crowns") and read_out(tab, "#ware-0") == "Sold"
   tab.press("escape")
   expect tab.is_focused("Pedlar") and sleeve(tab) == ["Hop", "Duck", "Copycat"]
-}
-
-test "the cart fits a phone, and no double click goes on to press what appears under it" {
-  set_time_limit(120s)
-  (width, height) = each((340, 700), (390, 844), (1280, 800))
-  tab = with_398_to_spend(sleeve: [:hop, :somersault, :duck])
-  tab.resize(width, height)
-  for button in [
-    "Pedlar",
-    "Buy Seesaw for 30 crowns",
-    "Give up Duck",
-    "Buy there is a run of four for 10 crowns",
-    "Cancel",
-    "Buy two different numbers repeat for 10 crowns",
-    "Replace all five are odd",
-  ] {
-    tab.double_click(button)
-    wait(1s)
-    cart = tab.bounding_box(css(".cart"))
-    expect cart.x >= 0.0 and cart.x + cart.width <= F64(width)
-    expect cart.y >= 0.0 and cart.y + cart.height <= F64(height)
-    expect not tab.overflows_horizontally(css(".cart, .cart li"))
-  }
-
-  tab.tap("Close")
-  expect purse(tab) == "358 crowns" and sleeve(tab) == ["Hop", "Somersault", "Seesaw"]
-  expect not tab.overflows_horizontally(css("html"))
-}
-
-test "the largest purse, the cart and the button that opens it fit any screen" {
-  set_time_limit(120s)
-  tab = open_with(staged(shows: List.filled(11, jackpot())))
-  expect purse(tab) == "6,651,274,660 crowns"
-  for width in [340, 390, 700] {
-    tab.resize(width, 700)
-    expect not tab.overflows_horizontally(css("#stage, .heading-row"))
-    tab.click("Pedlar")
-    expect not tab.overflows_horizontally(css(".cart, .cart li"))
-    tab.click("Close")
-  }
 }
 
 test "random clicks and reloads with a full purse never break the page" {

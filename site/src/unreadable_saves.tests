@@ -76,10 +76,12 @@ test "whatever is saved, the page either opens it or says that it couldn't" (
   expect alerts(tab) == if is_opened { [] } else { [notice] }
 }
 
-test "something that was never a season gets the notice too" {
+test "something that was never a season gets the notice too, and gives way to a new one" {
   set_time_limit(120s)
-  tab = open_with_a_record(each("", "null", "[]"), each(Saver.all))
+  tab = open_with_a_record(each("", "null", "[]", `{"seed": "fleas"}`), each(Saver.all))
   expect alerts(tab) == [notice]
+  make_a_move(tab)
+  expect not tab.is_disabled("Announce it!")
 }
 
 test "a tab with no season of its own says so before it saves over one that it can't read" {

@@ -1,7 +1,8 @@
 // Helpers for the page's tests.
 import test_tabs { BrowserTab, css, open_blank_tab, open_tab, wait }
 import ./rules/season { Season }
-import ./rules/staging { flop, staged }
+import ./rules/staging { flop, staged, usual_stock, won_498 }
+import ./rules/training { Trick }
 import ./stored { Saver, store_record, store_season, store_text }
 
 // Opens the page with this season saved in the browser.
@@ -24,6 +25,14 @@ pub fn open_saved(save: Str, by: Saver, record: Int? = none) -> BrowserTab {
   store_text(tab, save, by: by)
   if record is some(won) { store_record(tab, won, by: by) }
   tab.visit("/")
+  tab
+}
+
+// Opens Itchfield's second show, with "At least four are alike!" on the bill.
+pub fn with_398_to_spend(sleeve: List<Trick> = [:hop, :somersault]) -> BrowserTab {
+  tab = open_with(staged(sleeve: sleeve, shows: [won_498()], stock: usual_stock))
+  mute(tab)
+  tab.click("at least four are alike")
   tab
 }
 

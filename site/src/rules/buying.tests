@@ -135,7 +135,8 @@ test "a season that buys everything has the same throws as one that buys nothing
   expect lavish.room() == 4 and lavish.shows.size >= opening.shows.size + 2
 }
 
-// The ticket's words, worked out with none of the rules' code.
+// A plain model of the purse and the prices, which shares no code with the rules. A card costs
+// three tenths of the town's rent, the pocket all of it, and anything else a tenth.
 const rents = [100, 400, 1200, 3000]
 
 fn model_earnings(shows: [Show]) -> Int {
@@ -164,7 +165,7 @@ fn model_price(ware: Ware, show_number: Int) -> Int {
 
 type Move = buy(u8) | free_swap | perform
 
-test "through any shopping, the purse and what she'll sell are as the ticket says" (
+test "through any shopping, the purse and what she'll sell are as a plain model says" (
   seed: Int,
   start: u8,
   moves: [Move; 20],

@@ -3,11 +3,12 @@ import ./hand { Hand }
 import ./heckler { heckler_count }
 import ./odds { make_offer }
 import ./scraps { Scrap, compose }
-import ./staging { all_odd, different, four_alike, red_beats_blue, red_matches_blue, red_six }
+import ./staging {
+  all_odd, different, four_alike, red_beats_blue, red_matches_blue, red_odd, red_six,
+}
 import ./wording { clause_words, sentence }
 
 const blue_six = Scrap.boast(:shows(:blue, 6))
-const red_odd = Scrap.boast(:is_odd(:red))
 
 // The sentence that's shown, and the prize.
 fn billed(scraps: [Scrap]) -> (Text, Int) {

@@ -2,7 +2,7 @@ import ./season { Season }
 import ./staging { flop, staged }
 import ./tour { shows_per_season }
 
-test "each town has the ticket's prices" {
+test "each town has the prices that README.md lists" {
   expect Town.all.map(town => price(:card(:hop), town)) == [30, 120, 360, 900]
   expect Town.all.map(town => price(:boast(:all_odd), town)) == [10, 40, 120, 300]
   expect Town.all.map(town => price(:second_swap, town)) == [10, 40, 120, 300]

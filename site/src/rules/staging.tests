@@ -9,6 +9,7 @@ import ./season { Phase, Season }
 import ./training { Trick }
 
 pub const red_six = Scrap.boast(:shows(:red, 6))
+pub const red_odd = Scrap.boast(:is_odd(:red))
 pub const red_beats_blue = Scrap.boast(:beats(:red, :blue))
 pub const red_matches_blue = Scrap.boast(:matches(:red, :blue))
 pub const different = Scrap.boast(:all_different)
