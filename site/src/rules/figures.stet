@@ -15,8 +15,10 @@ pub fn one_in(ways: Int) -> Text {
   "1 in {(tenths / 10).with_commas()}"
 }
 
+pub fn chance_with_cards(ways: Int) -> Text { "{percent(ways)} with your cards" }
+
 // Only a sure thing is 100%, and only an impossible one is 0%.
-pub fn percent(ways: Int) -> Text {
+fn percent(ways: Int) -> Text {
   match rounded(100 * ways, pair_count) {
     0 if ways > 0 => "under 1%"
     100 if ways < pair_count => "over 99%"

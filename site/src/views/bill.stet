@@ -3,7 +3,7 @@ import icons { Icon }
 import extra/sortable { Sortable }
 import ../game
 import ../rules/act { Act, Show }
-import ../rules/figures { crowns, one_in, percent }
+import ../rules/figures { chance_with_cards, crowns, one_in }
 import ../rules/scraps { Gibberish, Scrap, is_said_in }
 import ../rules/tour { purse_share, shows_per_town }
 import ../rules/wording { scrap_words, sentence }
@@ -45,7 +45,7 @@ fn announce() {
 view TrueChance() {
   playbook = game.playbook else return
 
-  <p class="true-chance">"{percent(playbook.ways())} with your cards"</p>
+  <p class="true-chance">{chance_with_cards(playbook.ways())}</p>
 }
 
 view Sentence() {

@@ -2,7 +2,7 @@
 import icons { Icon }
 import widgets/dialog
 import ../game
-import ../rules/figures { crowns, percent }
+import ../rules/figures { chance_with_cards, crowns }
 import ../rules/wording { sentence }
 import ../shopping
 import ./make_way { MakeWay }
@@ -50,7 +50,7 @@ view CurrentOffer() {
         and game.shown_stunt is some(stunt)
         and game.playbook is some(playbook) {
       <b><Words text={sentence(stunt)}/></b>
-      " {crowns(offer.prize())}, {percent(playbook.ways())} with your cards."
+      " {crowns(offer.prize())}, {chance_with_cards(playbook.ways())}."
     } else {
       "Get an offer first, and she’ll show what each card would do for it."
     }

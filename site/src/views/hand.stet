@@ -1,7 +1,7 @@
 import icons { Icon }
 import ../game
 import ../rules/scraps { Scrap }
-import ../rules/wording { scrap_words }
+import ../rules/wording { fine_print, scrap_words }
 import ./cart { CartButton }
 import ./words { Words }
 
@@ -52,18 +52,4 @@ view HeldScrap(scrap: Scrap) {
     if fine_print(scrap) is some(note) { <small>{note}</small> }
     if game.season.hand.bill.has(scrap) { <span class="seal"><Icon name={icons.check}/></span> }
   </button>
-}
-
-// This settles whatever a scrap's own words might leave in doubt.
-pub table fine_print(scrap: Scrap) -> Str? {
-  :boast(:two_pairs)                            => "two pairs, or a full house"
-  :boast(:run(3))                               => "like 2 3 4, in any order"
-  :boast(:run(4))                               => "like 2 3 4 5, in any order"
-  :boast(:run(_))                               => "1 to 5 or 2 to 6, in any order"
-  :boast(:beats(_, _)) or :boast(:beats_all(_)) => "higher, and a tie won’t do"
-  :boast(_)                                     => none
-  :deny                                         => "reverses the next boast"
-  :or_else                                      => "goes between two boasts"
-  :twice_in_a_row                               => "two rolls, both must land"
-  :within_two_tries                             => "roll again if you miss"
 }

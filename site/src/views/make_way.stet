@@ -1,7 +1,7 @@
 // Choosing what makes way for a ware. Nothing is paid until the choice is made.
 import ../game
 import ../rules/boasts { Boast }
-import ../rules/figures { crowns, percent }
+import ../rules/figures { chance_with_cards, crowns }
 import ../rules/pedlar { Ware, price }
 import ../rules/training { Trick }
 import ../rules/wording { scrap_words }
@@ -37,7 +37,7 @@ pub view MakeWay(ware: Ware) {
 }
 
 view CardToGiveUp(card: Trick, held: Trick) {
-  live prospect = game.ways_with(card, held).map(ways => "{percent(ways)} with your cards")
+  live prospect = game.ways_with(card, held).map(chance_with_cards)
 
   <li>
     <TrickCard

@@ -1,13 +1,12 @@
 // The shelves of the pedlar's cart.
 import icons { Icon }
 import ../game
-import ../rules/figures { crowns, percent }
+import ../rules/figures { chance_with_cards, crowns }
 import ../rules/pedlar { Ware, price }
 import ../rules/training { Trick }
-import ../rules/wording { scrap_words }
+import ../rules/wording { fine_print, scrap_words }
 import ../sales_patter
 import ../shopping
-import ./hand { fine_print }
 import ./trick_card { Emblem }
 import ./words { Words }
 
@@ -74,6 +73,6 @@ view Prospect(card: Trick) {
       <small class="assurance">"Buy shows the chances before you pay."</small>
     }
   } else if game.ways_with(card, none) is some(ways) {
-    <p class="prospect">"{percent(ways)} with your cards"</p>
+    <p class="prospect">{chance_with_cards(ways)}</p>
   }
 }
