@@ -9,12 +9,20 @@
   --backstage: #351a27;
   --paper: #fbf0d5;
   --old-paper: #efdcb2;
+  --new-paper: #fffaf0;
+  --paper-edge: #c9ab72;
+  --linen: #fff8e7;
   --ink: #2e1b16;
   --faded-ink: #6e5240;
   --crimson: #a81f27;
   --brass: #f0be55;
   --dim-brass: #d3b48c;
   --secret: #6fdcc6;
+  --secret-deep: #17504c;
+  --secret-deepest: #103536;
+  --trick-edge: #3f9c8c;
+  --trick-face: linear-gradient(150deg, var(--secret-deep), var(--secret-deepest));
+  --trick-ink: #e9fbf5;
   --font-sans: "Iowan Old Style", "Palatino Linotype", Palatino, Georgia, "Liberation Serif", serif;
   --font-heading: Superclarendon, Rockwell, "Bookman Old Style", Georgia, "DejaVu Serif", serif;
   --font-size: 17px;
@@ -41,6 +49,30 @@ h1, h2, h3, p { margin: 0 }
     inset 0 0 0 9px #a81f2766, 0 6px 18px #0006;
 }
 
+/* What the ringmaster or the pedlar says. */
+.speech-bubble {
+  padding: 7px 16px;
+  border: 2px solid var(--ink);
+  border-radius: 18px 18px 18px 2px;
+  background: var(--new-paper);
+  color: var(--ink);
+  font-size: 19px;
+  font-style: italic;
+  line-height: 1.25;
+  box-shadow: 0 3px 0 #0003;
+}
+
+/* The pen and the paints that both of them are drawn with. */
+.character { stroke: var(--ink); stroke-width: 2.5; stroke-linecap: round; stroke-linejoin: round }
+.character .red { fill: #c4272f }
+.character .linen { fill: var(--linen) }
+.character .black { fill: #2a1c22 }
+.character .brass { fill: var(--brass) }
+.character .skin { fill: #f2c39a }
+.character .nose { fill: #e58a72; stroke-width: 2 }
+.character .mouth { fill: #7a1a1e; stroke-width: 2 }
+.character .line { fill: none; stroke-width: 3 }
+
 .caption {
   font: 700 12px/1.4 var(--font-heading);
   letter-spacing: 0.12em;
@@ -65,7 +97,7 @@ button.big {
   border: 2px solid var(--ink);
   border-radius: 8px;
   background: var(--crimson);
-  color: #fff8e7;
+  color: var(--linen);
   font: 700 17px/1.2 var(--font-heading);
   box-shadow: 0 3px 0 var(--ink);
 }

@@ -1,7 +1,7 @@
 .bill { display: grid; grid-template-columns: minmax(0, 1fr) 215px; gap: 18px; min-height: 192px }
 .wording { display: flex; flex-direction: column; gap: 6px }
 .heading-row { flex-wrap: wrap; gap: 2px 8px; min-height: 24px }
-.true-chance { padding: 0 10px; border-radius: 99px; background: #17504c; color: #d9fff5; font-size: 15px; line-height: 24px }
+.true-chance { padding: 0 10px; border-radius: 99px; background: var(--secret-deep); color: #d9fff5; font-size: 15px; line-height: 24px }
 .sentence { font: 700 21px/1.25 var(--font-heading); text-wrap: pretty }
 .struck { text-decoration: line-through 2px var(--crimson) }
 .prompt { color: var(--faded-ink); font-size: 21px; font-style: italic; line-height: 1.25 }
@@ -12,7 +12,7 @@
 .pasted :global(li) {
   gap: 0;
   padding: 0;
-  border: 1px solid #c9ab72;
+  border: 1px solid var(--paper-edge);
   border-radius: 3px;
   background: var(--old-paper);
   color: var(--ink);
@@ -33,7 +33,7 @@
   flex-direction: column;
   gap: 8px;
   padding-left: 18px;
-  border-left: 2px dashed #c9ab72;
+  border-left: 2px dashed var(--paper-edge);
   text-align: center;
 }
 
@@ -75,7 +75,7 @@
   .pasted :global(li) { font-size: 14px }
   .heading-row .caption { letter-spacing: 0.02em }
   .true-chance { padding: 0 7px; font-size: 13.5px }
-  .stub { flex-direction: row; align-items: center; justify-content: space-between; padding: 10px 0 0; border-left: 0; border-top: 2px dashed #c9ab72; text-align: left }
+  .stub { flex-direction: row; align-items: center; justify-content: space-between; padding: 10px 0 0; border-left: 0; border-top: 2px dashed var(--paper-edge); text-align: left }
 
   /* However long the sentence is, the button that presents the roll stays on the screen. */
   .presenting { position: sticky; bottom: 0; margin: 0 -6px -6px; padding: 8px 6px; background: var(--paper) }

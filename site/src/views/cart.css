@@ -14,19 +14,7 @@ button.quiet.opener { border-color: var(--brass); color: var(--brass); font-weig
 .counter { display: grid; grid-template: auto 1fr / 280px minmax(0, 1fr); gap: 8px 12px }
 .counter .heading-row { flex-wrap: wrap; gap: 6px }
 .portrait { grid-row: span 2; align-self: end }
-
-.patter {
-  align-self: center;
-  justify-self: start;
-  padding: 7px 16px;
-  border: 2px solid var(--ink);
-  border-radius: 18px 18px 18px 2px;
-  background: #fffaf0;
-  font-size: 19px;
-  font-style: italic;
-  line-height: 1.25;
-  box-shadow: 0 3px 0 #0003;
-}
+.patter { align-self: center; justify-self: start }
 
 .current-offer { margin-block: 8px 10px; color: var(--faded-ink); line-height: 1.3 }
 .current-offer b { color: var(--ink) }

@@ -37,7 +37,7 @@ view Cart(on.close) {
         <Purse/>
         <button class="quiet" autofocus on.click={on.close()}><Icon name={icons.x}/>"Close"</button>
       </div>
-      <p class="patter" role="status">{shopping.speech}</p>
+      <p class="patter speech-bubble" role="status">{shopping.speech}</p>
     </div>
     <CurrentOffer/>
     if shopping.wanted is some(ware) { <MakeWay ware={ware}/> } else { <Wares/> }

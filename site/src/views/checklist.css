@@ -6,7 +6,7 @@ li {
   gap: 5px;
   margin: 0;
   padding: 3px 12px 3px 8px;
-  border: 1.5px solid #c9ab72;
+  border: 1.5px solid var(--paper-edge);
   border-radius: 16px;
   font-size: 16px;
   line-height: 1.3;

@@ -60,7 +60,7 @@ h2 { flex: 1 }
   height: 20px;
   border-radius: 50%;
   background: var(--crimson);
-  color: #fff8e7;
+  color: var(--linen);
   font-size: 13px;
 }
 

@@ -2,7 +2,7 @@
 h3 { color: var(--crimson); font-size: 18px; line-height: 1.25; text-align: center }
 ul { display: grid; grid-template-columns: 1fr 1fr; gap: 10px; width: 100%; margin: 0; padding: 0; list-style: none }
 li { display: grid; grid-template-rows: 1fr; margin: 0 }
-.prospect { color: #17504c; font-weight: 700; text-align: center }
+.prospect { color: var(--secret-deep); font-weight: 700; text-align: center }
 button.quiet { min-height: 40px; padding-inline: 24px }
 
 .old-boast {
@@ -13,9 +13,9 @@ button.quiet { min-height: 40px; padding-inline: 24px }
   gap: 0;
   min-height: 56px;
   padding: 4px 10px;
-  border: 1.5px solid #c9ab72;
+  border: 1.5px solid var(--paper-edge);
   border-radius: 4px;
-  background: #fffaf0;
+  background: var(--new-paper);
   font-size: 18px;
   line-height: 1.1;
   text-align: center;

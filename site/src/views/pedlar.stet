@@ -1,5 +1,5 @@
 pub view Pedlar() {
-  <svg viewBox="0 0 420 270" role="img" aria-label="The pedlar and her cart">
+  <svg class="character" viewBox="0 0 420 270" role="img" aria-label="The pedlar and her cart">
     <ellipse class="shadow" cx="205" cy="259" rx="198" ry="8"/>
     <Canopy/>
     <Barrow/>

@@ -5,21 +5,10 @@ svg {
   width: min(21%, var(--stage-height) * 0.62);
   aspect-ratio: 190 / 270;
   overflow: visible;
-  stroke: var(--ink);
-  stroke-width: 2.5;
-  stroke-linecap: round;
-  stroke-linejoin: round;
 }
 
+/* The other paints are those of .character, in style.css. */
 .shadow { fill: #0004; stroke: none }
-.coat { fill: #c4272f }
-.linen { fill: #fff8e7 }
-.black { fill: #2a1c22 }
-.brass { fill: var(--brass) }
-.skin { fill: #f2c39a }
-.nose { fill: #e58a72; stroke-width: 2 }
-.mouth { fill: #7a1a1e; stroke-width: 2 }
-.line { fill: none; stroke-width: 3 }
 .cane { stroke-width: 4 }
 .lens { fill: #fff5; stroke: #a87410 }
 .chain { fill: none; stroke: #a87410; stroke-width: 1.5 }
@@ -31,21 +20,7 @@ svg {
 .astonished .monocle { translate: 17px 22px }
 .scornful .flourish { rotate: 22deg }
 
-.speech {
-  position: absolute;
-  top: calc(var(--stage-height) * 0.4 - 74px);
-  left: 22%;
-  max-width: 74%;
-  padding: 7px 16px;
-  border: 2px solid var(--ink);
-  border-radius: 18px 18px 18px 2px;
-  background: #fffaf0;
-  color: var(--ink);
-  font-size: 19px;
-  font-style: italic;
-  line-height: 1.25;
-  box-shadow: 0 3px 0 #0003;
-}
+.speech { position: absolute; top: calc(var(--stage-height) * 0.4 - 74px); left: 22%; max-width: 74% }
 
 .speech::before {
   content: "";

@@ -13,7 +13,7 @@ live remark: Remark = if game.is_airborne {
 
 pub view Ringmaster() {
   <svg
-    class={@remark.mood.name}
+    class="character {@remark.mood.name}"
     viewBox="0 0 190 270"
     preserveAspectRatio="xMidYMin slice"
     role="img"
@@ -22,13 +22,13 @@ pub view Ringmaster() {
     <Body/>
     <Head mood={@remark.mood}/>
   </svg>
-  <p class="speech" role="status">{@remark.words}</p>
+  <p class="speech speech-bubble" role="status">{@remark.words}</p>
 }
 
 view Body() {
   <ellipse class="shadow" cx="85" cy="259" rx="58" ry="8"/>
   <path
-    class="coat"
+    class="red"
     d="M 48 170 Q 30 215 26 232 Q 52 226 62 196 Z M 122 170 Q 138 210 141 228 Q 118 224 108 196 Z"
   />
   <path class="linen" d="M 56 186 L 62 228 H 81 L 85 204 L 89 228 H 108 L 114 186 Z"/>
@@ -37,16 +37,16 @@ view Body() {
     d="M 61 224 h 21 l -2 35 h -31 q 0 -9 15 -11 Z M 109 224 h -21 l 2 35 h 31 q 0 -9 -15 -11 Z"
   />
   <path
-    class="coat"
+    class="red"
     d="M 56 122 Q 28 134 20 160 Q 30 178 50 184 L 55 171 Q 42 166 38 158 L 54 144 Z"
   />
   <g class="flourish">
     <path class="cane" d="M 160 150 L 173 72"/>
     <circle class="brass" cx="174" cy="67" r="6"/>
-    <path class="coat" d="M 112 122 L 140 138 L 156 116 L 168 126 L 146 158 L 114 146 Z"/>
+    <path class="red" d="M 112 122 L 140 138 L 156 116 L 168 126 L 146 158 L 114 146 Z"/>
     <circle class="linen" cx="165" cy="117" r="9"/>
   </g>
-  <path class="coat" d="M 58 118 Q 36 165 52 194 Q 85 204 118 194 Q 134 165 112 118 Z"/>
+  <path class="red" d="M 58 118 Q 36 165 52 194 Q 85 204 118 194 Q 134 165 112 118 Z"/>
   <path class="brass" d="M 72 120 Q 58 165 68 197 L 85 204 L 102 197 Q 112 165 98 120 Z"/>
   <path class="linen" d="M 72 118 L 85 150 L 98 118 Z"/>
   for y in [161, 174, 187] { <circle class="black" cx="85" cy={y} r="1.8"/> }
@@ -60,7 +60,7 @@ view Head(mood: Mood) {
   <ellipse class="skin" cx="85" cy="89" rx="31" ry="33"/>
   <g class="hat">
     <path class="black" d="M 60 58 L 54 12 Q 85 3 116 12 L 110 58 Z"/>
-    <path class="coat" d="M 58.5 45 H 111.5 L 110 57 H 60 Z"/>
+    <path class="red" d="M 58.5 45 H 111.5 L 110 57 H 60 Z"/>
     <path class="black" d="M 42 54 Q 85 62 128 54 Q 124 66 85 66 Q 46 66 42 54 Z"/>
   </g>
   <path class="line" d={brows(mood)}/>

@@ -22,7 +22,7 @@
 }
 
 .performer:disabled { opacity: 1; cursor: default }
-.performer:enabled { background: #6fdcc655; box-shadow: 0 0 0 2px #17504c }
+.performer:enabled { background: #6fdcc655; box-shadow: 0 0 0 2px var(--secret-deep) }
 .performer:hover:enabled, .performer.lead { background: #6fdcc6cc }
 .performer.lead { translate: 0 -8px }
 
@@ -33,8 +33,8 @@
   translate: -50%;
   padding: 0 9px;
   border-radius: 99px;
-  background: #103536;
-  color: #e9fbf5;
+  background: var(--secret-deepest);
+  color: var(--trick-ink);
   font: 700 15px/1.6 var(--font-heading);
   white-space: nowrap;
 }

@@ -5,10 +5,10 @@
   gap: 10px;
   width: 100%;
   padding: 6px 10px;
-  border: 1.5px solid #3f9c8c;
+  border: 1.5px solid var(--trick-edge);
   border-radius: 9px;
-  background: linear-gradient(150deg, #17504c, #103536);
-  color: #e9fbf5;
+  background: var(--trick-face);
+  color: var(--trick-ink);
   text-align: left;
   transition: translate 120ms, opacity 120ms;
 }

@@ -7,14 +7,14 @@
   gap: 6px;
   margin: 0;
   padding: 10px 12px;
-  border: 1.5px solid #c9ab72;
+  border: 1.5px solid var(--paper-edge);
   border-radius: 9px;
   background: var(--old-paper);
 }
 
-.trick-ware { grid-column: span 4; border-color: #3f9c8c; background: linear-gradient(150deg, #17504c, #103536); color: #e9fbf5 }
+.trick-ware { grid-column: span 4; border-color: var(--trick-edge); background: var(--trick-face); color: var(--trick-ink) }
 
-.boast-ware { background: #fffaf0 }
+.boast-ware { background: var(--new-paper) }
 .phrase { font-size: 18px; line-height: 1.1 }
 .boast-ware small { color: var(--faded-ink); font-style: italic }
 
