@@ -3,7 +3,9 @@ import test_tabs { BrowserTab, css, open_tab, wait }
 import ./rules/heckler { heckler_agrees, heckler_count }
 import ./rules/season { Season }
 import ./rules/staging { staged }
-import ./visitor { click_each, finish, follow_hints, mute, open_with, pips, read_out, reopen_with }
+import ./visitor {
+  click_each, finish, follow_hints, mute, open_with, pips, purse, read_out, reopen_with, sleeve,
+}
 
 with test_tabs
 
@@ -28,6 +30,24 @@ fn play_a_show(tab: BrowserTab) -> Int {
   is_landed = heckler_agrees(sentence, pips(tab), pips(tab))
   finish(tab, if is_landed { "Take a bow!" } else { "Accept the flop" })
   if is_landed { price } else { 0 }
+}
+
+test "the show in README.md goes just as it says" {
+  tab = open_with(staged(seed: 12))
+  mute(tab)
+  click_each(tab, ["Red shows a 6", "all five are different"])
+  expect read_out(tab, ".sentence") == "Red shows a 6, and all five are different!"
+  expect read_out(tab, ".honest .rolls") == "120 of 7,776 rolls"
+  expect read_out(tab, ".odds") == "1 in 64.8" and read_out(tab, ".prize") == "648 crowns"
+  expect read_out(tab, ".true-chance") == "19% with your cards"
+  tab.click("Announce it!")
+  wait(2s)
+  expect pips(tab) == [5, 2, 1, 3, 4]
+  click_each(tab, ["Hop", "Red, 5"])
+  expect pips(tab) == [6, 2, 1, 3, 4]
+  finish(tab, "Take a bow!")
+  expect read_out(tab, ".payout") == "You win 648 crowns" and purse(tab) == "548 crowns"
+  expect sleeve(tab) == ["Somersault"] and tab.count(css(".choices button")) == 2
 }
 
 test "through a whole season, a heckler agrees with every price, every verdict and the total" {
