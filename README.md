@@ -83,7 +83,7 @@ You spend your purse at her cart, which can be opened while you compose, in ever
 - **That rests on a copy in IndexedDB.** A crash can still take back about a minute of moves if the browser refuses that copy, which the page doesn't report. It can also take back a move if the tab was closed in the instant after it, and not opened again.
 - **If the browser can't save,** the game says so and plays on. A reload then goes back to the last save, with the same throws to come.
 - **If a saved season can't be read,** the page starts a new one, and says so at the top of the window until the first move. The record is kept. A tab that already has the season plays on in it, and its next move mends the save.
-- **A season or a record from an earlier version of the page opens as it was,** with the same throws to come, and the next move carries it over. A version that kept its saves where a crash could take them is ignored from then on, even if it's still open and plays on.
+- **A season or a record from an earlier version of the page opens as it was,** with the same throws to come, and the next move carries it over. If that season was kept where a crash could take it, it's ignored from then on, even if the page that saved it is still open and plays on.
 - **Today's rules apply to an earlier version's season.** Its padding is left out, and if it has no purse, it gets the one that its shows have earned. If such a season has used this show's swap, the pedlar's boasts are drawn from those that it doesn't hold now, since the earlier hand wasn't kept.
 
 ## What's proved, and what's tested
